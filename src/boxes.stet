@@ -1,0 +1,85 @@
+// What a box is, which cells may share one, and how its metal is dealt back out to its cells.
+import ./grid { Metal, Offset, Rock, Span }
+
+// The geologist's choices, both in units of metal per cell.
+pub data Rules { cutoff: Metal, tolerance: Metal }
+
+pub type Side = waste | ore
+
+pub fn Rules.side(self, metal: Int) -> Side {
+  if metal >= @cutoff { :ore } else { :waste }
+}
+
+// Whether cells of one rock type may share a box, given the poorest and the richest of them.
+pub fn Rules.are_similar(self, poorest: Metal, richest: Metal) -> Bool {
+  Int(richest) - poorest <= @tolerance and @side(poorest) == @side(richest)
+}
+
+// A box of cells, placed within its band. It has one figure for its metal however tall it is, so it
+// has to hold the same amount on each of its benches.
+pub data CellBox {
+  x: Offset,
+  y: Offset,
+  z: Offset,
+  width: Span = 1,
+  depth: Span = 1,
+  height: Span = 1,
+  rock: Rock,
+  metal_per_bench: Int where it >= 0,
+}
+
+// The number of cells that the box has on each of its benches.
+pub fn CellBox.area(self) -> Int { @width * @depth }
+
+pub fn CellBox.metal(self) -> Int { @metal_per_bench * @height }
+
+// The mean metal in a cell, rounded down.
+pub fn CellBox.grade(self) -> Int { @metal_per_bench / @area() }
+
+// The units that are left on each bench once every cell has been given the grade.
+pub fn CellBox.spare_units(self) -> Int { @metal_per_bench % @area() }
+
+// The metal that a cell gets when the box is unpacked. `rank` counts the box's cells on one bench,
+// in scan order, and the first cells get the spare units.
+pub fn CellBox.share(self, rank: Int) -> Int { @grade() + Int(rank < @spare_units()) }
+
+// Unpacking neither loses nor invents a unit.
+pub proof fn shares_add_up(box: CellBox) {
+  claim range_list(0, box.area()).sum(rank => box.share(rank)) == box.metal_per_bench
+
+  first_shares_add_up(box, box.area())
+}
+
+proof fn first_shares_add_up(box: CellBox, count: Int) {
+  require 0 <= count <= box.area()
+  claim range_list(0, count).sum(rank => box.share(rank))
+    == count * box.grade() + min(count, box.spare_units())
+
+  if count > 0 { first_shares_add_up(box, count - 1) }
+}
+
+// If a box's cells on one bench are similar, then unpacking leaves each of them on its side of the
+// cutoff, and within the tolerance of what it was.
+pub proof fn unpacking_keeps_cells_close(
+  box: CellBox,
+  cells: [Metal],
+  poorest: Metal,
+  richest: Metal,
+  rules: Rules,
+) {
+  require cells.size == box.area(), cells.sum() == box.metal_per_bench
+  require every metal in cells { poorest <= metal <= richest }
+  require rules.are_similar(poorest, richest)
+  claim every rank, metal in cells { (box.share(rank) >= rules.cutoff) == (metal >= rules.cutoff) }
+  claim every rank, metal in cells { (box.share(rank) - metal).abs() <= rules.tolerance }
+
+  prove poorest * cells.size <= cells.sum() <= richest * cells.size
+  prove every rank in 0..cells.size { poorest <= box.share(rank) <= richest } by {
+    share_is_between(box, rank, poorest, richest)
+  }
+}
+
+proof fn share_is_between(box: CellBox, rank: Int, poorest: Metal, richest: Metal) {
+  require rank >= 0, poorest * box.area() <= box.metal_per_bench <= richest * box.area()
+  claim poorest <= box.share(rank) <= richest
+}

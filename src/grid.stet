@@ -1,0 +1,62 @@
+// The deposit as the geologist gives it: equal cells on a grid, where each z is one bench.
+
+// These limits keep every total exact. A deposit's metal fits in an Int, and the sum of its cells'
+// squares fits in an i128.
+pub const max_span = 1 << 20
+pub const max_places = 1 << 30
+pub type Metal = u32
+
+// A number of cells along one axis.
+pub type Span = Int where 1 <= it <= max_span
+
+// A distance in cells from the low corner of a grid or a band.
+pub type Offset = Int where 0 <= it < max_span
+
+// Rock types are numbered from 1. A place that has no cell, as above the ground, is air.
+pub type Rock = u16
+pub const air: Rock = 0
+
+pub data Cell { rock: Rock = air, metal: Metal = 0 }
+
+// A place in the geologist's own numbering, which can start anywhere.
+pub data Position { x: i32, y: i32, z: i32 }
+
+// The sizes along x, y and z.
+pub data Shape { width: Span, depth: Span, height: Span } where width * depth * height <= max_places
+
+pub fn Shape.area(self) -> Int { @width * @depth }
+
+pub fn Shape.volume(self) -> Int { @width * @depth * @height }
+
+// Cells are stored in scan order: x changes fastest, and then y, and then z.
+pub fn Shape.index(self, x: Int, y: Int, z: Int) -> Int { (z * @depth + y) * @width + x }
+
+// Benches are merged and stored in bands of this many, and no box leaves its band. So bands can be
+// merged side by side, and a question about one bench needs only one band of the packed file.
+pub const band_height = 8
+
+pub fn Shape.band_count(self) -> Int { @height.ceil_div(band_height) }
+
+pub fn Shape.band_shape(self, band_number: Int) -> Shape {
+  require 0 <= band_number < @band_count()
+
+  Shape { ..self, height: min(band_height, @height - band_number * band_height) }
+}
+
+pub data Grid {
+  origin: Position,
+  shape: Shape,
+  rock_names: List<Text>,  // The name of rock type 1 comes first.
+  cells: List<Cell>,
+} where cells.size == shape.volume()
+
+// Some benches of a grid, with z counted from the lowest of them.
+pub data Band { shape: Shape, cells: [Cell] } where cells.size == shape.volume()
+
+pub fn Grid.band(self, band_number: Int) -> Band {
+  shape = @shape.band_shape(band_number)
+  start = @shape.index(0, 0, band_number * band_height)
+  Band { shape, cells: @cells[start..start + shape.volume()] }
+}
+
+pub fn Band.cell(self, x: Int, y: Int, z: Int) -> Cell { @cells[@shape.index(x, y, z)] }
