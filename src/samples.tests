@@ -1,0 +1,39 @@
+// Small deposits for the other tests to draw.
+import random
+import ./boxes { Rules }
+import ./grid { Cell, Grid, Position, Shape }
+
+pub data Sample {
+  width: Int where 1 <= it <= 6,
+  depth: Int where 1 <= it <= 5,
+  height: Int where 1 <= it <= 18,
+  seed: u32,
+  change_percent: Int where 0 <= it <= 100,
+  cutoff: u32 where it <= 7,
+  tolerance: u32 where it <= 7,
+  is_rich: Bool,  // Whether the metal is at the top of its range, and not the bottom.
+}
+
+fn Sample.least_metal(self) -> u32 {
+  if @is_rich { u32.max_value() - 7 } else { 0 }
+}
+
+pub fn Sample.rules(self) -> Rules {
+  Rules { cutoff: @least_metal() + @cutoff, tolerance: @tolerance }
+}
+
+// Cells often copy a neighbor, and have few values, so boxes of every shape and ties are common.
+pub fn Sample.grid(self) -> Grid {
+  shape = Shape { width: @width, depth: @depth, height: @height }
+  var rng = random.new(@seed), cells = List<Cell>()
+  for i in 0..shape.volume() {
+    distance = [1, shape.width, shape.area(), shape.area()][rng.below(4)]
+    var cell = cells.get(i - distance) else Cell { rock: 1, metal: @least_metal() + 3 }
+    if rng.below(400) < @change_percent { cell.rock = u16(rng.below(4)) }
+    if rng.below(100) < @change_percent { cell.metal = @least_metal() + u32(rng.below(8)) }
+    cells.push(if cell.rock == grid.air { Cell {} } else { cell })
+  }
+
+  origin = Position { x: 100, y: 0, z: -3 }
+  Grid { origin, shape, rock_names: ["basalt", "oxide", "skarn"], cells }
+}
