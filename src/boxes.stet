@@ -1,5 +1,5 @@
 // What a box is, which cells may share one, and how its metal is dealt back out to its cells.
-import ./grid { Metal, Offset, Rock, Span }
+import ./grid { Metal, Offset, Rock, Shape, Span }
 
 // The geologist's choices, both in units of metal per cell.
 pub data Rules { cutoff: Metal, tolerance: Metal }
@@ -33,14 +33,26 @@ pub fn CellBox.area(self) -> Int { @width * @depth }
 
 pub fn CellBox.metal(self) -> Int { @metal_per_bench * @height }
 
+pub fn CellBox.is_on(self, z: Int) -> Bool { @z <= z < @z + @height }
+
+pub fn CellBox.metal_on(self, z: Int) -> Int {
+  if @is_on(z) { @metal_per_bench } else { 0 }
+}
+
+pub fn CellBox.fits(self, shape: Shape) -> Bool {
+  @x + @width <= shape.width and @y + @depth <= shape.depth and @z + @height <= shape.height
+}
+
 // The mean metal in a cell, rounded down.
 pub fn CellBox.grade(self) -> Int { @metal_per_bench / @area() }
 
 // The units that are left on each bench once every cell has been given the grade.
 pub fn CellBox.spare_units(self) -> Int { @metal_per_bench % @area() }
 
-// The metal that a cell gets when the box is unpacked. `rank` counts the box's cells on one bench,
-// in scan order, and the first cells get the spare units.
+// Numbers the box's cells on one bench from 0, in scan order.
+pub fn CellBox.rank(self, x: Int, y: Int) -> Int { (y - @y) * @width + x - @x }
+
+// The metal that a cell gets when the box is unpacked. The first cells get the spare units.
 pub fn CellBox.share(self, rank: Int) -> Int { @grade() + Int(rank < @spare_units()) }
 
 // Unpacking neither loses nor invents a unit.

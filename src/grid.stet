@@ -60,3 +60,5 @@ pub fn Grid.band(self, band_number: Int) -> Band {
 }
 
 pub fn Band.cell(self, x: Int, y: Int, z: Int) -> Cell { @cells[@shape.index(x, y, z)] }
+
+pub fn Band.bench(self, z: Int) -> [Cell] { @cells[z * @shape.area()..(z + 1) * @shape.area()] }

@@ -53,7 +53,8 @@ fn seed(band: Band, x: Int, y: Int, z: Int) -> Growing {
   Growing { box, poorest: cell.metal, richest: cell.metal }
 }
 
-fn Grower.grow(self, take growing: Growing, order: Order) -> CellBox {
+fn Grower.grow(self, start: Growing, order: Order) -> CellBox {
+  var growing = start
   if order is :even {
     var is_open = [true; 3]
     while is_open.has(true) {

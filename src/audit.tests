@@ -1,0 +1,48 @@
+import ./grow { Order }
+import ./samples { Sample }
+
+test "the boxes of every order pass" (sample: Sample, order: Order) {
+  deposit = sample.grid()
+  for number in 0..deposit.shape.band_count() {
+    band = deposit.band(number)
+    expect is_faithful(band, grow.cover(band, sample.rules(), order), sample.rules())
+  }
+}
+
+const pair = CellBox { x: 0, y: 0, z: 0, width: 2, rock: 1, metal_per_bench: 100 }
+const single = CellBox { x: 0, y: 0, z: 0, rock: 1, metal_per_bench: 50 }
+
+// Audits a band with two cells on each bench. Each cell is a rock type and its metal.
+fn passes(values: [(u16, u32)], found: [CellBox]) -> Bool {
+  cells = values.map(((rock, metal)) => Cell { rock, metal })
+  shape = Shape { width: 2, depth: 1, height: cells.size / 2 }
+  is_faithful(Band { shape, cells }, found, Rules { cutoff: 45, tolerance: 10 })
+}
+
+test "a cell in no box or in two is caught, and so is a box that sticks out" {
+  expect passes([(1, 50), (1, 50)], [pair])
+  expect passes([(1, 50), (1, 50)], [single, CellBox { ..single, x: 1 }])
+  expect not passes([(1, 50), (1, 0)], [single])
+  expect not passes([(1, 50), (1, 50)], [single, single])
+  expect not passes([(1, 50), (1, 50)], [CellBox { ..pair, x: 1 }])
+}
+
+test "mixed rock types are caught" { expect not passes([(1, 50), (2, 50)], [pair]) }
+
+test "ore that's mixed with waste is caught" {
+  expect passes([(1, 45), (1, 55)], [pair])
+  expect not passes([(1, 44), (1, 56)], [pair])
+}
+
+test "a cell that would change by more than the tolerance is caught" {
+  rich = CellBox { ..pair, metal_per_bench: 200 }
+  expect passes([(1, 90), (1, 110)], [rich])
+  expect not passes([(1, 89), (1, 111)], [rich])
+}
+
+test "one unit that moves to another bench or another box is caught" {
+  tall = CellBox { ..pair, height: 2 }
+  expect passes([(1, 49), (1, 51), (1, 50), (1, 50)], [tall])
+  expect not passes([(1, 49), (1, 50), (1, 51), (1, 50)], [tall])
+  expect not passes([(1, 49), (1, 51)], [single, CellBox { ..single, x: 1 }])
+}
