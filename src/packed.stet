@@ -1,0 +1,140 @@
+// The packed file, which is laid out so that one band can be read without the others:
+//
+//   8 bytes   "OREBOX", a zero and the version
+//   8 bytes   the size of the header, lowest byte first
+//   4 bytes   the CRC-32 of the header
+//   a Header, which has the size and the CRC-32 of each band
+//   a StoredBand for each band, from the lowest up
+import bytes { Bytes }
+import crc
+import ./box_codec
+import ./boxes { CellBox, Rules }
+import ./grid { Position, Rock, Shape, band_height }
+import ./grow { Order }
+import ./totals { Flattening, Totals }
+
+const magic = "OREBOX\0"
+
+// Any change to how boxes are coded, or to `band_height`, needs a new version.
+const version: u8 = 1
+
+pub const prefix_size = 20
+
+pub type Unreadable =
+  | not_packed
+  | other_version(u8)
+  | cut_short
+  | too_long
+  | bad_header
+  | bad_band(lowest_bench: Int, highest_bench: Int)
+
+Unreadable is Shown {
+  fn text(self) -> LogLine {
+    match self {
+      :not_packed => "this isn't a packed ore model"
+      :other_version(found) => "the packed file has version {found}, and only {version} can be read"
+      :cut_short => "the packed file is cut short"
+      :too_long => "the packed file has extra bytes at its end"
+      :bad_header => "the packed file's header is damaged"
+      :bad_band(lowest, highest) => "the packed file is damaged in benches {lowest} to {highest}"
+    }
+  }
+}
+
+// All that the file says about a deposit, apart from its boxes.
+pub data Model {
+  origin: Position,
+  shape: Shape,
+  rock_names: List<Text> where it.size <= Rock.max_value(),
+  rules: Rules,
+  order: Order,
+}
+
+pub fn Model.last_rock(self) -> Rock { Rock(@rock_names.size) }
+
+// The geologist's number for a band's lowest bench.
+pub fn Model.lowest_bench(self, band_number: Int) -> Int { band_number * band_height + @origin.z }
+
+data Header { model: Model, bands: List<BandEntry> } where bands.size == model.shape.band_count()
+data BandEntry { size: Size, checksum: u32 }
+data StoredBand { benches: List<Flattening>, boxes: List<u8> }
+
+Header is Bytes { is_saved = true }
+StoredBand is Bytes { is_saved = true }
+
+// A band's boxes, and what they flattened on each of its benches.
+pub data MergedBand { boxes: List<CellBox>, benches: List<Flattening> }
+
+pub fn MergedBand.bench_totals(self, rules: Rules) -> List<Totals> {
+  List.filled_by(@benches.size, z => totals.of_bench(@boxes, z, rules, @benches[z]))
+}
+
+pub fn encode_band(model: Model, band_number: Int, band: MergedBand) -> List<u8> {
+  coded = box_codec.encode(band.boxes, model.shape.band_shape(band_number), model.last_rock())
+  bytes.encode(StoredBand { benches: band.benches, boxes: coded })
+}
+
+// Returns the whole file, given the result of `encode_band` for each band.
+pub fn assemble(model: Model, bands: [List<u8>]) -> List<u8> {
+  entries = bands.map(band => BandEntry { size: band.size, checksum: crc.crc32(0, band) })
+  header = bytes.encode(Header { model, bands: entries })
+  var file = copy magic.bytes
+  file.push(version)
+  file.put_le64(u64(header.size))
+  file.put_le32(crc.crc32(0, header))
+  file.extend(header)
+  for band in bands { file.extend(band) }
+  file
+}
+
+// Returns where the header ends, given at least the file's prefix, or all of it if it's shorter.
+pub fn header_end(start: [u8], file_size: Size) -> Size fails Unreadable {
+  if not start.starts_with(magic) { fail :not_packed }
+  if start.size < prefix_size { fail :cut_short }
+  if start[magic.size] != version { fail :other_version(start[magic.size]) }
+  header_size = Size.of(start.load_le64(8)) else fail :bad_header
+  if header_size > file_size - prefix_size { fail :cut_short }
+  prefix_size + header_size
+}
+
+// A file's model, and where its bands are.
+pub type Index { pub readonly model: Model, pub readonly bands: List<BandExtent> }
+pub data BandExtent { start: Size, end: Size, checksum: u32 }
+
+// `start` is the file's bytes, at least as far as `header_end`.
+pub fn Index.read(start: [u8], file_size: Size) -> Index fails Unreadable {
+  var offset = header_end(start, file_size)
+  stored = start.slice(prefix_size, offset) else fail :cut_short
+  if start.le32(16) != crc.crc32(0, stored) { fail :bad_header }
+  header = bytes.try_decode<Header>(stored) else fail :bad_header
+
+  var bands = List<BandExtent>()
+  for entry in header.bands {
+    if entry.size > file_size - offset { fail :cut_short }
+    bands.push(BandExtent { start: offset, end: offset + entry.size, checksum: entry.checksum })
+    offset += entry.size
+  }
+
+  if offset < file_size { fail :too_long }
+  Index { model: header.model, bands }
+}
+
+// `input` is the bytes of that band's extent.
+pub fn Index.decode_band(self, band_number: Int, input: [u8]) -> MergedBand fails Unreadable {
+  shape = @model.shape.band_shape(band_number)
+  lowest = @model.lowest_bench(band_number)
+  damaged = Unreadable.bad_band(lowest, lowest + shape.height - 1)
+  if crc.crc32(0, input) != @bands[band_number].checksum { fail damaged }
+
+  stored = bytes.try_decode<StoredBand>(input) else fail damaged
+  if stored.benches.size != shape.height { fail damaged }
+  if not stored.benches.all(bench => is_possible(bench, shape)) { fail damaged }
+  found = box_codec.decode(stored.boxes, shape, @model.last_rock()) catch _ { fail damaged }
+  MergedBand { boxes: found, benches: stored.benches }
+}
+
+// A bench can't lose more than the squares of its cells, each of which fits in a u64.
+fn is_possible(bench: Flattening, shape: Shape) -> Bool {
+  most = i128(u64.max_value()) * shape.area()
+  0 <= bench.lost_ore_squares <= most and 0 <= bench.lost_waste_squares <= most
+}

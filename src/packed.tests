@@ -1,0 +1,77 @@
+import ./grid { air }
+
+const model = Model {
+  origin: Position { x: 1, y: 1, z: 100 },
+  shape: Shape { width: 3, depth: 2, height: 9 },
+  rock_names: ["basalt", "skarn"],
+  rules: Rules { cutoff: 50, tolerance: 10 },
+  order: :yxz,
+}
+
+const merged: List<MergedBand> = [
+  MergedBand {
+    boxes: [
+      CellBox { x: 0, y: 0, z: 0, width: 2, depth: 2, height: 8, rock: 1, metal_per_bench: 14 },
+      CellBox { x: 2, y: 0, z: 0, depth: 2, height: 5, rock: 2, metal_per_bench: 9001 },
+      CellBox { x: 2, y: 0, z: 5, depth: 2, height: 3, rock: 2, metal_per_bench: 8000 },
+    ],
+    benches: List.filled(8, Flattening { lost_waste_squares: 4, largest_change: 1 }),
+  },
+  MergedBand {
+    boxes: [CellBox { x: 0, y: 0, z: 0, width: 3, depth: 2, rock: air, metal_per_bench: 0 }],
+    benches: [Flattening {}],
+  },
+]
+
+fn write(bands: [MergedBand]) -> List<u8> {
+  assemble(model, List.filled_by(bands.size, number => encode_band(model, number, bands[number])))
+}
+
+fn read(file: [u8]) -> (Model, List<MergedBand>) {
+  index = Index.read(file, file.size)
+  var bands = List<MergedBand>()
+  for number, extent in index.bands {
+    bands.push(index.decode_band(number, file[extent.start..extent.end]))
+  }
+
+  (index.model, bands)
+}
+
+test "a file reads back" { expect read(write(merged)) == (model, merged) }
+
+test "a file that's cut short anywhere is refused, and so is one that's too long" {
+  file = write(merged)
+  for size in 0..magic.size { expect read(file[..size]) fails :not_packed }
+  for size in magic.size..file.size { expect read(file[..size]) fails :cut_short }
+  expect read(file + [0]) fails :too_long
+}
+
+test "every flipped bit is noticed" {
+  file = write(merged)
+  for bit in 0..8 * file.size {
+    var damaged = copy file
+    damaged[bit / 8] ^= u8(1) << (bit % 8)
+    expect read(damaged) fails _
+  }
+}
+
+test "a refusal says what's wrong" {
+  var file = write(merged)
+  file[file.size - 1] ^= 1
+  expect read(file) fails :bad_band(108, 108)
+  file[prefix_size] ^= 1
+  expect read(file) fails :bad_header
+  file[magic.size] = 2
+  expect read(file) fails :other_version(2)
+}
+
+test "impossible flattening is refused, even with a right checksum" {
+  var forged = copy merged
+  forged[1].benches = each(
+    List<Flattening>(),
+    [Flattening { lost_ore_squares: -1 }],
+    [Flattening { lost_waste_squares: i128.max_value() }],
+  )
+
+  expect read(write(forged)) fails :bad_band(108, 108)
+}
