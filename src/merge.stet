@@ -1,0 +1,71 @@
+// Packs a grid in several growth orders, and keeps the smallest file.
+import parallel
+import ./audit
+import ./boxes { Rules }
+import ./grid { Grid, air }
+import ./grow { Order }
+import ./packed { Index, MergedBand, Model }
+import ./totals { Totals }
+
+// How one order did.
+pub data Trial { order: Order, file: List<u8>, box_count: Int, totals: Totals }
+
+pub fn compare(deposit: Grid, rules: Rules, orders: [Order]) -> List<Trial> {
+  parallel.map(orders, order => try_order(deposit, rules, order))
+}
+
+// The first one wins a tie.
+pub fn smallest(trials: [Trial]) -> read Trial {
+  require not trials.is_empty()
+  claim every trial in trials { result.file.size <= trial.file.size }
+
+  trials.min_by(trial => trial.file.size) else never
+}
+
+fn model_of(deposit: Grid, rules: Rules, order: Order) -> Model {
+  Model {
+    origin: deposit.origin,
+    shape: deposit.shape,
+    rock_names: deposit.rock_names,
+    rules,
+    order,
+  }
+}
+
+type BandTrial { encoded: List<u8>, box_count: Int, totals: Totals }
+
+fn try_order(deposit: Grid, rules: Rules, order: Order) -> Trial {
+  model = model_of(deposit, rules, order)
+  bands = parallel.filled_by(deposit.shape.band_count(), number => try_band(deposit, model, number))
+  Trial {
+    order,
+    file: packed.assemble(model, bands.map(band => band.encoded)),
+    box_count: bands.sum(band => band.box_count),
+    totals: totals.combined(bands.map(band => band.totals)),
+  }
+}
+
+fn try_band(deposit: Grid, model: Model, number: Int) -> BandTrial {
+  band = deposit.band(number)
+  found = grow.cover(band, model.rules, model.order)
+  merged = MergedBand { benches: totals.measure(band, found, model.rules), boxes: found }
+  BandTrial {
+    encoded: packed.encode_band(model, number, merged),
+    box_count: merged.boxes.count(box => box.rock != air),
+    totals: totals.combined(merged.bench_totals(model.rules)),
+  }
+}
+
+// Reads a packed file as a tablet would, and audits what it finds against the cells.
+pub fn passes_audit(file: [u8], deposit: Grid, rules: Rules) -> Bool {
+  index = Index.read(file, file.size) catch _ { return false }
+  if index.model != model_of(deposit, rules, index.model.order) { return false }
+
+  verdicts = parallel.filled_by(deposit.shape.band_count(), number => {
+    extent = index.bands[number]
+    merged = index.decode_band(number, file[extent.start..extent.end]) catch _ { return false }
+    audit.is_faithful(deposit.band(number), merged.boxes, rules)
+  })
+
+  not verdicts.has(false)
+}

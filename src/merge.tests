@@ -1,0 +1,46 @@
+import ./grid { Cell, Position, Shape }
+import ./samples { Sample }
+
+test "every order's file passes the audit, and has all of the metal" (sample: Sample) {
+  deposit = sample.grid()
+  trials = compare(deposit, sample.rules(), Order.all)
+  expect trials.map(trial => trial.order) == Order.all
+  for trial in trials {
+    expect passes_audit(trial.file, deposit, sample.rules())
+    expect trial.totals.all().metal == deposit.cells.sum(cell => Int(cell.metal))
+  }
+}
+
+const rules = Rules { cutoff: 1000, tolerance: 0 }
+
+// Each bench has this shape, which is two boxes if x comes first, and three if y does:
+//   . # #
+//   # # .
+fn zigzag() -> Grid {
+  Grid {
+    origin: Position { x: 0, y: 0, z: 0 },
+    shape: Shape { width: 3, depth: 2, height: 20 },
+    rock_names: ["skarn"],
+    cells: List.filled_by(120, i => {
+      if i % 6 is 0 | 5 { Cell {} } else { Cell { rock: 1, metal: u32((i / 6).pow(7)) } }
+    }),
+  }
+}
+
+test "the orders are compared, and the first of the smallest files is kept" {
+  trials = compare(zigzag(), rules, [:yxz, :xyz, :xzy])
+  expect trials.map(trial => trial.box_count) == [60, 40, 40]
+  expect trials[0].file.size > trials[1].file.size and trials[1].file.size == trials[2].file.size
+  expect smallest(trials).order == :xyz
+}
+
+test "the audit notices a file that isn't this deposit's" {
+  var deposit = zigzag()
+  file = try_order(deposit, rules, :xyz).file
+  expect passes_audit(file, deposit, rules)
+  expect not passes_audit(file[..file.size - 1], deposit, rules)
+  expect not passes_audit(file, Grid { ..deposit, rock_names: ["basalt"] }, rules)
+
+  deposit.cells[deposit.cells.size - 2].metal += 1
+  expect not passes_audit(file, deposit, rules)
+}
