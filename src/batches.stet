@@ -1,0 +1,103 @@
+// Collects cells that come in any order, and arranges them into a grid.
+import ./grid { Cell, Grid, Metal, Position, Rock, Shape, air, max_places, max_span }
+
+pub type BadDeposit =
+  | no_cells
+  | repeated(Position)
+  | too_many_rock_types
+  | too_large(width: Int, depth: Int, height: Int)
+
+BadDeposit is Shown {
+  fn text(self) -> LogLine {
+    match self {
+      :no_cells => "there are no cells"
+      :repeated(place) => "the cell at x {place.x}, y {place.y}, z {place.z} is given twice"
+      :too_many_rock_types => "there are more than {Rock.max_value()} rock types"
+      :too_large(width, depth, height) => {
+        var line: LogLine = "the cells span {width} x {depth} x {height} places, and the limit is "
+        line.add("{max_span} on a side and {max_places} in all (x, y and z have to count cells)")
+        line
+      }
+    }
+  }
+}
+
+// Some of a deposit's cells. Each batch numbers the rock types for itself, so that batches can be
+// filled side by side.
+pub type Batch {
+  rows: List<Row> = [],
+  rock_numbers: Map<Text, Rock> = Map(),
+  bounds: Bounds = Bounds {},
+}
+
+type Row { position: Position, cell: Cell }
+
+pub fn Batch.new() -> Batch { Batch {} }
+
+pub fn Batch.rock_number(edit self, name: Str) -> Rock {
+  if @rock_numbers.get(name) is some(known) { return known }
+  number = Rock.of(@rock_numbers.size + 1) else fail BadDeposit.too_many_rock_types
+  @rock_numbers[name] = number
+  number
+}
+
+// `rock` has to come from this batch's `rock_number`.
+pub fn Batch.add(edit self, position: Position, rock: Rock, metal: Metal) {
+  @rows.push(Row { position, cell: Cell { rock, metal } })
+  @bounds.widen(Bounds { low: position, high: position })
+}
+
+// The lowest and highest coordinates so far, which start inside out.
+type Bounds {
+  low: Position = Position { x: i32.max_value(), y: i32.max_value(), z: i32.max_value() },
+  high: Position = Position { x: i32.min_value(), y: i32.min_value(), z: i32.min_value() },
+}
+
+fn Bounds.widen(edit self, other: Bounds) {
+  Bounds { low, high } = other
+  @low = Position { x: min(@low.x, low.x), y: min(@low.y, low.y), z: min(@low.z, low.z) }
+  @high = Position { x: max(@high.x, high.x), y: max(@high.y, high.y), z: max(@high.z, high.z) }
+}
+
+fn Bounds.shape(self) -> Shape fails BadDeposit {
+  width = Int(@high.x) - @low.x + 1
+  depth = Int(@high.y) - @low.y + 1
+  height = Int(@high.z) - @low.z + 1
+  if width < 1 { fail :no_cells }
+  if max(width, max(depth, height)) > max_span or width * depth * height > max_places {
+    fail :too_large(width, depth, height)
+  }
+
+  Shape { width, depth, height }
+}
+
+// Returns the smallest grid that holds the cells, with air in its other places. Rock types are
+// numbered in the order of their names, so the order of the cells makes no difference.
+pub fn arrange(batches: [Batch]) -> Grid fails BadDeposit {
+  var bounds = Bounds {}, names = Set<Text>()
+  for batch in batches {
+    bounds.widen(batch.bounds)
+    names.extend(batch.rock_numbers.keys())
+  }
+
+  if names.size > Rock.max_value() { fail :too_many_rock_types }
+  rock_names = names.keys().sorted()
+  (origin, shape) = (bounds.low, bounds.shape())
+
+  var cells = List.filled(shape.volume(), Cell {})
+  for batch in batches {
+    renumbered = batch.rock_numbers.keys().map(name => number_in(rock_names, name))
+    for row in batch.rows {
+      Position { x, y, z } = row.position
+      edit cell = cells[shape.index(Int(x) - origin.x, Int(y) - origin.y, Int(z) - origin.z)]
+      if cell.rock != air { fail :repeated(row.position) }
+      cell = Cell { ..row.cell, rock: renumbered[row.cell.rock - 1] }
+    }
+  }
+
+  Grid { origin, shape, rock_names, cells }
+}
+
+fn number_in(sorted_names: [Text], name: Str) -> Rock {
+  Rock(1 + sorted_names.partition_point(other => other < name))
+}
