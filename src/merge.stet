@@ -8,7 +8,7 @@ import ./packed { Index, MergedBand, Model }
 import ./totals { Totals }
 
 // How one order did.
-pub data Trial { order: Order, file: List<u8>, box_count: Int, totals: Totals }
+pub data Trial { model: Model, file: List<u8>, box_count: Int, totals: Totals }
 
 pub fn compare(deposit: Grid, rules: Rules, orders: [Order]) -> List<Trial> {
   parallel.map(orders, order => try_order(deposit, rules, order))
@@ -38,7 +38,7 @@ fn try_order(deposit: Grid, rules: Rules, order: Order) -> Trial {
   model = model_of(deposit, rules, order)
   bands = parallel.filled_by(deposit.shape.band_count(), number => try_band(deposit, model, number))
   Trial {
-    order,
+    model,
     file: packed.assemble(model, bands.map(band => band.encoded)),
     box_count: bands.sum(band => band.box_count),
     totals: totals.combined(bands.map(band => band.totals)),

@@ -4,7 +4,7 @@ import ./samples { Sample }
 test "every order's file passes the audit, and has all of the metal" (sample: Sample) {
   deposit = sample.grid()
   trials = compare(deposit, sample.rules(), Order.all)
-  expect trials.map(trial => trial.order) == Order.all
+  expect trials.map(trial => trial.model.order) == Order.all
   for trial in trials {
     expect passes_audit(trial.file, deposit, sample.rules())
     expect trial.totals.all().metal == deposit.cells.sum(cell => Int(cell.metal))
@@ -31,7 +31,7 @@ test "the orders are compared, and the first of the smallest files is kept" {
   trials = compare(zigzag(), rules, [:yxz, :xyz, :xzy])
   expect trials.map(trial => trial.box_count) == [60, 40, 40]
   expect trials[0].file.size > trials[1].file.size and trials[1].file.size == trials[2].file.size
-  expect smallest(trials).order == :xyz
+  expect smallest(trials).model.order == :xyz
 }
 
 test "the audit notices a file that isn't this deposit's" {
