@@ -5,15 +5,19 @@ import system
 import ./batches
 import ./boxes { Rules }
 import ./cell_csv
-import ./grid { Grid, Metal }
+import ./grid { Grid, Metal, band_height }
 import ./grow { Order }
 import ./merge
+import ./packed_file { PackedFile }
 import ./reports
+import ./totals { Totals }
 
 // Merges the cells of an ore model into boxes, keeping each bench's metal exact and ore apart from
 // waste.
 type Command =
   | pack(cells: cli.File, PackOptions)  // merge a CSV file of x, y, z, rock and metal
+  | bench(packed: cli.File, z: i32)     // total one bench by rock type, as ore and waste
+  | report(packed: cli.File)            // total every bench, and show the variation flattened
 
 data PackOptions {
   out: cli.File,      // the packed file to write
@@ -49,11 +53,44 @@ fn read_deposit(cells: Path) -> Grid {
   batches.arrange(rows)
 }
 
+type NoSuchBench { z: i32, lowest: i32, highest: Int }
+
+NoSuchBench is Shown {
+  fn text(self) -> LogLine {
+    "there's no bench {@z}: the benches are {@lowest} to {@highest}"
+  }
+}
+
+fn bench(file: PackedFile, z: i32) {
+  model = file.model()
+  lowest = model.origin.z
+  highest = model.shape.height - 1 + lowest
+  if z < lowest or z > highest { fail NoSuchBench { z, lowest, highest } }
+
+  level = Int(z) - lowest
+  (band, z_in_band) = (file.band(level / band_height), level % band_height)
+  rocks = totals.by_rock(band.boxes, z_in_band, model.rules, model.last_rock())
+  whole = totals.of_bench(band.boxes, z_in_band, model.rules, band.benches[z_in_band])
+  print(reports.of_bench(model, z, rocks, whole))
+}
+
+fn report(file: PackedFile) {
+  model = file.model()
+  var benches = List<Totals>()
+  for number in 0..model.shape.band_count() {
+    benches.append(file.band(number).bench_totals(model.rules))
+  }
+
+  print(reports.of_deposit(model, benches))
+}
+
 fn print(text: Str) { io.with_stdout(add => add(text)) }
 
 fn run(command: Command) {
   match command {
     :pack(cells, options) => pack(cells.path(), options)
+    :bench(packed, z) => bench(PackedFile.open(packed.path()), z)
+    :report(packed) => report(PackedFile.open(packed.path()))
   }
 }
 

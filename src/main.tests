@@ -1,6 +1,7 @@
 // These tests run the real main on a simulated machine.
 import server/scenarios {
-  CommandResult, check_all_or_nothing, check_concurrent, read_file, run_command, write_file,
+  CommandResult, check_all_or_nothing, check_concurrent, read_file, read_file_bytes, run_command,
+  write_file,
 }
 
 const pit: Str = embed "../examples/pit.csv"
@@ -8,6 +9,13 @@ const pack_pit = "pack pit.csv --out pit.ore --cutoff 100"
 
 fn with_tool(scene: fn()) {
   scenarios.run(main, autostart: false, files: [("pit.csv", pit)], scene)
+}
+
+fn with_packed_pit(scene: fn()) {
+  with_tool(() => {
+    expect run_command(pack_pit).exit_code == 0
+    scene()
+  })
 }
 
 fn printed(lines: Str) -> CommandResult { CommandResult { stdout: "{lines}\n" } }
@@ -20,7 +28,7 @@ fn refused(message: Str) -> CommandResult {
 test "pack compares the orders, and reports what was flattened" with scenarios {
   with_tool(() => {
     expect run_command(pack_pit) == printed("""
-      Grid 4 x 2 x 4, cutoff 100, tolerance 25
+      Grid 4 x 2 x 4, cutoff 100, tolerance 25, order xyz
 
       order  boxes  bytes  flattened
       xyz        6    148      0.17%  kept
@@ -74,8 +82,68 @@ test "pack refuses a bad command line, and won't overwrite its input" with scena
 }
 
 test "whatever fails, the packed file is the old one or the new one" with scenarios {
+  with_packed_pit(() => check_all_or_nothing("{pack_pit} --tolerance 0 --order xyz"))
+}
+
+test "a file that's being packed again reads as the old one or the new one" with scenarios {
+  other = each("report pit.ore", "{pack_pit} --order even")
+  with_packed_pit(() => check_concurrent(other, "{pack_pit} --tolerance 0 --order xyz"))
+}
+
+test "bench totals one bench" with scenarios {
+  with_packed_pit(() => {
+    expect run_command("bench pit.ore 3") == printed("""
+      Bench 3, cutoff 100, tolerance 25
+
+      rock    ore cells  ore metal  waste cells  waste metal  all metal
+      basalt          0          0            2           24         24
+      skarn           4        445            2          195        640
+
+             cells  metal  variance before  variance after  flattened
+      ore        4    445            54.69            0.19     99.66%
+      waste      4    219          1830.69         1827.69      0.16%
+      all        8    664          1740.75         1712.00      1.65%
+      Largest change to a cell: 12
+      """)
+    expect run_command("bench pit.ore 0") == refused("there's no bench 0: the benches are 1 to 4")
+    expect run_command("bench pit.ore 5") == refused("there's no bench 5: the benches are 1 to 4")
+    expect run_command("bench pit.csv 3") == refused("this isn't a packed ore model")
+  })
+}
+
+test "report totals every bench" with scenarios {
+  with_packed_pit(() => {
+    expect run_command("report pit.ore") == printed("""
+      Grid 4 x 2 x 4, cutoff 100, tolerance 25, order xyz
+
+      bench  ore cells  ore metal  waste cells  waste metal  all metal  flattened
+      1              0          0            8            0          0      0.00%
+      2              0          0            8            0          0      0.00%
+      3              4        445            4          219        664      1.65%
+      4              3        670            2           24        694      0.08%
+
+             cells  metal  variance before  variance after  flattened
+      ore        7  1,115          4374.49         4336.20      0.88%
+      waste     22    243           768.95          768.41      0.07%
+      all       29  1,358          5663.25         5653.59      0.17%
+      Largest change to a cell: 12
+      """)
+  })
+}
+
+test "a bench needs only its own band, and may be empty or below zero" with scenarios {
   with_tool(() => {
+    write_file("pit.csv", "x,y,z,rock,metal\n0,0,-3,skarn,777\n0,0,6,skarn,888\n")
     expect run_command(pack_pit).exit_code == 0
-    check_all_or_nothing("{pack_pit} --tolerance 0 --order xyz")
+    expect run_command("bench pit.ore 6").stdout.contains("all        1    888")
+
+    var file = read_file_bytes("pit.ore") else panic("it was just saved")
+    file[file.size - 1] ^= 1
+    write_file("pit.ore", file)
+    damaged = refused("the packed file is damaged in benches 5 to 6")
+    expect run_command("bench pit.ore 6") == damaged
+    expect run_command("report pit.ore") == damaged
+    expect run_command("bench pit.ore -3").stdout.contains("all        1    777")
+    expect run_command("bench pit.ore 4").stdout.contains("all        0      0")
   })
 }

@@ -1,5 +1,7 @@
 // The tables that people read.
 import unicode { Align }
+import ./boxes { Rules }
+import ./grid { Shape }
 import ./merge { Trial }
 import ./packed { Model }
 import ./totals { Tally, Totals }
@@ -21,10 +23,46 @@ pub fn of_packing(trials: [Trial], kept: Trial) -> Text {
   [heading(kept.model), format_rows(rows), variation(kept.totals)].join("\n")
 }
 
+// `rocks` has the bench's totals for each of the model's rock types.
+pub fn of_bench(model: Model, z: Int, rocks: [Totals], whole: Totals) -> Text {
+  var rows: List<List<Text>> = [amount_titles("rock")]
+  for i, rock in rocks {
+    if rock.all().cells > 0 { rows.push(amounts(model.rock_names[i], rock)) }
+  }
+
+  ["Bench {z}, {describe(model.rules)}\n", format_rows(rows), variation(whole)].join("\n")
+}
+
+// `benches` has the totals for each bench, from the lowest up.
+pub fn of_deposit(model: Model, benches: [Totals]) -> Text {
+  var rows: List<List<Text>> = [amount_titles("bench") + ["flattened"]]
+  for level, bench in benches {
+    rows.push(amounts("{level + model.origin.z}", bench) + [percent_flattened(bench.all())])
+  }
+
+  [heading(model), format_rows(rows), variation(totals.combined(benches))].join("\n")
+}
+
 fn heading(model: Model) -> Text {
-  (shape, rules) = (model.shape, model.rules)
-  "Grid {shape.width} x {shape.depth} x {shape.height}, "
-    + "cutoff {Int(rules.cutoff).with_commas()}, tolerance {Int(rules.tolerance).with_commas()}\n"
+  Shape { width, depth, height } = model.shape
+  "Grid {width} x {depth} x {height}, {describe(model.rules)}, order {model.order.name}\n"
+}
+
+fn describe(rules: Rules) -> Text {
+  "cutoff {Int(rules.cutoff).with_commas()}, tolerance {Int(rules.tolerance).with_commas()}"
+}
+
+fn amount_titles(label: Str) -> List<Text> {
+  [label, "ore cells", "ore metal", "waste cells", "waste metal", "all metal"]
+}
+
+fn amounts(label: Str, sums: Totals) -> List<Text> {
+  var row: List<Text> = [label]
+  for tally in [sums.ore, sums.waste] {
+    row.extend([tally.cells.with_commas(), tally.metal.with_commas()])
+  }
+
+  row + [sums.all().metal.with_commas()]
 }
 
 fn variation(sums: Totals) -> Text {
