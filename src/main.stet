@@ -1,10 +1,11 @@
-// The orebox command. This module has the command line, and the others take and return values.
+// The orebox command: its arguments, its subcommands and its exit codes.
 import cli
 import io
 import system
 import ./batches
 import ./boxes { Rules }
 import ./cell_csv
+import ./export
 import ./grid { Grid, Metal, band_height }
 import ./grow { Order }
 import ./merge
@@ -16,8 +17,10 @@ import ./totals { Totals }
 // waste.
 type Command =
   | pack(cells: cli.File, PackOptions)  // merge a CSV file of x, y, z, rock and metal
-  | bench(packed: cli.File, z: i32)     // total one bench by rock type, as ore and waste
-  | report(packed: cli.File)            // total every bench, and show the variation flattened
+  | bench(packed: cli.File, z: i32)  // total one bench by rock type, as ore and waste
+  | report(packed: cli.File)  // total every bench, and show the variation flattened
+  | boxes(packed: cli.File)  // print the boxes as CSV
+  | unpack(packed: cli.File)  // print the cells as CSV, with each box's metal shared evenly
 
 data PackOptions {
   out: cli.File,      // the packed file to write
@@ -84,6 +87,10 @@ fn report(file: PackedFile) {
   print(reports.of_deposit(model, benches))
 }
 
+fn print_boxes(file: PackedFile) { io.with_stdout(add => export.write_boxes(file, add)) }
+
+fn print_cells(file: PackedFile) { io.with_stdout(add => export.write_cells(file, add)) }
+
 fn print(text: Str) { io.with_stdout(add => add(text)) }
 
 fn run(command: Command) {
@@ -91,6 +98,8 @@ fn run(command: Command) {
     :pack(cells, options) => pack(cells.path(), options)
     :bench(packed, z) => bench(PackedFile.open(packed.path()), z)
     :report(packed) => report(PackedFile.open(packed.path()))
+    :boxes(packed) => print_boxes(PackedFile.open(packed.path()))
+    :unpack(packed) => print_cells(PackedFile.open(packed.path()))
   }
 }
 

@@ -3,6 +3,7 @@ import server/scenarios {
   CommandResult, check_all_or_nothing, check_concurrent, read_file, read_file_bytes, run_command,
   write_file,
 }
+import ./samples { Sample }
 
 const pit: Str = embed "../examples/pit.csv"
 const pack_pit = "pack pit.csv --out pit.ore --cutoff 100"
@@ -145,5 +146,63 @@ test "a bench needs only its own band, and may be empty or below zero" with scen
     expect run_command("report pit.ore") == damaged
     expect run_command("bench pit.ore -3").stdout.contains("all        1    777")
     expect run_command("bench pit.ore 4").stdout.contains("all        0      0")
+  })
+}
+
+test "boxes lists each box with its one total" with scenarios {
+  with_packed_pit(() => {
+    expect run_command("boxes pit.ore") == printed("""
+      x,y,z,x_cells,y_cells,z_cells,rock,metal
+      1,1,1,4,2,2,basalt,0
+      1,1,3,1,2,2,basalt,48
+      2,1,3,1,2,1,skarn,195
+      3,1,3,2,2,1,skarn,445
+      2,1,4,1,2,1,skarn,370
+      3,1,4,1,1,1,skarn,300
+      """)
+  })
+}
+
+test "a tolerance of 0 unpacks to the very same cells" with scenarios {
+  cells = each(pit, "x,y,z,rock,metal\n2147483647,-2147483648,2147483647,\"grès, \"\"B\"\"\",9\n")
+  with_tool(() => {
+    write_file("pit.csv", cells)
+    expect run_command("{pack_pit} --tolerance 0").exit_code == 0
+    expect run_command("unpack pit.ore") == CommandResult { stdout: cells }
+  })
+}
+
+data Line { x: Int, y: Int, z: Int, rock: Text, metal: Int }
+
+fn parse_lines(text: Str) -> List<Line> {
+  text.lines()[1..].map(line => {
+    words = line.split(',').list()
+    [x, y, z, metal] = words.filter_map(word => word.to_int()) else panic("a row has four numbers")
+    Line { x, y, z, rock: words[3], metal }
+  })
+}
+
+fn metal_on(lines: [Line], z: Int) -> Int {
+  lines.filter(line => line.z == z).sum(line => line.metal)
+}
+
+test "packing and unpacking keeps every rule" (sample: Sample) with scenarios {
+  (text, rules) = (sample.csv(), sample.rules())
+  before = parse_lines(text)
+  with_tool(() => {
+    write_file("in", text)
+    packing = run_command("pack in -o out --cutoff {rules.cutoff} --tolerance {rules.tolerance}")
+    expect packing.exit_code == if before.is_empty() { 1 } else { 0 }
+    if before.is_empty() { return }
+
+    after = parse_lines(run_command("unpack out").stdout)
+    expect after.map(line => Line { ..line, metal: 0 })
+      == before.map(line => Line { ..line, metal: 0 })
+    for i, line in before {
+      expect (line.metal >= rules.cutoff) == (after[i].metal >= rules.cutoff)
+      expect (line.metal - after[i].metal).abs() <= rules.tolerance
+    }
+
+    for z in Set.of(before.map(line => line.z)) { expect metal_on(after, z) == metal_on(before, z) }
   })
 }

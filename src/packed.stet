@@ -55,6 +55,11 @@ pub fn Model.last_rock(self) -> Rock { Rock(@rock_names.size) }
 // The geologist's number for a band's lowest bench.
 pub fn Model.lowest_bench(self, band_number: Int) -> Int { band_number * band_height + @origin.z }
 
+// The geologist's coordinates for a place in a band.
+pub fn Model.locate(self, band_number: Int, x: Int, y: Int, z: Int) -> (Int, Int, Int) {
+  (x + @origin.x, y + @origin.y, z + @lowest_bench(band_number))
+}
+
 data Header { model: Model, bands: List<BandEntry> } where bands.size == model.shape.band_count()
 data BandEntry { size: Size, checksum: u32 }
 data StoredBand { benches: List<Flattening>, boxes: List<u8> }

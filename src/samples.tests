@@ -37,3 +37,18 @@ pub fn Sample.grid(self) -> Grid {
   origin = Position { x: 100, y: 0, z: -3 }
   Grid { origin, shape, rock_names: ["basalt", "oxide", "skarn"], cells }
 }
+
+// The same cells as `grid` gives, in scan order.
+pub fn Sample.csv(self) -> Text {
+  deposit = @grid()
+  var text = "x,y,z,rock,metal\n"
+  for i, cell in deposit.cells {
+    if cell.rock == grid.air { continue }
+    x = i % @width + deposit.origin.x
+    y = i / @width % @depth + deposit.origin.y
+    z = i / @width / @depth + deposit.origin.z
+    text.add("{x},{y},{z},{deposit.rock_names[cell.rock - 1]},{cell.metal}\n")
+  }
+
+  text
+}

@@ -21,6 +21,8 @@ expect_text() {
 printf 'x,y,z,rock,metal\n1,1,1,skarn,7\n2,1,1,skarn,7\n' > cells.csv
 expect_exit 0 "$PROGRAM" pack cells.csv --out cells.ore --cutoff 5
 expect_text out kept
+expect_exit 0 "$PROGRAM" unpack cells.ore
+diff cells.csv out
 
 ln -s cells.csv link.csv
 expect_exit 2 "$PROGRAM" pack cells.csv -o link.csv --cutoff 5
