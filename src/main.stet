@@ -73,7 +73,7 @@ fn bench(file: PackedFile, z: i32) {
   level = Int(z) - lowest
   (band, z_in_band) = (file.band(level / band_height), level % band_height)
   rocks = totals.by_rock(band.boxes, z_in_band, model.rules, model.last_rock())
-  whole = totals.of_bench(band.boxes, z_in_band, model.rules, band.benches[z_in_band])
+  whole = band.bench_totals(model.rules)[z_in_band]
   print(reports.of_bench(model, z, rocks, whole))
 }
 

@@ -71,7 +71,7 @@ StoredBand is Bytes { is_saved = true }
 pub data MergedBand { boxes: List<CellBox>, benches: List<Flattening> }
 
 pub fn MergedBand.bench_totals(self, rules: Rules) -> List<Totals> {
-  List.filled_by(@benches.size, z => totals.of_bench(@boxes, z, rules, @benches[z]))
+  totals.by_bench(@boxes, rules, @benches)
 }
 
 pub fn encode_band(model: Model, band_number: Int, band: MergedBand) -> List<u8> {

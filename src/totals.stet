@@ -83,36 +83,58 @@ pub data Totals { ore: Tally = Tally {}, waste: Tally = Tally {}, largest_change
 
 pub fn Totals.all(self) -> Tally { @ore.plus(@waste) }
 
-fn Totals.tally(self, side: Side) -> edit Tally {
+fn Totals.add(edit self, side: Side, more: Tally) {
   match side {
-    :ore => @ore
-    :waste => @waste
+    :ore => @ore = @ore.plus(more)
+    :waste => @waste = @waste.plus(more)
   }
 }
 
-// Adds the cells that the box has on any one of its benches.
-fn Totals.add(edit self, box: CellBox, rules: Rules) {
-  edit tally = @tally(rules.side(box.grade()))
-  tally.cells += box.area()
-  tally.metal += box.metal_per_bench
-  tally.squares += unpacked_squares(box)
+// The cells that the box has on any one of its benches.
+fn tally_per_bench(box: CellBox) -> Tally {
+  Tally { cells: box.area(), metal: box.metal_per_bench, squares: unpacked_squares(box) }
 }
 
-pub fn of_bench(found: [CellBox], z: Int, rules: Rules, flattening: Flattening) -> Totals {
-  claim result.ore.metal + result.waste.metal
-    == found.sum(box => if box.rock == air { 0 } else { box.metal_on(z) })
-
-  var totals = Totals {
-    ore: Tally { lost_squares: flattening.lost_ore_squares },
-    waste: Tally { lost_squares: flattening.lost_waste_squares },
-    largest_change: flattening.largest_change,
+// Returns the totals for each bench of a band.
+pub fn by_bench(found: [CellBox], rules: Rules, flattening: [Flattening]) -> List<Totals> {
+  claim result.size == flattening.size
+  claim every z, bench in result {
+    bench.ore.metal + bench.waste.metal == metal_on_bench(found, z)
   }
 
-  for box in found {
-    if box.rock != air and box.is_on(z) { totals.add(box, rules) }
+  var benches = flattening.map(bench => Totals {
+    ore: Tally { lost_squares: bench.lost_ore_squares },
+    waste: Tally { lost_squares: bench.lost_waste_squares },
+    largest_change: bench.largest_change,
+  })
+
+  for done, box in found {
+    invariant every z, bench in benches {
+      bench.ore.metal + bench.waste.metal == metal_on_bench(found[..done], z)
+    }
+
+    if box.rock != air { add_to_benches(edit benches, box, rules) }
   }
 
-  totals
+  benches
+}
+
+spec fn metal_on_bench(found: [CellBox], z: Int) -> Int {
+  found.sum(box => if box.rock != air and box.z <= z < box.z + box.height {
+    box.metal_per_bench
+  } else {
+    0
+  })
+}
+
+fn add_to_benches(edit benches: [Totals], box: CellBox, rules: Rules) {
+  claim every z, bench in benches {
+    bench.ore.metal + bench.waste.metal
+      == (old benches)[z].ore.metal + (old benches)[z].waste.metal + box.metal_on(z)
+  }
+
+  (side, tally) = (rules.side(box.grade()), tally_per_bench(box))
+  for z in box.z..box.z + box.height { benches[z].add(side, tally) }
 }
 
 // Returns a bench's cells and metal for each rock type, from type 1 on. Flattening isn't measured
@@ -120,7 +142,9 @@ pub fn of_bench(found: [CellBox], z: Int, rules: Rules, flattening: Flattening) 
 pub fn by_rock(found: [CellBox], z: Int, rules: Rules, last_rock: Rock) -> List<Totals> {
   var rocks = List.filled(last_rock, Totals {})
   for box in found {
-    if box.rock != air and box.is_on(z) { rocks[box.rock - 1].add(box, rules) }
+    if box.rock != air and box.is_on(z) {
+      rocks[box.rock - 1].add(rules.side(box.grade()), tally_per_bench(box))
+    }
   }
 
   rocks

@@ -37,9 +37,8 @@ test "a bench's totals match a count of its cells" (sample: Sample, order: Order
   (deposit, rules) = (sample.grid(), sample.rules())
   band = deposit.band(0)
   found = grow.cover(band, rules, order)
-  for z, flattening in measure(band, found, rules) {
+  for z, totals in by_bench(found, rules, measure(band, found, rules)) {
     cells = deal(band, found, z)
-    totals = of_bench(found, z, rules, flattening)
     expect totals.ore == plain_tally(cells.filter(cell => cell.before >= rules.cutoff))
     expect totals.waste == plain_tally(cells.filter(cell => cell.before < rules.cutoff))
     expect totals.largest_change
@@ -59,7 +58,7 @@ test "variance, worked by hand" {
   band = Band { shape: Shape { width: 4, depth: 1, height: 1 }, cells }
   rules = Rules { cutoff: 0, tolerance: 2 }
   found = grow.cover(band, rules, :xyz)
-  totals = of_bench(found, 0, rules, measure(band, found, rules)[0])
+  totals = by_bench(found, rules, measure(band, found, rules))[0]
   expect totals.ore.variance() == Variance { kept: 25.0, lost: 1.0 }
   expect combined([totals, Totals {}, totals]).all().variance() == totals.ore.variance()
   expect totals.waste.variance() is none
@@ -74,7 +73,7 @@ test "a tiny variance is exact in the largest and richest deposit" {
   most = Int(Metal.max_value())
   half = CellBox { x: 0, y: 0, z: 0, width: 1 << 15, depth: 1 << 14, rock: 1, metal_per_bench: 0 }
   found = [most, most - 2].map(grade => CellBox { ..half, metal_per_bench: grade * half.area() })
-  tally = of_bench(found, 0, Rules { cutoff: 0, tolerance: 0 }, Flattening {}).all()
+  tally = by_bench(found, Rules { cutoff: 0, tolerance: 0 }, [Flattening {}])[0].all()
   expect tally.cells == max_places and tally.metal == (most - 1) * max_places
   expect tally.variance() == Variance { kept: 1.0, lost: 0.0 }
 }
