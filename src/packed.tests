@@ -75,3 +75,27 @@ test "impossible flattening is refused, even with a right checksum" {
 
   expect read(write(forged)) fails :bad_band(108, 108)
 }
+
+test "a header that's forged with a right checksum can't cause a panic" {
+  file = write(merged)
+  end = header_end(file, file.size)
+  for at in prefix_size..end {
+    for byte in [0, 1, 0x7f, 0x80, 0xff, file[at] +% 1, file[at] -% 1] {
+      var forged = copy file
+      forged[at] = byte
+      forged.store_le32(16, crc.crc32(0, forged[prefix_size..end]))
+      (found, bands) = read(forged) catch Unreadable(_) { continue }
+      expect bands.sum(band => band.bench_totals(found.rules).size) == found.shape.height
+    }
+  }
+}
+
+// A round trip still passes if the encoder and the decoder change together, but the files that are
+// already on tablets would be lost. These totals were added up from the cells that were packed.
+const version1: [u8] = embed "../test/golden/version1.ore"
+
+test "a file of version 1 still reads" {
+  (found, bands) = read(version1)
+  expect bands.flat_map(band => band.bench_totals(found.rules)).map(bench => bench.all().metal)
+    == [6565, 12386, 20053, 26260, 30531, 29142, 25199, 18021, 12302, 5396]
+}
