@@ -20,3 +20,22 @@
 6. The variation that's reported as flattened is what I'd find by comparing my cells with the
    unpacked ones.
 7. A damaged packed file is refused, and doesn't give me a wrong total.
+
+## Other rules
+- Column names may be in any case and order, and other columns are ignored. Spaces around a value are
+  dropped. Rock types are UTF-8 text, and `Skarn` and `skarn` are different types.
+- `pack` refuses a cell that's given twice, a blank rock type, a fraction, negative metal (such as
+  -99 for "not estimated"), a file with no cells, and an output that is its input. It then leaves
+  any earlier output as it was.
+- The packed file doesn't depend on the order of the rows. If growth orders tie, the first listed is
+  kept. The default tolerance is rounded down.
+- Benches are stored in bands of eight, counted from the lowest, and no box leaves its band. Damage
+  to one band doesn't stop `bench` from answering for the others. `boxes` and `unpack` print the
+  bands below a damaged one before they fail.
+- Air isn't counted or printed as cells or boxes. A bench of air inside the grid totals 0, and one
+  outside it is refused.
+- When a box's metal doesn't divide evenly, its first cells on each bench (by y, then x) get one more
+  unit.
+- Variance is the population variance, good to about 15 digits. Flattening shows as 0.00% only if
+  nothing was lost.
+- Rock names are printed in CSV exactly as given, with no marks for spreadsheets.
