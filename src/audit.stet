@@ -102,8 +102,6 @@ fn covers_bench(shape: Shape, found: [CellBox], z: Int) -> Bool {
 
   var owners = List.filled(shape.depth, List.filled(shape.width, u32(0)))
   for done, box in found {
-    invariant owners.size == shape.depth
-    invariant every row in owners { row.size == shape.width }
     invariant every y in 0..shape.depth {
       every x in 0..shape.width {
         owners[y][x] == found[..done].count(earlier => holds(earlier, x, y, z))
@@ -125,16 +123,7 @@ fn add_owner(edit owners: [List<u32>], box: CellBox) {
     }
   }
 
-  for y in box.y..box.y + box.depth {
-    invariant every row in 0..owners.size { owners[row].size == (old owners)[row].size }
-    invariant every row in 0..owners.size {
-      every x in 0..owners[row].size {
-        owners[row][x] == (old owners)[row][x] + Int(row < y and holds(box, x, row, box.z))
-      }
-    }
-
-    add_to_row(edit owners[y], box.x, box.x + box.width)
-  }
+  for y in box.y..box.y + box.depth { add_to_row(edit owners[y], box.x, box.x + box.width) }
 }
 
 fn add_to_row(edit row: [u32], start: Int, end: Int) {

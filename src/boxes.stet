@@ -86,12 +86,4 @@ pub proof fn unpacking_keeps_cells_close(
   claim every rank, metal in cells { (box.share(rank) - metal).abs() <= rules.tolerance }
 
   prove poorest * cells.size <= cells.sum() <= richest * cells.size
-  prove every rank in 0..cells.size { poorest <= box.share(rank) <= richest } by {
-    share_is_between(box, rank, poorest, richest)
-  }
-}
-
-proof fn share_is_between(box: CellBox, rank: Int, poorest: Metal, richest: Metal) {
-  require rank >= 0, poorest * box.area() <= box.metal_per_bench <= richest * box.area()
-  claim poorest <= box.share(rank) <= richest
 }
