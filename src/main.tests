@@ -172,6 +172,27 @@ test "a tolerance of 0 unpacks to the very same cells" with scenarios {
   })
 }
 
+// The cells are those that the file was packed from: `make_deposit(12, 10, 10)` in
+// test/millions.py. Don't make the file again when the code changes, since it stands for the ones
+// on tablets.
+const version1: [u8] = embed "../test/golden/version1.ore"
+const version1_cells: Str = embed "../test/golden/version1_cells.csv"
+const version1_boxes: Str = embed "../test/golden/version1_boxes.csv"
+
+test "a file of version 1 still lists each box's place, size, rock and metal" with scenarios {
+  with_tool(() => {
+    write_file("old.ore", version1)
+    expect run_command("boxes old.ore") == CommandResult { stdout: version1_boxes }
+    expect run_command("report old.ore").stdout.lines()[0]
+      == "Grid 12 x 10 x 10, cutoff 400, tolerance 100, order yxz"
+  })
+}
+
+test "a file of version 1 still passes the audit against its cells" {
+  deposit = batches.arrange(cell_csv.read(version1_cells))
+  expect merge.passes_audit(version1, deposit, Rules { cutoff: 400, tolerance: 100 })
+}
+
 data Line { x: Int, y: Int, z: Int, rock: Text, metal: Int }
 
 fn parse_lines(text: Str) -> List<Line> {

@@ -99,3 +99,26 @@ test "a file of version 1 still reads" {
   expect bands.flat_map(band => band.bench_totals(found.rules)).map(bench => bench.all().metal)
     == [6565, 12386, 20053, 26260, 30531, 29142, 25199, 18021, 12302, 5396]
 }
+
+// These are the ore's and the waste's lost squares and the largest change, for each bench. They
+// were found by comparing test/golden/version1_cells.csv with the unpacked cells.
+test "a file of version 1 still gives each bench's flattening" {
+  expected: List<(i128, i128, u32)> = [
+    (1250, 40160, 72),
+    (1256, 52112, 57),
+    (8398, 46624, 83),
+    (2892, 39778, 69),
+    (3896, 49368, 67),
+    (6632, 25870, 48),
+    (2152, 30412, 57),
+    (3128, 40568, 61),
+    (6480, 26740, 52),
+    (0, 18098, 43),
+  ]
+
+  (_, bands) = read(version1)
+  benches = bands.flat_map(band => band.benches)
+  expect expected == benches.map(bench => {
+    (bench.lost_ore_squares, bench.lost_waste_squares, bench.largest_change)
+  })
+}
