@@ -46,6 +46,9 @@ pub fn CellBox.fits(self, shape: Shape) -> Bool {
 // The mean metal in a cell, rounded down.
 pub fn CellBox.grade(self) -> Int { @metal_per_bench / @area() }
 
+// The same for claims, so that a slip in the code can't change what they say.
+pub spec fn mean_grade(box: CellBox) -> Int { box.metal_per_bench / (box.width * box.depth) }
+
 // The units that are left on each bench once every cell has been given the grade.
 pub fn CellBox.spare_units(self) -> Int { @metal_per_bench % @area() }
 

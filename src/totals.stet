@@ -2,7 +2,7 @@
 //
 // Merging leaves the number of cells and their total as they were, so all of the variance that it
 // removes comes out of the sum of the cells' squares. That sum is kept as an exact integer.
-import ./boxes { CellBox, Rules, Side }
+import ./boxes { CellBox, Rules, Side, mean_grade }
 import ./grid { Band, Metal, Rock, air }
 
 // What merging did to one bench. It's all that a report needs and can't get from the boxes.
@@ -42,7 +42,17 @@ fn Flattening.add(edit self, band: Band, box: CellBox, rules: Rules, z: Int) {
 }
 
 // The sum of the squares of a box's shares on one bench.
+pub spec fn squared_shares(box: CellBox) -> Int {
+  opaque
+
+  (area, grade) = (box.width * box.depth, mean_grade(box))
+  richer = box.metal_per_bench % area
+  richer * (grade + 1) * (grade + 1) + (area - richer) * grade * grade
+}
+
 fn unpacked_squares(box: CellBox) -> i128 {
+  claim result == squared_shares(box)
+
   grade = i128(box.grade())
   grade * grade * box.area() + (2 * grade + 1) * box.spare_units()
 }
@@ -95,12 +105,42 @@ fn tally_per_bench(box: CellBox) -> Tally {
   Tally { cells: box.area(), metal: box.metal_per_bench, squares: unpacked_squares(box) }
 }
 
+// What a tally is about: ore or waste, of one rock type or of any. Air is in no group.
+pub spec data Group { rules: Rules, side: Side, rock: Int? = none }
+
+pub spec fn Group.has(self, rock: Rock, grade: Int) -> Bool {
+  rock != air and (@rock else rock) == rock and (grade >= @rules.cutoff) == (@side is :ore)
+}
+
+pub spec fn is_counted(box: CellBox, z: Int, group: Group) -> Bool {
+  box.z <= z < box.z + box.height and group.has(box.rock, mean_grade(box))
+}
+
+// The tally has what the group's boxes hold on bench z, and nothing else.
+pub spec fn is_tally_of(tally: Tally, found: [CellBox], z: Int, group: Group) -> Bool {
+  tally.cells == found.sum(box => if is_counted(box, z, group) { box.width * box.depth } else { 0 })
+    and tally.metal
+      == found.sum(box => if is_counted(box, z, group) { box.metal_per_bench } else { 0 })
+    and tally.squares
+      == found.sum(box => if is_counted(box, z, group) { squared_shares(box) } else { 0 })
+}
+
 // Returns the totals for each bench of a band.
 pub fn by_bench(found: [CellBox], rules: Rules, flattening: [Flattening]) -> List<Totals> {
   claim result.size == flattening.size
   claim every z, bench in result {
     bench.ore.metal + bench.waste.metal == metal_on_bench(found, z)
   }
+
+  claim every z, bench in result {
+    is_tally_of(bench.ore, found, z, Group { rules, side: :ore })
+  }
+
+  claim every z, bench in result {
+    is_tally_of(bench.waste, found, z, Group { rules, side: :waste })
+  }
+
+  claim every z, bench in result { flattening_in(bench) == flattening[z] }
 
   var benches = flattening.map(bench => Totals {
     ore: Tally { lost_squares: bench.lost_ore_squares },
@@ -111,6 +151,12 @@ pub fn by_bench(found: [CellBox], rules: Rules, flattening: [Flattening]) -> Lis
   for done, box in found {
     invariant every z, bench in benches {
       bench.ore.metal + bench.waste.metal == metal_on_bench(found[..done], z)
+    }
+
+    invariant every z, bench in benches {
+      is_tally_of(bench.ore, found[..done], z, Group { rules, side: :ore })
+        and is_tally_of(bench.waste, found[..done], z, Group { rules, side: :waste })
+        and flattening_in(bench) == flattening[z]
     }
 
     if box.rock != air { add_to_benches(edit benches, box, rules) }
@@ -127,21 +173,60 @@ spec fn metal_on_bench(found: [CellBox], z: Int) -> Int {
   })
 }
 
+spec fn flattening_in(bench: Totals) -> Flattening {
+  Flattening {
+    lost_ore_squares: bench.ore.lost_squares,
+    lost_waste_squares: bench.waste.lost_squares,
+    largest_change: bench.largest_change,
+  }
+}
+
 fn add_to_benches(edit benches: [Totals], box: CellBox, rules: Rules) {
   claim every z, bench in benches {
-    bench.ore.metal + bench.waste.metal
-      == (old benches)[z].ore.metal + (old benches)[z].waste.metal + box.metal_on(z)
+    if box.is_on(z) {
+      has_gained(bench, (old benches)[z], box, rules)
+    } else {
+      bench == (old benches)[z]
+    }
   }
 
   (side, tally) = (rules.side(box.grade()), tally_per_bench(box))
   for z in box.z..box.z + box.height { benches[z].add(side, tally) }
 }
 
+// One bench's worth of the box has been added to its side of the totals.
+spec fn has_gained(now: Totals, was: Totals, box: CellBox, rules: Rules) -> Bool {
+  now.largest_change == was.largest_change
+    and if mean_grade(box) >= rules.cutoff {
+      is_one_box_more(now.ore, was.ore, box) and now.waste == was.waste
+    } else {
+      is_one_box_more(now.waste, was.waste, box) and now.ore == was.ore
+    }
+}
+
+spec fn is_one_box_more(now: Tally, was: Tally, box: CellBox) -> Bool {
+  now.cells == was.cells + box.width * box.depth
+    and now.metal == was.metal + box.metal_per_bench
+    and now.squares == was.squares + squared_shares(box)
+    and now.lost_squares == was.lost_squares
+}
+
 // Returns a bench's cells and metal for each rock type, from type 1 on. Flattening isn't measured
 // by rock type, so these have none.
 pub fn by_rock(found: [CellBox], z: Int, rules: Rules, last_rock: Rock) -> List<Totals> {
+  claim result.size == last_rock
+  claim every i, rock in result {
+    is_tally_of(rock.ore, found, z, Group { rules, side: :ore, rock: i + 1 })
+      and is_tally_of(rock.waste, found, z, Group { rules, side: :waste, rock: i + 1 })
+  }
+
   var rocks = List.filled(last_rock, Totals {})
-  for box in found {
+  for done, box in found {
+    invariant every i, rock in rocks {
+      is_tally_of(rock.ore, found[..done], z, Group { rules, side: :ore, rock: i + 1 })
+        and is_tally_of(rock.waste, found[..done], z, Group { rules, side: :waste, rock: i + 1 })
+    }
+
     if box.rock != air and box.is_on(z) {
       rocks[box.rock - 1].add(rules.side(box.grade()), tally_per_bench(box))
     }
@@ -151,6 +236,12 @@ pub fn by_rock(found: [CellBox], z: Int, rules: Rules, last_rock: Rock) -> List<
 }
 
 pub fn combined(parts: [Totals]) -> Totals {
+  claim is_sum_of(result.ore, parts.map(part => part.ore))
+  claim is_sum_of(result.waste, parts.map(part => part.waste))
+  claim every part in parts { part.largest_change <= result.largest_change }
+  claim result.largest_change == 0
+    or any part in parts { part.largest_change == result.largest_change }
+
   var whole = Totals {}
   for part in parts {
     whole = Totals {
@@ -161,4 +252,11 @@ pub fn combined(parts: [Totals]) -> Totals {
   }
 
   whole
+}
+
+spec fn is_sum_of(whole: Tally, parts: [Tally]) -> Bool {
+  whole.cells == parts.sum(part => part.cells)
+    and whole.metal == parts.sum(part => part.metal)
+    and whole.squares == parts.sum(part => part.squares)
+    and whole.lost_squares == parts.sum(part => part.lost_squares)
 }

@@ -47,6 +47,8 @@ test "a bench's totals match a count of its cells" (sample: Sample, order: Order
     for i, rock in by_rock(found, z, rules, 3) {
       expected = plain_tally(cells.filter(cell => cell.rock == i + 1))
       expect rock.all() == Tally { ..expected, lost_squares: 0 }
+      ore = plain_tally(cells.filter(cell => cell.rock == i + 1 and cell.before >= rules.cutoff))
+      expect rock.ore == Tally { ..ore, lost_squares: 0 }
     }
   }
 }
