@@ -1,6 +1,6 @@
 // Checks boxes against the cells that they stand for. It shares no code with growing or packing, so
 // those can be as clever as they like.
-import ./boxes { CellBox, Rules }
+import ./boxes { CellBox, Rules, holds }
 import ./grid { Band, Cell, Shape }
 
 pub fn is_faithful(band: Band, found: [CellBox], rules: Rules) -> Bool {
@@ -28,12 +28,6 @@ pub fn is_faithful(band: Band, found: [CellBox], rules: Rules) -> Bool {
   }
 
   true
-}
-
-spec fn holds(box: CellBox, x: Int, y: Int, z: Int) -> Bool {
-  box.x <= x < box.x + box.width
-    and box.y <= y < box.y + box.depth
-    and box.z <= z < box.z + box.height
 }
 
 spec fn has_each_cell_once(shape: Shape, found: [CellBox], z: Int) -> Bool {

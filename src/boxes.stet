@@ -46,9 +46,6 @@ pub fn CellBox.fits(self, shape: Shape) -> Bool {
 // The mean metal in a cell, rounded down.
 pub fn CellBox.grade(self) -> Int { @metal_per_bench / @area() }
 
-// The same for claims, so that a slip in the code can't change what they say.
-pub spec fn mean_grade(box: CellBox) -> Int { box.metal_per_bench / (box.width * box.depth) }
-
 // The units that are left on each bench once every cell has been given the grade.
 pub fn CellBox.spare_units(self) -> Int { @metal_per_bench % @area() }
 
@@ -57,6 +54,26 @@ pub fn CellBox.rank(self, x: Int, y: Int) -> Int { (y - @y) * @width + x - @x }
 
 // The metal that a cell gets when the box is unpacked. The first cells get the spare units.
 pub fn CellBox.share(self, rank: Int) -> Int { @grade() + Int(rank < @spare_units()) }
+
+// Claims use these four in place of the code above, so that a slip in the code can't change what
+// they say.
+
+pub spec fn holds(box: CellBox, x: Int, y: Int, z: Int) -> Bool {
+  box.x <= x < box.x + box.width
+    and box.y <= y < box.y + box.depth
+    and box.z <= z < box.z + box.height
+}
+
+pub spec fn lies_in(box: CellBox, shape: Shape) -> Bool {
+  grid.is_inside(shape, box.x + box.width - 1, box.y + box.depth - 1, box.z + box.height - 1)
+}
+
+pub spec fn mean_grade(box: CellBox) -> Int { box.metal_per_bench / (box.width * box.depth) }
+
+pub spec fn share_at(box: CellBox, x: Int, y: Int) -> Int {
+  cells_before = (y - box.y) * box.width + x - box.x
+  mean_grade(box) + Int(cells_before < box.metal_per_bench % (box.width * box.depth))
+}
 
 // Unpacking neither loses nor invents a unit.
 pub proof fn shares_add_up(box: CellBox) {

@@ -1,9 +1,9 @@
 // Writes a packed file's boxes or cells as CSV, in the geologist's own coordinates.
 import csv
 import io
-import ./boxes { CellBox }
-import ./grid { Cell, Metal, Rock, Shape, air }
+import ./grid { Rock, air }
 import ./packed_file { PackedFile }
+import ./unpacking { unpack }
 
 pub fn write_boxes(file: PackedFile, add: fn([u8]) fails io.Error) {
   model = file.model()
@@ -32,22 +32,6 @@ pub fn write_cells(file: PackedFile, add: fn([u8]) fails io.Error) {
       add(rows.format([x, y, z], cell.rock, cell.metal))
     }
   }
-}
-
-fn unpack(found: [CellBox], shape: Shape) -> List<Cell> {
-  var cells = List.filled(shape.volume(), Cell {})
-  for box in found {
-    for z in box.z..box.z + box.height {
-      for y in box.y..box.y + box.depth {
-        for x in box.x..box.x + box.width {
-          metal = Metal(box.share(box.rank(x, y)))
-          cells[shape.index(x, y, z)] = Cell { rock: box.rock, metal }
-        }
-      }
-    }
-  }
-
-  cells
 }
 
 // There are millions of rows, so each name is quoted just once, and one buffer is reused.

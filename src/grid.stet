@@ -62,3 +62,24 @@ pub fn Grid.band(self, band_number: Int) -> Band {
 pub fn Band.cell(self, x: Int, y: Int, z: Int) -> Cell { @cells[@shape.index(x, y, z)] }
 
 pub fn Band.bench(self, z: Int) -> [Cell] { @cells[z * @shape.area()..(z + 1) * @shape.area()] }
+
+// Claims use the rest of this file in place of the code above, so that a slip in the code can't
+// change what they say.
+
+pub spec fn is_inside(shape: Shape, x: Int, y: Int, z: Int) -> Bool {
+  0 <= x < shape.width and 0 <= y < shape.depth and 0 <= z < shape.height
+}
+
+pub spec fn row_start(shape: Shape, y: Int, z: Int) -> Int { (z * shape.depth + y) * shape.width }
+
+pub spec fn cell_at(cells: [Cell], shape: Shape, x: Int, y: Int, z: Int) -> Cell {
+  cells.get(row_start(shape, y, z) + x) else Cell {}
+}
+
+pub spec fn at_every_place(shape: Shape, is_right: fn(Int, Int, Int) -> Bool) -> Bool {
+  every z in 0..shape.height {
+    every y in 0..shape.depth {
+      every x in 0..shape.width { is_right(x, y, z) }
+    }
+  }
+}

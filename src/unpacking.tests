@@ -1,0 +1,11 @@
+test "each box fills its own places, and its first cells on each bench get the spare units" {
+  found: List<CellBox> = [
+    CellBox { x: 0, y: 0, z: 0, depth: 2, rock: 1, metal_per_bench: 5 },
+    CellBox { x: 1, y: 0, z: 0, width: 2, depth: 2, height: 2, rock: 2, metal_per_bench: 42 },
+    CellBox { x: 0, y: 0, z: 1, depth: 2, rock: grid.air, metal_per_bench: 0 },
+  ]
+
+  cells = unpack(found, Shape { width: 3, depth: 2, height: 2 })
+  expect cells.map(cell => cell.rock) == [1, 2, 2, 1, 2, 2, 0, 2, 2, 0, 2, 2]
+  expect cells.map(cell => cell.metal) == [3, 11, 11, 2, 10, 10, 0, 11, 11, 0, 10, 10]
+}
