@@ -1,20 +1,13 @@
 // Checks boxes against the cells that they stand for. It shares no code with growing or packing, so
 // those can be as clever as they like.
 import ./boxes { CellBox, Rules, holds }
+import ./faithful {
+  has_close_shares, has_each_cell_once, is_row_unmixed, is_unmixed, row_has_close_shares,
+}
 import ./grid { Band, Cell, Shape }
 
 pub fn is_faithful(band: Band, found: [CellBox], rules: Rules) -> Bool {
-  claim if result {
-    every z in 0..band.shape.height { has_each_cell_once(band.shape, found, z) }
-  }
-
-  claim if result {
-    every z in 0..band.shape.height { keeps_bench_total(band, found, z) }
-  }
-
-  claim if result {
-    every box in found { is_unmixed(band, box, rules) }
-  }
+  claim if result { faithful.keeps_rules(band, found, rules) }
 
   for box in found {
     if not matches_its_cells(band, box, rules) { return false }
@@ -30,37 +23,10 @@ pub fn is_faithful(band: Band, found: [CellBox], rules: Rules) -> Bool {
   true
 }
 
-spec fn has_each_cell_once(shape: Shape, found: [CellBox], z: Int) -> Bool {
-  every y in 0..shape.depth {
-    every x in 0..shape.width { found.count(box => holds(box, x, y, z)) == 1 }
-  }
-}
-
-spec fn keeps_bench_total(band: Band, found: [CellBox], z: Int) -> Bool {
-  require 0 <= z < band.shape.height
-
-  area = band.shape.width * band.shape.depth
-  found.sum(box => if box.z <= z < box.z + box.height { box.metal_per_bench } else { 0 })
-    == band.cells[z * area..(z + 1) * area].sum(cell => Int(cell.metal))
-}
-
-// Every cell of the box has its rock type, and is ore just if the box's mean grade is.
-spec fn is_unmixed(band: Band, box: CellBox, rules: Rules) -> Bool {
-  box.fits(band.shape) and every z in box.z..box.z + box.height {
-    every y in box.y..box.y + box.depth { is_row_unmixed(band, box, rules, y, z) }
-  }
-}
-
-spec fn is_row_unmixed(band: Band, box: CellBox, rules: Rules, y: Int, z: Int) -> Bool {
-  every x in box.x..box.x + box.width {
-    band.cells.get((z * band.shape.depth + y) * band.shape.width + x) is some(cell)
-      and cell.rock == box.rock
-      and (cell.metal >= rules.cutoff) == (box.grade() >= rules.cutoff)
-  }
-}
-
 fn matches_its_cells(band: Band, box: CellBox, rules: Rules) -> Bool {
-  claim if result { is_unmixed(band, box, rules) }
+  claim if result {
+    is_unmixed(band, box, rules) and has_close_shares(band, box, rules)
+  }
 
   if not box.fits(band.shape) { return false }
   for z in box.z..box.z + box.height {
@@ -78,13 +44,15 @@ fn matches_its_cells(band: Band, box: CellBox, rules: Rules) -> Bool {
 // Returns the metal in one row of a box's cells, or none if one of them doesn't belong in it.
 fn row_metal(band: Band, box: CellBox, rules: Rules, y: Int, z: Int) -> Int? {
   claim if result is not none { is_row_unmixed(band, box, rules, y, z) }
+  claim if result is not none { row_has_close_shares(band, box, rules, y, z) }
 
   side = rules.side(box.grade())
   var metal = 0
   for x in box.x..box.x + box.width {
     cell = band.cell(x, y, z)
     if cell.rock != box.rock or rules.side(cell.metal) != side { return none }
-    if (box.share(box.rank(x, y)) - cell.metal).abs() > rules.tolerance { return none }
+    share = box.share(box.rank(x, y))
+    if rules.side(share) != side or (share - cell.metal).abs() > rules.tolerance { return none }
     metal += cell.metal
   }
 

@@ -40,6 +40,20 @@ test "a cell that would change by more than the tolerance is caught" {
   expect not passes([(1, 89), (1, 111)], [rich])
 }
 
+test "the tolerance limits a cell's loss and its gain alike" {
+  (metals, is_allowed) = each(
+    ([110, 95, 95], true),
+    ([90, 105, 105], true),
+    ([111, 95, 94], false),
+    ([89, 105, 106], false),
+  )
+
+  cells = metals.map(metal => Cell { rock: 1, metal: u32(metal) })
+  band = Band { shape: Shape { width: 3, depth: 1, height: 1 }, cells }
+  found = [CellBox { ..pair, width: 3, metal_per_bench: 300 }]
+  expect is_faithful(band, found, Rules { cutoff: 45, tolerance: 10 }) == is_allowed
+}
+
 test "one unit that moves to another bench or another box is caught" {
   tall = CellBox { ..pair, height: 2 }
   expect passes([(1, 49), (1, 51), (1, 50), (1, 50)], [tall])

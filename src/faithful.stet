@@ -1,0 +1,84 @@
+// What it means for boxes to be faithful to their cells, and what follows from that. The audit is
+// proved to pass only such boxes. Nothing here is compiled, and rules are numbered as in NOTES.md.
+import ./boxes { CellBox, Rules, holds, lies_in, mean_grade, share_at }
+import ./grid { Band, Cell, Shape, cell_at, is_inside }
+import ./unpacking { is_from, is_unpacking }
+
+// Rules 1 to 5.
+pub spec fn keeps_rules(band: Band, found: [CellBox], rules: Rules) -> Bool {
+  (every z in 0..band.shape.height { has_each_cell_once(band.shape, found, z) })
+    and (every z in 0..band.shape.height { keeps_bench_total(band, found, z) })
+    and (every box in found { is_unmixed(band, box, rules) })
+    and (every box in found { has_close_shares(band, box, rules) })
+}
+
+pub spec fn has_each_cell_once(shape: Shape, found: [CellBox], z: Int) -> Bool {
+  every y in 0..shape.depth {
+    every x in 0..shape.width { found.count(box => holds(box, x, y, z)) == 1 }
+  }
+}
+
+pub spec fn keeps_bench_total(band: Band, found: [CellBox], z: Int) -> Bool {
+  require 0 <= z < band.shape.height
+
+  area = band.shape.width * band.shape.depth
+  found.sum(box => if box.z <= z < box.z + box.height { box.metal_per_bench } else { 0 })
+    == band.cells[z * area..(z + 1) * area].sum(cell => Int(cell.metal))
+}
+
+// Every cell of the box has its rock type, and is ore just if the box's mean grade is.
+pub spec fn is_unmixed(band: Band, box: CellBox, rules: Rules) -> Bool {
+  lies_in(box, band.shape) and every z in box.z..box.z + box.height {
+    every y in box.y..box.y + box.depth { is_row_unmixed(band, box, rules, y, z) }
+  }
+}
+
+pub spec fn is_row_unmixed(band: Band, box: CellBox, rules: Rules, y: Int, z: Int) -> Bool {
+  every x in box.x..box.x + box.width {
+    band.cells.get((z * band.shape.depth + y) * band.shape.width + x) is some(cell)
+      and cell.rock == box.rock
+      and (cell.metal >= rules.cutoff) == (mean_grade(box) >= rules.cutoff)
+  }
+}
+
+pub spec fn has_close_shares(band: Band, box: CellBox, rules: Rules) -> Bool {
+  every z in box.z..box.z + box.height {
+    every y in box.y..box.y + box.depth { row_has_close_shares(band, box, rules, y, z) }
+  }
+}
+
+pub spec fn row_has_close_shares(band: Band, box: CellBox, rules: Rules, y: Int, z: Int) -> Bool {
+  every x in box.x..box.x + box.width {
+    is_close(cell_at(band.cells, band.shape, x, y, z).metal, share_at(box, x, y), rules)
+  }
+}
+
+// A cell stays ore or stays waste, and changes by no more than the tolerance.
+spec fn is_close(before: Int, after: Int, rules: Rules) -> Bool {
+  (before >= rules.cutoff) == (after >= rules.cutoff) and (after - before).abs() <= rules.tolerance
+}
+
+// Every place unpacks to its own rock type, or to air if it had no cell, and to metal that's close.
+pub proof fn unpacked_cells_are_close(
+  band: Band,
+  found: [CellBox],
+  rules: Rules,
+  unpacked: [Cell],
+  x: Int,
+  y: Int,
+  z: Int,
+) {
+  require keeps_rules(band, found, rules), is_unpacking(unpacked, found, band.shape)
+  require is_inside(band.shape, x, y, z)
+
+  spec before = cell_at(band.cells, band.shape, x, y, z)
+  spec after = cell_at(unpacked, band.shape, x, y, z)
+  claim after.rock == before.rock and is_close(before.metal, after.metal, rules)
+
+  prove found.count(box => holds(box, x, y, z)) == 1
+  if found.first_where(box => holds(box, x, y, z)) is some(box) {
+    prove is_from(after, box, x, y)
+    prove is_row_unmixed(band, box, rules, y, z)
+    prove row_has_close_shares(band, box, rules, y, z)
+  }
+}
