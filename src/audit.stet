@@ -2,9 +2,11 @@
 // those can be as clever as they like.
 import ./boxes { CellBox, Rules, holds }
 import ./faithful {
-  has_close_shares, has_each_cell_once, is_row_unmixed, is_unmixed, row_has_close_shares,
+  has_close_shares, has_each_cell_once, is_flattening_of, is_row_unmixed, is_unmixed,
+  row_has_close_shares,
 }
-import ./grid { Band, Cell, Shape }
+import ./grid { Band, Cell, Metal, Shape, air }
+import ./totals { Flattening }
 
 pub fn is_faithful(band: Band, found: [CellBox], rules: Rules) -> Bool {
   claim if result { faithful.keeps_rules(band, found, rules) }
@@ -92,4 +94,74 @@ fn add_to_row(edit row: [u32], start: Int, end: Int) {
   claim every x in 0..row.size { row[x] == (old row)[x] + Int(start <= x < end) }
 
   for x in start..end { row[x] += 1 }
+}
+
+// Whether `stored` says what these boxes flatten on each bench. The boxes have to be faithful.
+// This doesn't call `totals.measure`, since that's what made the figures.
+pub fn is_flattening_right(
+  stored: [Flattening],
+  band: Band,
+  found: [CellBox],
+  rules: Rules,
+) -> Bool {
+  claim if result {
+    stored.size == band.shape.height
+      and every z, figures in stored { is_flattening_of(figures, band, found, rules, z) }
+  }
+
+  var benches = List.filled(band.shape.height, Flattening {})
+  for done, box in found {
+    invariant every z, figures in benches {
+      is_flattening_of(figures, band, found[..done], rules, z)
+    }
+
+    if box.rock == air { continue }
+    for z in box.z..box.z + box.height {
+      invariant every level, figures in benches {
+        is_flattening_of(figures, band, found[..done + Int(box.z <= level < z)], rules, level)
+      }
+
+      (lost_squares, largest_change) = compare_with_shares(band, box, z)
+      edit figures = benches[z]
+      figures.largest_change = max(figures.largest_change, largest_change)
+      match rules.side(box.grade()) {
+        :ore => figures.lost_ore_squares += lost_squares
+        :waste => figures.lost_waste_squares += lost_squares
+      }
+    }
+  }
+
+  benches == stored
+}
+
+// Returns the squares that a box's cells lose on one bench, and the largest change to any of them.
+fn compare_with_shares(band: Band, box: CellBox, z: Int) -> (i128, Metal) {
+  claim result.0 == faithful.squares_lost_in(band, box, z)
+  claim faithful.changes_at_most(band, box, z, result.1)
+  claim result.1 == 0 or not faithful.changes_at_most(band, box, z, result.1 - 1)
+
+  var lost_squares = i128(0), largest_change = Metal(0)
+  for y in box.y..box.y + box.depth {
+    (lost_in_row, largest_in_row) = compare_row(band, box, y, z)
+    lost_squares += lost_in_row
+    largest_change = max(largest_change, largest_in_row)
+  }
+
+  (lost_squares, largest_change)
+}
+
+fn compare_row(band: Band, box: CellBox, y: Int, z: Int) -> (i128, Metal) {
+  claim result.0 == faithful.squares_lost_in_row(band, box, y, z)
+  claim faithful.row_changes_at_most(band, box, y, z, result.1)
+  claim result.1 == 0 or not faithful.row_changes_at_most(band, box, y, z, result.1 - 1)
+
+  var lost_squares = i128(0), largest_change = 0
+  for x in box.x..box.x + box.width {
+    (before, after) = (Int(band.cell(x, y, z).metal), box.share(box.rank(x, y)))
+    prove before == faithful.metal_at(band, x, y, z) and after == boxes.share_at(box, x, y)
+    lost_squares += i128(before) * before - i128(after) * after
+    largest_change = max(largest_change, (after - before).abs())
+  }
+
+  (lost_squares, Metal(largest_change))
 }

@@ -60,3 +60,17 @@ test "one unit that moves to another bench or another box is caught" {
   expect not passes([(1, 49), (1, 50), (1, 51), (1, 50)], [tall])
   expect not passes([(1, 49), (1, 51)], [single, CellBox { ..single, x: 1 }])
 }
+
+test "flattening that's put on the wrong side or the wrong bench is caught" {
+  // 48 and 52 become 50 and 50, which loses 2304 + 2704 - 5000.
+  metals: List<u32> = [48, 52, 50, 50]
+  cells = metals.map(metal => Cell { rock: 1, metal })
+  band = Band { shape: Shape { width: 2, depth: 1, height: 2 }, cells }
+  (found, rules) = ([CellBox { ..pair, height: 2 }], Rules { cutoff: 45, tolerance: 10 })
+  as_ore = Flattening { lost_ore_squares: 8, largest_change: 2 }
+  as_waste = Flattening { lost_waste_squares: 8, largest_change: 2 }
+  expect is_flattening_right([as_ore, Flattening {}], band, found, rules)
+  expect not is_flattening_right([as_waste, Flattening {}], band, found, rules)
+  expect not is_flattening_right([Flattening {}, as_ore], band, found, rules)
+  expect not is_flattening_right([as_ore], band, found, rules)
+}

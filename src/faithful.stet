@@ -1,7 +1,8 @@
 // What it means for boxes to be faithful to their cells, and what follows from that. The audit is
 // proved to pass only such boxes. Nothing here is compiled, and rules are numbered as in NOTES.md.
 import ./boxes { CellBox, Rules, holds, lies_in, mean_grade, share_at }
-import ./grid { Band, Cell, Shape, cell_at, is_inside }
+import ./grid { Band, Cell, Shape, air, cell_at, is_inside }
+import ./totals { Flattening, Group, is_counted }
 import ./unpacking { is_from, is_unpacking }
 
 // Rules 1 to 5.
@@ -49,7 +50,7 @@ pub spec fn has_close_shares(band: Band, box: CellBox, rules: Rules) -> Bool {
 
 pub spec fn row_has_close_shares(band: Band, box: CellBox, rules: Rules, y: Int, z: Int) -> Bool {
   every x in box.x..box.x + box.width {
-    is_close(cell_at(band.cells, band.shape, x, y, z).metal, share_at(box, x, y), rules)
+    is_close(metal_at(band, x, y, z), share_at(box, x, y), rules)
   }
 }
 
@@ -57,6 +58,56 @@ pub spec fn row_has_close_shares(band: Band, box: CellBox, rules: Rules, y: Int,
 spec fn is_close(before: Int, after: Int, rules: Rules) -> Bool {
   (before >= rules.cutoff) == (after >= rules.cutoff) and (after - before).abs() <= rules.tolerance
 }
+
+// Rule 6: these are the figures that you get by comparing a bench's cells with their shares.
+pub spec fn is_flattening_of(
+  figures: Flattening,
+  band: Band,
+  found: [CellBox],
+  rules: Rules,
+  z: Int,
+) -> Bool {
+  largest = Int(figures.largest_change)
+  figures.lost_ore_squares == squares_lost(band, found, z, Group { rules, side: :ore })
+    and figures.lost_waste_squares == squares_lost(band, found, z, Group { rules, side: :waste })
+    and all_change_at_most(band, found, z, largest)
+    and (largest == 0 or not all_change_at_most(band, found, z, largest - 1))
+}
+
+spec fn squares_lost(band: Band, found: [CellBox], z: Int, group: Group) -> Int {
+  found.sum(box => if is_counted(box, z, group) { squares_lost_in(band, box, z) } else { 0 })
+}
+
+pub spec fn squares_lost_in(band: Band, box: CellBox, z: Int) -> Int {
+  range_list(box.y, box.y + box.depth).sum(y => squares_lost_in_row(band, box, y, z))
+}
+
+pub spec fn squares_lost_in_row(band: Band, box: CellBox, y: Int, z: Int) -> Int {
+  range_list(box.x, box.x + box.width)
+    .sum(x => square(metal_at(band, x, y, z)) - square(share_at(box, x, y)))
+}
+
+spec fn all_change_at_most(band: Band, found: [CellBox], z: Int, limit: Int) -> Bool {
+  every box in found {
+    if box.rock != air and box.z <= z < box.z + box.height { changes_at_most(band, box, z, limit) }
+  }
+}
+
+pub spec fn changes_at_most(band: Band, box: CellBox, z: Int, limit: Int) -> Bool {
+  every y in box.y..box.y + box.depth { row_changes_at_most(band, box, y, z, limit) }
+}
+
+pub spec fn row_changes_at_most(band: Band, box: CellBox, y: Int, z: Int, limit: Int) -> Bool {
+  every x in box.x..box.x + box.width {
+    (share_at(box, x, y) - metal_at(band, x, y, z)).abs() <= limit
+  }
+}
+
+pub spec fn metal_at(band: Band, x: Int, y: Int, z: Int) -> Int {
+  cell_at(band.cells, band.shape, x, y, z).metal
+}
+
+pub spec fn square(n: Int) -> Int { n * n }
 
 // Every place unpacks to its own rock type, or to air if it had no cell, and to metal that's close.
 pub proof fn unpacked_cells_are_close(

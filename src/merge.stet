@@ -64,7 +64,9 @@ pub fn passes_audit(file: [u8], deposit: Grid, rules: Rules) -> Bool {
   verdicts = parallel.filled_by(deposit.shape.band_count(), number => {
     extent = index.bands[number]
     merged = index.decode_band(number, file[extent.start..extent.end]) catch _ { return false }
-    audit.is_faithful(deposit.band(number), merged.boxes, rules)
+    band = deposit.band(number)
+    audit.is_faithful(band, merged.boxes, rules)
+      and audit.is_flattening_right(merged.benches, band, merged.boxes, rules)
   })
 
   not verdicts.has(false)

@@ -44,3 +44,36 @@ test "the audit notices a file that isn't this deposit's" {
   deposit.cells[deposit.cells.size - 2].metal += 1
   expect not passes_audit(file, deposit, rules)
 }
+
+// Makes a file again with right checksums, after a change to one of its bands.
+fn rewritten(file: [u8], changed_band: Int, change: fn(edit MergedBand)) -> List<u8> {
+  index = Index.read(file, file.size)
+  var bands = List<List<u8>>()
+  for number, extent in index.bands {
+    var merged = index.decode_band(number, file[extent.start..extent.end])
+    if number == changed_band { change(edit merged) }
+    bands.push(packed.encode_band(index.model, number, merged))
+  }
+
+  packed.assemble(index.model, bands)
+}
+
+type Figure = ore_squares | waste_squares | largest_change
+
+test "the audit notices flattening that's off by one" (sample: Sample, drawn: u8, figure: Figure) {
+  deposit = sample.grid()
+  file = try_order(deposit, sample.rules(), :even).file
+  z = Int(drawn) % sample.height
+  expect rewritten(file, z / 8, (edit _) => {}) == file
+
+  wrong = rewritten(file, z / 8, (edit merged) => {
+    edit bench = merged.benches[z % 8]
+    match figure {
+      :ore_squares => bench.lost_ore_squares += 1
+      :waste_squares => bench.lost_waste_squares += 1
+      :largest_change => bench.largest_change ^= 1
+    }
+  })
+
+  expect not passes_audit(wrong, deposit, sample.rules())
+}
