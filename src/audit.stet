@@ -2,7 +2,7 @@
 // those can be as clever as they like.
 import ./boxes { CellBox, Rules, holds }
 import ./faithful {
-  has_close_shares, has_each_cell_once, is_flattening_of, is_row_unmixed, is_unmixed,
+  has_close_shares, has_each_cell_once, is_bench_flattening, is_row_unmixed, is_unmixed,
   row_has_close_shares,
 }
 import ./grid { Band, Cell, Metal, Shape, air }
@@ -104,21 +104,18 @@ pub fn is_flattening_right(
   found: [CellBox],
   rules: Rules,
 ) -> Bool {
-  claim if result {
-    stored.size == band.shape.height
-      and every z, figures in stored { is_flattening_of(figures, band, found, rules, z) }
-  }
+  claim if result { faithful.is_flattening(stored, band, found, rules) }
 
   var benches = List.filled(band.shape.height, Flattening {})
   for done, box in found {
     invariant every z, figures in benches {
-      is_flattening_of(figures, band, found[..done], rules, z)
+      is_bench_flattening(figures, band, found[..done], rules, z)
     }
 
     if box.rock == air { continue }
     for z in box.z..box.z + box.height {
       invariant every level, figures in benches {
-        is_flattening_of(figures, band, found[..done + Int(box.z <= level < z)], rules, level)
+        is_bench_flattening(figures, band, found[..done + Int(box.z <= level < z)], rules, level)
       }
 
       (lost_squares, largest_change) = compare_with_shares(band, box, z)

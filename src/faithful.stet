@@ -59,8 +59,18 @@ spec fn is_close(before: Int, after: Int, rules: Rules) -> Bool {
   (before >= rules.cutoff) == (after >= rules.cutoff) and (after - before).abs() <= rules.tolerance
 }
 
-// Rule 6: these are the figures that you get by comparing a bench's cells with their shares.
-pub spec fn is_flattening_of(
+// Rule 6: each bench has the figures that you get by comparing its cells with their shares.
+pub spec fn is_flattening(
+  stored: [Flattening],
+  band: Band,
+  found: [CellBox],
+  rules: Rules,
+) -> Bool {
+  stored.size == band.shape.height
+    and every z, figures in stored { is_bench_flattening(figures, band, found, rules, z) }
+}
+
+pub spec fn is_bench_flattening(
   figures: Flattening,
   band: Band,
   found: [CellBox],

@@ -54,6 +54,8 @@ pub data Grid {
 pub data Band { shape: Shape, cells: [Cell] } where cells.size == shape.volume()
 
 pub fn Grid.band(self, band_number: Int) -> Band {
+  claim is_band_of(result, self, band_number)
+
   shape = @shape.band_shape(band_number)
   start = @shape.index(0, 0, band_number * band_height)
   Band { shape, cells: @cells[start..start + shape.volume()] }
@@ -82,4 +84,16 @@ pub spec fn at_every_place(shape: Shape, is_right: fn(Int, Int, Int) -> Bool) ->
       every x in 0..shape.width { is_right(x, y, z) }
     }
   }
+}
+
+// The band has all the benches of the grid that belong to this number, with each cell in its place.
+pub spec fn is_band_of(band: Band, whole: Grid, number: Int) -> Bool {
+  lowest = number * band_height
+  band.shape.width == whole.shape.width
+    and band.shape.depth == whole.shape.depth
+    and band.shape.height == min(band_height, whole.shape.height - lowest)
+    and at_every_place(band.shape, (x, y, z) => {
+      cell_at(band.cells, band.shape, x, y, z)
+        == cell_at(whole.cells, whole.shape, x, y, lowest + z)
+    })
 }

@@ -34,8 +34,19 @@ PackOptions is cli.Cli { out as "-o --out", order as "--order" }
 
 // Nothing is saved unless those very bytes have passed the audit.
 claim before io.save(_, saved, _) { merge.passes_audit(file: saved) returned true }
+claim never uses files except [files.read, pack]
 
 fn pack(cells: Path, options: PackOptions) {
+  // What's saved keeps the rules for the cells that were read, at the cutoff and the tolerance that
+  // were asked for. Reading the cells is only tested.
+  claim before io.save(_, saved, _) {
+    any read_deposit(path) returned read {
+      identical(path, cells) and merge.is_faithful_file(saved, read, rules_asked_for(options))
+    }
+  }
+
+  claim never uses files except [files.read, io.save]
+
   if io.is_same_file(cells, options.out.path()) { fail cli.invalid("orebox", "--out is the input") }
 
   deposit = read_deposit(cells)
@@ -49,6 +60,10 @@ fn pack(cells: Path, options: PackOptions) {
 
   io.save(options.out.path(), kept.file)
   print(reports.of_packing(trials, kept))
+}
+
+spec fn rules_asked_for(options: PackOptions) -> Rules {
+  Rules { cutoff: options.cutoff, tolerance: options.tolerance else (options.cutoff / 4) }
 }
 
 fn read_deposit(cells: Path) -> Grid {

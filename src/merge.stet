@@ -2,7 +2,8 @@
 import parallel
 import ./audit
 import ./boxes { Rules }
-import ./grid { Grid, air }
+import ./faithful
+import ./grid { Grid, air, band_height }
 import ./grow { Order }
 import ./packed { Index, MergedBand, Model }
 import ./totals { Totals }
@@ -58,16 +59,48 @@ fn try_band(deposit: Grid, model: Model, number: Int) -> BandTrial {
 
 // Reads a packed file as a tablet would, and audits what it finds against the cells.
 pub fn passes_audit(file: [u8], deposit: Grid, rules: Rules) -> Bool {
+  claim if result { is_faithful_file(file, deposit, rules) }
+
   index = Index.read(file, file.size) catch _ { return false }
   if index.model != model_of(deposit, rules, index.model.order) { return false }
 
   verdicts = parallel.filled_by(deposit.shape.band_count(), number => {
-    extent = index.bands[number]
-    merged = index.decode_band(number, file[extent.start..extent.end]) catch _ { return false }
-    band = deposit.band(number)
-    audit.is_faithful(band, merged.boxes, rules)
-      and audit.is_flattening_right(merged.benches, band, merged.boxes, rules)
+    band_passes_audit(file, index, deposit, number)
   })
 
   not verdicts.has(false)
+}
+
+fn band_passes_audit(file: [u8], index: Index, deposit: Grid, number: Int) -> Bool {
+  claim if result { has_faithful_band(file, index, deposit, number) }
+
+  extent = index.bands[number]
+  merged = index.decode_band(number, file[extent.start..extent.end]) catch _ { return false }
+  (band, rules) = (deposit.band(number), index.model.rules)
+  audit.is_faithful(band, merged.boxes, rules)
+    and audit.is_flattening_right(merged.benches, band, merged.boxes, rules)
+}
+
+// The file can be read, is about this deposit, and has each of its benches in a faithful band.
+pub spec fn is_faithful_file(file: [u8], deposit: Grid, rules: Rules) -> Bool {
+  Index.read(file, file.size) returns index
+    and index.model.origin == deposit.origin
+    and index.model.shape == deposit.shape
+    and index.model.rock_names == deposit.rock_names
+    and index.model.rules == rules
+    and every z in 0..deposit.shape.height {
+      has_faithful_band(file, index, deposit, z / band_height)
+    }
+}
+
+// The band's bytes decode to boxes and figures that keep rules 1 to 6 for its part of the deposit.
+spec fn has_faithful_band(file: [u8], index: Index, deposit: Grid, number: Int) -> Bool {
+  rules = index.model.rules
+  index.bands.get(number) is some(extent)
+    and extent.start <= extent.end <= file.size
+    and index.decode_band(number, file[extent.start..extent.end]) returns merged
+    and deposit.band(number) returns _
+    and grid.is_band_of(deposit.band(number), deposit, number)
+    and faithful.keeps_rules(deposit.band(number), merged.boxes, rules)
+    and faithful.is_flattening(merged.benches, deposit.band(number), merged.boxes, rules)
 }

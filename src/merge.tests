@@ -77,3 +77,24 @@ test "the audit notices flattening that's off by one" (sample: Sample, drawn: u8
 
   expect not passes_audit(wrong, deposit, sample.rules())
 }
+
+test "the audit notices a change to any one cell, in any band" {
+  var deposit = zigzag()
+  file = try_order(deposit, rules, :xyz).file
+  edit cell = deposit.cells[each(0..120)]
+  if each(true, false) { cell.metal += 1 } else { cell.rock ^= 1 }
+  expect not passes_audit(file, deposit, rules)
+}
+
+test "the audit notices another origin, other rules, and damage to any byte" {
+  deposit = zigzag()
+  file = try_order(deposit, rules, :xyz).file
+  expect not passes_audit(file, Grid { ..deposit, origin: Position { x: 0, y: 0, z: 1 } }, rules)
+  expect not passes_audit(file, deposit, Rules { ..rules, cutoff: 1001 })
+  expect not passes_audit(file, deposit, Rules { ..rules, tolerance: 1 })
+  for at in 0..file.size {
+    var damaged = copy file
+    damaged[at] ^= 1
+    expect not passes_audit(damaged, deposit, rules)
+  }
+}
