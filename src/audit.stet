@@ -30,10 +30,16 @@ fn matches_its_cells(band: Band, box: CellBox, rules: Rules) -> Bool {
     is_unmixed(band, box, rules) and has_close_shares(band, box, rules)
   }
 
+  claim if result { faithful.has_its_cells_metal(band, box) }
+
   if not box.fits(band.shape) { return false }
   for z in box.z..box.z + box.height {
+    invariant every level in box.z..z { box.metal_per_bench == faithful.metal_in(band, box, level) }
+
     var metal = 0
     for y in box.y..box.y + box.depth {
+      invariant metal == range_list(box.y, y).sum(row => faithful.metal_in_row(band, box, row, z))
+
       metal += row_metal(band, box, rules, y, z) else return false
     }
 
@@ -47,6 +53,7 @@ fn matches_its_cells(band: Band, box: CellBox, rules: Rules) -> Bool {
 fn row_metal(band: Band, box: CellBox, rules: Rules, y: Int, z: Int) -> Int? {
   claim if result is not none { is_row_unmixed(band, box, rules, y, z) }
   claim if result is not none { row_has_close_shares(band, box, rules, y, z) }
+  claim if result is some(total) { total == faithful.metal_in_row(band, box, y, z) }
 
   side = rules.side(box.grade())
   var metal = 0

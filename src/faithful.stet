@@ -9,6 +9,7 @@ import ./unpacking { is_from, is_unpacking }
 pub spec fn keeps_rules(band: Band, found: [CellBox], rules: Rules) -> Bool {
   (every z in 0..band.shape.height { has_each_cell_once(band.shape, found, z) })
     and (every z in 0..band.shape.height { keeps_bench_total(band, found, z) })
+    and (every box in found { has_its_cells_metal(band, box) })
     and (every box in found { is_unmixed(band, box, rules) })
     and (every box in found { has_close_shares(band, box, rules) })
 }
@@ -25,6 +26,19 @@ pub spec fn keeps_bench_total(band: Band, found: [CellBox], z: Int) -> Bool {
   area = band.shape.width * band.shape.depth
   found.sum(box => if box.z <= z < box.z + box.height { box.metal_per_bench } else { 0 })
     == band.cells[z * area..(z + 1) * area].sum(cell => Int(cell.metal))
+}
+
+// No metal moves from one box to another, on any bench.
+pub spec fn has_its_cells_metal(band: Band, box: CellBox) -> Bool {
+  every z in box.z..box.z + box.height { box.metal_per_bench == metal_in(band, box, z) }
+}
+
+pub spec fn metal_in(band: Band, box: CellBox, z: Int) -> Int {
+  range_list(box.y, box.y + box.depth).sum(y => metal_in_row(band, box, y, z))
+}
+
+pub spec fn metal_in_row(band: Band, box: CellBox, y: Int, z: Int) -> Int {
+  range_list(box.x, box.x + box.width).sum(x => metal_at(band, x, y, z))
 }
 
 // Every cell of the box has its rock type, and is ore just if the box's mean grade is.
