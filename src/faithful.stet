@@ -98,7 +98,7 @@ pub spec fn is_bench_flattening(
     and (largest == 0 or not all_change_at_most(band, found, z, largest - 1))
 }
 
-spec fn squares_lost(band: Band, found: [CellBox], z: Int, group: Group) -> Int {
+pub spec fn squares_lost(band: Band, found: [CellBox], z: Int, group: Group) -> Int {
   found.sum(box => if is_counted(box, z, group) { squares_lost_in(band, box, z) } else { 0 })
 }
 
@@ -111,7 +111,7 @@ pub spec fn squares_lost_in_row(band: Band, box: CellBox, y: Int, z: Int) -> Int
     .sum(x => square(metal_at(band, x, y, z)) - square(share_at(box, x, y)))
 }
 
-spec fn all_change_at_most(band: Band, found: [CellBox], z: Int, limit: Int) -> Bool {
+pub spec fn all_change_at_most(band: Band, found: [CellBox], z: Int, limit: Int) -> Bool {
   every box in found {
     if box.rock != air and box.z <= z < box.z + box.height { changes_at_most(band, box, z, limit) }
   }

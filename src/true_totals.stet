@@ -1,15 +1,14 @@
 // Proves that the totals that are worked out from audited boxes are the ones that a geologist would
 // get from the cells. Nothing here is compiled.
 import ./box_sums { over_bench, over_box, two_amounts_add_up }
-import ./boxes { CellBox, Rules, holds, mean_grade, share_at }
-import ./faithful { is_flattening, keeps_rules, metal_at, square }
-import ./grid { Band, Cell, Rock, air, cell_at }
-import ./totals { Flattening, Group, Tally, is_counted, is_tally_of, squared_shares }
-import ./unpacking { is_unpacking, unpack }
+import ./boxes { CellBox, Rules }
+import ./faithful { keeps_rules, metal_at }
+import ./grid { Band, Rock, cell_at }
+import ./totals { Flattening, Group, Tally, is_counted }
 
 // Adds up an amount for each of a bench's cells that's in the group, by its own rock type and
 // metal.
-spec fn over_cells(band: Band, z: Int, group: Group, amount: fn(Int, Int) -> Int) -> Int {
+pub spec fn over_cells(band: Band, z: Int, group: Group, amount: fn(Int, Int) -> Int) -> Int {
   over_bench(band.shape, (x, y) => if is_in(group, band, x, y, z) { amount(x, y) } else { 0 })
 }
 
@@ -90,7 +89,7 @@ proof fn boxes_count_the_cells(band: Band, found: [CellBox], z: Int, group: Grou
 
 // If each box's total is the sum of an amount over its cells, then a group's boxes add up to the
 // same as its cells. That's because each cell is in one box, and that box is in the cell's groups.
-proof fn boxes_add_up_to_cells(
+pub proof fn boxes_add_up_to_cells(
   band: Band,
   found: [CellBox],
   z: Int,
