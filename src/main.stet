@@ -80,6 +80,16 @@ NoSuchBench is Shown {
 }
 
 fn bench(file: PackedFile, z: i32) {
+  // The totals that it shows are for the bench that was asked for, at the file's own cutoff.
+  claim before reports.of_bench(_, _, shown_rocks, shown_whole) {
+    any PackedFile.band(_, number) returned read {
+      (known, at) = (file.model(), z - file.model().origin.z - number * band_height)
+      0 <= at < band_height
+        and shown_rocks == totals.by_rock(read.boxes, at, known.rules, known.last_rock())
+        and totals.by_bench(read.boxes, known.rules, read.benches).get(at) == shown_whole
+    }
+  }
+
   model = file.model()
   lowest = model.origin.z
   highest = model.shape.height - 1 + lowest

@@ -227,3 +227,112 @@ test "packing and unpacking keeps every rule" (sample: Sample) with scenarios {
     for z in Set.of(before.map(line => line.z)) { expect metal_on(after, z) == metal_on(before, z) }
   })
 }
+
+// A cell as it was given, and the metal that `unpack` printed for it.
+data Change { given: Line, after: Int }
+
+// The figures in the rows of some tables that have this label.
+fn figures(tables: Str, label: Str) -> List<Text> {
+  var found = List<Text>()
+  for line in tables.replace(",", "").lines() {
+    rest = line.strip_prefix("{label} ") else continue
+    for word in rest.words() { found.push(word) }
+  }
+
+  found
+}
+
+fn plain_amounts(cells: [Change], cutoff: Int) -> List<Text> {
+  metals = cells.map(cell => cell.given.metal)
+  (ore, waste) = (metals.filter(metal => metal >= cutoff), metals.filter(metal => metal < cutoff))
+  [ore.size, ore.sum(), waste.size, waste.sum(), metals.sum()].map(amount => "{amount}")
+}
+
+// The variance times the cube of the number of values, which is a whole number.
+fn scaled_variance(values: [Int]) -> i128 {
+  total = values.sum()
+  var squares = i128(0)
+  for value in values {
+    distance = i128(value * values.size - total)
+    squares += distance * distance
+  }
+
+  squares
+}
+
+// Figures are rounded to hundredths, and are good to 15 digits.
+fn is_rounded(shown: Str, value: F64) -> Bool {
+  shown.to_float() is some(number) and (number - value).abs() <= 0.005 + value * 1e-15
+}
+
+fn expect_variation(tables: Str, cells: [Change], cutoff: Int) {
+  largest = cells.map(cell => (cell.after - cell.given.metal).abs()).max() else 0
+  expect figures(tables, "Largest change to a cell:") == ["{largest}"]
+  for label in ["ore", "waste", "all"] {
+    group = cells.filter(cell => label == "all" or (cell.given.metal >= cutoff) == (label == "ore"))
+    row = figures(tables, label)
+    expect row[..2] == ["{group.size}", "{group.sum(cell => cell.given.metal)}"]
+    if group.is_empty() {
+      expect row[2..] == ["-", "-", "-"]
+      continue
+    }
+
+    before = scaled_variance(group.map(cell => cell.given.metal))
+    after = scaled_variance(group.map(cell => cell.after))
+    scale = F64(group.size.pow(3))
+    expect is_rounded(row[2], F64(before) / scale) and is_rounded(row[3], F64(after) / scale)
+    if before == after {
+      expect row[4] == "0.00%"
+    } else if 10_000 * (before - after) < before {
+      expect row[4] == "<0.01%"
+    } else {
+      expect is_rounded(row[4].trim_suffix("%"), F64(100 * (before - after)) / F64(before))
+    }
+  }
+}
+
+fn expect_true_figures(sample: Sample) {
+  (text, rules) = (sample.csv(), sample.rules())
+  before = parse_lines(text)
+  if before.is_empty() { return }  // Another test expects this to be refused.
+
+  with_tool(() => {
+    write_file("in", text)
+    packing = run_command("pack in -o out --cutoff {rules.cutoff} --tolerance {rules.tolerance}")
+    after = parse_lines(run_command("unpack out").stdout)
+    cells = List.filled_by(before.size, i => Change { given: before[i], after: after[i].metal })
+    whole = run_command("report out").stdout
+    expect_variation(packing.stdout, cells, rules.cutoff)
+    expect_variation(whole, cells, rules.cutoff)
+
+    for z in before[0].z..=before[before.size - 1].z {
+      (on_bench, tables) =
+        (cells.filter(cell => cell.given.z == z), run_command("bench out {z}").stdout)
+      expect figures(whole, "{z}")[..5] == plain_amounts(on_bench, rules.cutoff)
+      expect figures(whole, "{z}")[5] == figures(tables, "all")[4]
+      expect_variation(tables, on_bench, rules.cutoff)
+      for rock in ["basalt", "oxide", "skarn"] {
+        of_rock = on_bench.filter(cell => cell.given.rock == rock)
+        expect figures(tables, rock)
+          == if of_rock.is_empty() { [] } else { plain_amounts(of_rock, rules.cutoff) }
+      }
+    }
+  })
+}
+
+test "pack, report and bench print what the cells give" (sample: Sample) with scenarios {
+  expect_true_figures(sample)
+}
+
+test "the figures hold when the richest cells lie beside barren ones" with scenarios {
+  expect_true_figures(Sample {
+    width: 4,
+    depth: 1,
+    height: 12,
+    seed: 700_001,
+    change_percent: 4,
+    cutoff: 0,
+    tolerance: 0,
+    is_rich: true,
+  })
+}
