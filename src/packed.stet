@@ -108,6 +108,13 @@ pub data BandExtent { start: Size, end: Size, checksum: u32 }
 
 // `start` is the file's bytes, at least as far as `header_end`.
 pub fn Index.read(start: [u8], file_size: Size) -> Index fails Unreadable {
+  // A header is only believed if it matches its checksum, and its bands end where the file does.
+  claim if succeeds {
+    start.le32(16) == crc.crc32(0, start[20..20 + Int(start.load_le64(8))])
+  }
+
+  claim if succeeds { result.bands.last() is some(top) and top.end == file_size }
+
   var offset = header_end(start, file_size)
   stored = start.slice(prefix_size, offset) else fail :cut_short
   if start.le32(16) != crc.crc32(0, stored) { fail :bad_header }
@@ -126,6 +133,8 @@ pub fn Index.read(start: [u8], file_size: Size) -> Index fails Unreadable {
 
 // `input` is the bytes of that band's extent.
 pub fn Index.decode_band(self, band_number: Int, input: [u8]) -> MergedBand fails Unreadable {
+  claim if succeeds { crc.crc32(0, input) == @bands[band_number].checksum }
+
   shape = @model.shape.band_shape(band_number)
   lowest = @model.lowest_bench(band_number)
   damaged = Unreadable.bad_band(lowest, lowest + shape.height - 1)
