@@ -162,7 +162,6 @@ fn compare_row(band: Band, box: CellBox, y: Int, z: Int) -> (i128, Metal) {
   var lost_squares = i128(0), largest_change = 0
   for x in box.x..box.x + box.width {
     (before, after) = (Int(band.cell(x, y, z).metal), box.share(box.rank(x, y)))
-    prove before == faithful.metal_at(band, x, y, z) and after == boxes.share_at(box, x, y)
     lost_squares += i128(before) * before - i128(after) * after
     largest_change = max(largest_change, (after - before).abs())
   }

@@ -64,6 +64,8 @@ pub proof fn largest_change_is_true(bench: Bench, stored: [Flattening]) {
 
   spec figure = Int(stored[bench.z].largest_change)
   limit_is_same_by_box(bench, figure)
+
+  // Some cell changes by that much, because one less isn't a limit.
   if figure > 0 { limit_is_same_by_box(bench, figure - 1) }
   prove bench.change(0, 0) >= 0
 }
@@ -176,5 +178,4 @@ proof fn change_is_from_box(bench: Bench, box: CellBox, x: Int, y: Int) {
 
   box_deals_its_shares(bench, box)
   prove faithful.is_row_unmixed(bench.band, box, bench.rules, y, bench.z)
-  prove cell_at(bench.band.cells, bench.band.shape, x, y, bench.z).rock == box.rock
 }

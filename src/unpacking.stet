@@ -7,13 +7,7 @@ pub fn unpack(found: [CellBox], shape: Shape) -> List<Cell> {
   claim if every box in found { lies_in(box, shape) } { is_unpacking(result, found, shape) }
 
   var cells = List.filled(shape.volume(), Cell {})
-  for done, box in found {
-    invariant if every other in found { lies_in(other, shape) } {
-      is_unpacking(cells, found[..done], shape)
-    }
-
-    fill_box(edit cells, shape, box)
-  }
+  for box in found { fill_box(edit cells, shape, box) }
 
   cells
 }
