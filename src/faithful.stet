@@ -133,6 +133,14 @@ pub spec fn metal_at(band: Band, x: Int, y: Int, z: Int) -> Int {
 
 pub spec fn square(n: Int) -> Int { n * n }
 
+// The lemmas about unpacked cells require `is_unpacking`. This ties them to the real `unpack`.
+pub proof fn audited_boxes_unpack(band: Band, found: [CellBox], rules: Rules) {
+  require keeps_rules(band, found, rules)
+  claim if unpacking.unpack(found, band.shape) returns unpacked {
+    unpacked.size == band.cells.size and is_unpacking(unpacked, found, band.shape)
+  }
+}
+
 // Every place unpacks to its own rock type, or to air if it had no cell, and to metal that's close.
 pub proof fn unpacked_cells_are_close(
   band: Band,
