@@ -80,19 +80,45 @@ places, air included, with 2^20 on a side. There can be 65,535 rock types.
 
 ## What's proved, checked and tested
 
-**Checked on every `pack`.** The new file is decoded and audited against the cells. Growing and
-compressing boxes aren't proved, so this audit is what guarantees the rules.
+**Checked on every `pack`.** The new file is decoded, and its boxes and flattening figures are audited
+against the cells. Growing, measuring and compressing boxes aren't proved, so this audit is what
+guarantees the rules. If it fails, `pack` panics and saves nothing.
 
-**Proved:**
-- `pack` saves only bytes that have passed the audit.
-- If boxes pass the audit, every cell is in exactly one, they hold each bench's metal to the unit,
-  and none mixes rock types or ore with waste.
-- The ore and waste metal worked out for a bench add up to what its boxes hold there.
-- The shares that a box gives its cells on a bench add up to its metal there. If those cells were
-  within the tolerance of each other and on one side of the cutoff, each share is on that side and
-  within the tolerance of its cell.
+**Proved of the file that's saved.** `pack` saves only bytes that have passed the audit, and no other
+command writes a file. Passing means that those bytes decode, and that all of this holds on every
+bench, for the cells that were read and the cutoff and tolerance that you gave (src/faithful.stet):
+- Every cell is in exactly one box, and no box of rock covers air.
+- Each box has just its own cells' metal there, and the bench has its metal to the unit.
+- No box mixes rock types, or ore with waste.
+- Each cell unpacks to its own rock type and side of the cutoff, and within the tolerance.
 
-**Only tested:** reading the CSV into a grid, that the audit is given every part of that grid and
-accepts good boxes, the split of a bench by rock type and into ore and waste, the variation figures,
-all printing, and that a damaged file is refused without a crash. The tests compare growth with a
-plain version, and test/millions.py checks two million cells through the built program.
+**Proved of what's worked out from such a file:**
+- A bench's cells and metal are those of your cells: for ore, for waste, and for the ore and waste of
+  each rock type (src/true_totals.stet). `bench` totals the bench that you asked for.
+- The unpacked cells have each bench's ore metal and waste metal to the unit.
+- A bench's largest change, and the sums of squares that its variances come from, are what you'd get
+  by comparing your cells with the unpacked ones (src/true_variation.stet).
+- Adding benches together keeps every one of those sums, and the largest change.
+
+**Proved of any file.** A header or a band is decoded only if it matches its CRC-32, and a file is
+refused unless its last band ends where it does. A CRC-32 misses about one in four billion random
+changes, and doesn't stop someone who forges a file on purpose.
+
+The proofs are about calls that return, so they don't rule out a panic.
+
+**Only tested:**
+- Reading the command line, and the CSV into a grid.
+- That a good deposit always passes the audit.
+- That the cells of a box are within the tolerance of *each other*. The audit only compares each
+  cell with what it unpacks to.
+- Fetching a file's header and bands from disk, and that `report`, `boxes` and `unpack` go through
+  every band.
+- Turning sums of squares into variances and percentages, and all printing, including coordinates,
+  rock names and a box's whole metal.
+- The tables that `pack` prints, which come from its trials and not from the audited file.
+- That a damaged file is refused without a crash, and that a file of version 1 still gives the same
+  boxes and flattening.
+
+The tests compare growth with a plain version, and the totals and variation that `pack`, `report` and
+`bench` print with a plain count of the cells. test/millions.py checks two million cells through the
+built program.
