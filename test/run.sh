@@ -28,6 +28,9 @@ ln -s cells.csv link.csv
 expect_exit 2 "$PROGRAM" pack cells.csv -o link.csv --cutoff 5
 expect_text err 'is the input'
 
+expect_exit 2 "$PROGRAM" pack cells.csv -o /dev/stdout --cutoff 5
+expect_text err 'is standard output'
+
 expect_exit 1 "$PROGRAM" pack missing.csv -o cells.ore --cutoff 5
 expect_text err 'no such file or folder'
 
