@@ -25,8 +25,8 @@
 - Column names may be in any case and order, and other columns are ignored. Spaces around a value are
   dropped. Rock types are UTF-8 text, and `Skarn` and `skarn` are different types.
 - `pack` refuses a cell that's given twice, a blank rock type, a fraction, negative metal (such as
-  -99 for "not estimated"), a file with no cells, and an output that is its input. It then leaves
-  any earlier output as it was.
+  -99 for "not estimated"), a file with no cells, and an output that is its input or is where its
+  tables are printed, such as /dev/stdout. It then leaves any earlier output as it was.
 - The packed file doesn't depend on the order of the rows. If growth orders tie, the first listed is
   kept. The default tolerance is rounded down.
 - Benches are stored in bands of eight, counted from the lowest, and no box leaves its band. Damage

@@ -47,7 +47,11 @@ fn pack(cells: Path, options: PackOptions) {
 
   claim never uses files except [files.read, io.save]
 
-  if io.is_same_file(cells, options.out.path()) { fail cli.invalid("orebox", "--out is the input") }
+  out = options.out.path()
+  if io.is_same_file(cells, out) { fail cli.invalid("orebox", "--out is the input") }
+  if would_mix_with_tables(out) {
+    fail cli.invalid("orebox", "--out is standard output, which is for the tables")
+  }
 
   deposit = read_deposit(cells)
   rules = Rules { cutoff: options.cutoff, tolerance: options.tolerance else (options.cutoff / 4) }
@@ -58,8 +62,13 @@ fn pack(cells: Path, options: PackOptions) {
     panic("the packed boxes don't match the cells, so nothing was saved")
   }
 
-  io.save(options.out.path(), kept.file)
+  io.save(out, kept.file)
   print(reports.of_packing(trials, kept))
+}
+
+// A terminal or /dev/null keeps no file, so there's nothing for the tables to spoil.
+fn would_mix_with_tables(out: Path) -> Bool {
+  io.is_same_file(out, "/dev/stdout") and io.stat(out)?.kind != :char_device
 }
 
 spec fn rules_asked_for(options: PackOptions) -> Rules {
