@@ -18,6 +18,11 @@ test "the same cells can be written in many ways" {
   }
 }
 
+test "exports that were joined together have one skarn, though each began with a byte-order mark" {
+  text = "\u{feff}rock,x,y,z,metal\nskarn,0,0,0,5\n\u{feff}skarn,0,0,1,5\n"
+  expect batches.arrange(read(text, each(1, 1000))).rock_names == ["skarn"]
+}
+
 fn complaint(input: [u8], piece_size: Size = 1000) -> Text {
   _ = read(input, piece_size) catch e { return "{e}" }
   "none"
