@@ -59,3 +59,45 @@ test "text that isn't UTF-8 is refused" {
   input = concat(["{header}0,0,0,skarn,5\n1,0,0,gr", [0xe8], "s,5\n"])
   expect complaint(input, each(1, 1000)) == "line 3: the text isn't UTF-8"
 }
+
+// Lines that a reader might treat differently at the start of its text.
+type Start = plain | marked | marked_twice | spaced
+type Rest = blank | crlf_blank | row | crlf_row | quoted_row | two_line_row | short_row
+data DrawnLine { start: Start, rest: Rest }
+
+fn DrawnLine.text(self, x: Int) -> Text {
+  start = match @start {
+    :plain => ""
+    :marked => "\u{feff}"
+    :marked_twice => "\u{feff}\u{feff}"
+    :spaced => " "
+  }
+
+  match @rest {
+    :blank => "{start}\n"
+    :crlf_blank => "{start}\r\n"
+    :row => "{start}skarn,{x},0,0,5\n"
+    :crlf_row => "{start}skarn,{x},0,0,6\r\n"
+    :quoted_row => "{start}\"skarn\",{x},0,0,7\n"
+    :two_line_row => "{start}\"red\nclay\",{x},0,0,8\n"
+    :short_row => "{start}skarn,{x}\n"
+  }
+}
+
+type FewLines = List<DrawnLine> where it.size <= 6
+type Outcome = cells(Grid) | refused(Text)
+
+fn outcome(text: Str, piece_size: Size) -> Outcome {
+  :cells(batches.arrange(read(text, piece_size)) catch e { return :refused("{e}") })
+}
+
+test "where the text is cut into pieces changes neither the cells nor the complaint" (
+  lines: FewLines,
+) {
+  var text = each("", "\u{feff}", "\n", "\u{feff}\r\n\n") + "rock,x,y,z,metal\n"
+  for x, line in lines { text.add(line.text(x)) }
+
+  whole = outcome(text, text.size + 1)
+  for piece_size in 1..=text.size { expect outcome(text, piece_size) == whole }
+  if whole is :cells(deposit) { expect deposit.rock_names.all(name => name.is_ascii()) }
+}
