@@ -22,8 +22,9 @@
 7. A damaged packed file is refused, and doesn't give me a wrong total.
 
 ## Other rules
-- Column names may be in any case and order, and other columns are ignored. Spaces around a value are
-  dropped. Rock types are UTF-8 text, and `Skarn` and `skarn` are different types.
+- Column names may be in any case and order, and other columns are ignored. The whole file has to be
+  UTF-8. Spaces around a value are dropped, and so are byte-order marks before it, but either is
+  refused outside a value's quotes. `Skarn` and `skarn` are different rock types.
 - `pack` refuses a cell that's given twice, a blank rock type, a fraction, negative metal (such as
   -99 for "not estimated"), a file with no cells, and an output that is its input or is where its
   tables are printed, such as /dev/stdout. It then leaves any earlier output as it was.

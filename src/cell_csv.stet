@@ -36,19 +36,31 @@ fn Problem.message(self) -> LogLine {
   }
 }
 
+const byte_order_mark = "\u{feff}"
+const line_endings = ascii_set("\r\n")
+
 // The input is cut between rows into pieces of about `piece_size` bytes, which are read on all
 // cores. Each piece gives one batch.
 pub fn read(input: [u8], piece_size: Size = 1 << 20) -> List<Batch> {
-  var cuts: List<Size> = [0]
-  cuts.append(split.split_offsets(input, piece_size))
-  cuts.push(input.size)
+  header_start = first_row_start(input)
+  var ends = split.split_offsets(input, piece_size).filter(end => end > header_start)
+  ends.push(input.size)
 
-  columns = read_header(input[..cuts[1]])
-  parallel.filled_by(cuts.size - 1, i => {
-    read_piece(input[cuts[i]..cuts[i + 1]], columns, has_header: i == 0) catch BadLine(bad) {
-      fail BadLine { ..bad, line: bad.line + input[..cuts[i]].count(byte => byte == '\n') }
+  columns = read_header(input[..ends[0]])
+  parallel.filled_by(ends.size, i => {
+    // A later piece starts with the LF before it, or its reader would take it for a file's start.
+    start = if i == 0 { 0 } else { ends[i - 1] - 1 }
+    read_piece(input[start..ends[i]], columns, has_header: i == 0) catch BadLine(bad) {
+      fail BadLine { ..bad, line: bad.line + input[..start].count(byte => byte == '\n') }
     }
   })
+}
+
+fn first_row_start(input: [u8]) -> Int {
+  input.skip(
+    if input.starts_with(byte_order_mark) { byte_order_mark.size } else { 0 },
+    line_endings,
+  )
 }
 
 // Returns the field that each column holds, if it's one of ours.
@@ -87,7 +99,7 @@ fn add_row(edit batch: Batch, row: [Text], columns: [Field?]) {
 
   var position = Position { x: 0, y: 0, z: 0 }, rock = grid.air, metal = Metal(0)
   for i, column in columns {
-    value = row[i].trim()
+    value = without_marks(row[i]).trim()
     match column else continue {
       :x => position.x = parse_coordinate(value) else fail Problem.bad_value(:x)
       :y => position.y = parse_coordinate(value) else fail Problem.bad_value(:y)
@@ -99,6 +111,13 @@ fn add_row(edit batch: Batch, row: [Text], columns: [Field?]) {
   }
 
   batch.add(position, rock, metal)
+}
+
+// Where exports have been joined, a row starts with the mark of each one that begins there.
+fn without_marks(cell: Str) -> Str {
+  var rest = cell
+  while rest.strip_prefix(byte_order_mark) is some(after) { rest = after }
+  rest
 }
 
 fn parse_coordinate(text: Str) -> i32? { i32.of(try text.to_int()) }
