@@ -51,10 +51,15 @@ pub fn read(input: [u8], piece_size: Size = 1 << 20) -> List<Batch> {
     // A later piece starts with the LF before it, or its reader would take it for a file's start.
     start = if i == 0 { 0 } else { ends[i - 1] - 1 }
     read_piece(input[start..ends[i]], columns, has_header: i == 0) catch BadLine(bad) {
-      fail BadLine { ..bad, line: bad.line + input[..start].count(byte => byte == '\n') }
+      fail BadPiece { start, bad }
     }
-  })
+  }) catch BadPiece { start, bad } {
+    fail BadLine { ..bad, line: bad.line + input[..start].count(byte => byte == '\n') }
+  }
 }
+
+// Its line counts from `start`. Every piece may be bad, so only the first has its lines added up.
+type BadPiece { start: Size, bad: BadLine }
 
 fn first_row_start(input: [u8]) -> Int {
   input.skip(
