@@ -62,10 +62,8 @@ pub fn read(input: [u8], piece_size: Size = 1 << 20) -> List<Batch> {
 type BadPiece { start: Size, bad: BadLine }
 
 fn first_row_start(input: [u8]) -> Int {
-  input.skip(
-    if input.starts_with(byte_order_mark) { byte_order_mark.size } else { 0 },
-    line_endings,
-  )
+  after_mark = if input.starts_with(byte_order_mark) { byte_order_mark.size } else { 0 }
+  input.skip(after_mark, line_endings)
 }
 
 // Returns the field that each column holds, if it's one of ours.
