@@ -84,9 +84,10 @@ places, air included, with 2^20 on a side. There can be 65,535 rock types.
 against the cells. Growing, measuring and compressing boxes aren't proved, so this audit is what
 guarantees the rules. If it fails, `pack` panics and saves nothing.
 
-**Proved of the file that's saved.** `pack` saves only bytes that have passed the audit, and no other
-command writes a file. Passing means that those bytes decode, and that all of this holds on every
-bench, for the cells that were read and the cutoff and tolerance that you gave (src/faithful.stet):
+**Proved of the file that's saved.** `pack` succeeds only by saving to `--out`, after checking that
+this isn't its input, and no other command writes a file. It saves only bytes that have passed the
+audit. Passing means that those bytes decode, and that all of this holds on every bench, for the
+cells that were read and the cutoff and tolerance that you gave (src/faithful.stet):
 - Every cell is in exactly one box, and no box of rock covers air.
 - Each box has just its own cells' metal there, and the bench has its metal to the unit.
 - No box mixes rock types, or ore with waste.
@@ -98,7 +99,8 @@ bench, for the cells that were read and the cutoff and tolerance that you gave (
 - The unpacked cells have each bench's ore metal and waste metal to the unit.
 - A bench's largest change, and the sums of squares that its variances come from, are what you'd get
   by comparing your cells with the unpacked ones (src/true_variation.stet).
-- Adding benches together keeps every one of those sums, and the largest change.
+- Adding benches together, or ore to waste, keeps every one of those sums. The largest change of
+  several benches is the largest of theirs.
 
 **Proved of any file.** A header or a band is decoded only if it matches its CRC-32, and a file is
 refused unless its last band ends where it does. A CRC-32 misses about one in four billion random

@@ -45,6 +45,12 @@ fn pack(cells: Path, options: PackOptions) {
     }
   }
 
+  // It succeeds only by saving to --out, and only once it has seen that this isn't the input.
+  claim if succeeds { io.save returned _ }
+  claim before io.save(path, _, _) {
+    identical(path, options.out.path()) and io.is_same_file(cells, path) returned false
+  }
+
   claim never uses files except [files.read, io.save]
 
   out = options.out.path()

@@ -91,7 +91,11 @@ pub fn Variance.percent_lost(self) -> F64 {
 
 pub data Totals { ore: Tally = Tally {}, waste: Tally = Tally {}, largest_change: Metal = 0 }
 
-pub fn Totals.all(self) -> Tally { @ore.plus(@waste) }
+pub fn Totals.all(self) -> Tally {
+  claim is_sum_of(result, [@ore, @waste])
+
+  @ore.plus(@waste)
+}
 
 fn Totals.add(edit self, side: Side, more: Tally) {
   match side {
