@@ -10,6 +10,20 @@
   taken to be the metal in a cell. The cutoff is in the same units, and a cell exactly at it is ore.
 - **What makes cells similar?** They have one rock type, are on one side of the cutoff, and differ
   in metal by no more than a tolerance that the user chooses.
+- **Should flattening be measured against a box's exact mean?** Rule 6 compares with the unpacked
+  cells, which hold whole units. A box of 1, 1, 2, 2 unpacks to 2, 2, 1, 1 and shows 0.00%, where its
+  mean of 1.5 would give 100%. It matters only if the tolerance is a few units. The mean would suit
+  people who use `boxes` and not `unpack`, and files that exist already have what it needs.
+- **Should `pack` be told how many cells to expect?** A missing row is air, so CSV that has lost rows
+  packs without a warning, and only the printed cells and metal show it. That happens if an export
+  is cut short (a last value of 190 can become 19), if `unpack` fails partway while it's piped into
+  `pack`, or if two ditto marks (`"`) in a column quote the rows between them. An expected count or
+  total would catch these. Requiring a last line feed would catch most cut files, but refuse some
+  good ones.
+- **Should a grid that's nearly all air be refused?** It's accepted, and costs time and memory by its
+  places. Coordinates in meters pack with exact totals, but no two cells merge. One stray cell that
+  makes a bench 16,384 x 16,384 takes 5 GB to pack and 2 GB for `bench`, which a tablet may not have.
+  A limit on the share of air would catch both, but could refuse a thin, slanting vein.
 
 ## What must always hold
 1. Every cell belongs to exactly one box, and no box covers a place that had no cell.
@@ -38,5 +52,5 @@
 - When a box's metal doesn't divide evenly, its first cells on each bench (by y, then x) get one more
   unit.
 - Variance is the population variance, good to about 15 digits. Flattening shows as 0.00% only if
-  nothing was lost.
+  the variance is exactly what it was, though cells may have changed.
 - Rock names are printed in CSV exactly as given, with no marks for spreadsheets.

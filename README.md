@@ -38,7 +38,9 @@ as grams. Rows can come in any order, and a place with no row is air.
 
 A box has one metal total, and crosses benches only where it holds the same metal on each.
 *Flattened* is the share of the variance in metal per cell that's gone once each box's metal is
-spread evenly over its cells.
+spread evenly over its cells, in whole units. So choose a unit that's small beside the tolerance:
+cells that differ by just 1 can trade their metal without changing the variance, and a tolerance
+of 1 always shows 0.00%. Your cells are unchanged only if the largest change is 0.
 
 ## Asking the packed file
 
@@ -113,8 +115,9 @@ The proofs are about calls that return, so they don't rule out a panic.
 - That a good deposit always passes the audit.
 - That the cells of a box are within the tolerance of *each other*. The audit only compares each
   cell with what it unpacks to.
+- That `pack`'s tables can't end up in the packed file.
 - Fetching a file's header and bands from disk, and that `report`, `boxes` and `unpack` go through
-  every band.
+  every band and hand it to the proved code.
 - Turning sums of squares into variances and percentages, and all printing, including coordinates,
   rock names and a box's whole metal.
 - The tables that `pack` prints, which come from its trials and not from the audited file.

@@ -88,7 +88,7 @@ fn variation_row(label: Str, tally: Tally) -> List<Text> {
   ]
 }
 
-// It only says 0.00% if nothing at all was lost.
+// It only says 0.00% if no variance at all was lost.
 fn percent_flattened(tally: Tally) -> Text {
   percent = tally.variance()?.percent_lost() else return "-"
   if 0.0 < percent < 0.01 { "<0.01%" } else { "{percent.to_fixed(2)}%" }
