@@ -1,25 +1,6 @@
 # Notes
 
 ## Open questions
-- **How can a box have one metal total, cross benches, and still keep each bench exact?** Here a box
-  crosses benches only where it holds the same metal on each of them, so a bench's share is its
-  total divided by its height. Barren and uniform rock makes tall boxes, and most ore makes boxes
-  one bench high. A table of corrections would allow more tall boxes, but the boxes themselves would
-  then put metal on the wrong bench.
-- **What is a cell's grade?** The spec gives no densities, and the cells are equal, so the grade is
-  taken to be the metal in a cell. The cutoff is in the same units, and a cell exactly at it is ore.
-- **What makes cells similar?** They have one rock type, are on one side of the cutoff, and differ
-  in metal by no more than a tolerance that the user chooses.
-- **Should flattening be measured against a box's exact mean?** Rule 6 compares with the unpacked
-  cells, which hold whole units. A box of 1, 1, 2, 2 unpacks to 2, 2, 1, 1 and shows 0.00%, where its
-  mean of 1.5 would give 100%. It matters only if the tolerance is a few units. The mean would suit
-  people who use `boxes` and not `unpack`, and files that exist already have what it needs.
-- **Should `pack` be told how many cells to expect?** A missing row is air, so CSV that has lost rows
-  packs without a warning, and only the printed cells and metal show it. That happens if an export
-  is cut short (a last value of 190 can become 19), if `unpack` fails partway while it's piped into
-  `pack`, or if two ditto marks (`"`) in a column quote the rows between them. An expected count or
-  total would catch these. Requiring a last line feed would catch most cut files, but refuse some
-  good ones.
 - **Should a grid that's nearly all air be refused?** It's accepted, and costs time and memory by its
   places. Coordinates in meters pack with exact totals, but no two cells merge. One stray cell that
   makes a bench 16,384 x 16,384 takes 5 GB to pack and 2 GB for `bench`, which a tablet may not have.
@@ -36,6 +17,14 @@
 7. A damaged packed file is refused, and doesn't give me a wrong total.
 
 ## Other rules
+- A box crosses benches only where it holds the same metal on each, so a bench's share is its total
+  divided by its height.
+- A cell's grade is the metal in it, and a cell exactly at the cutoff is ore.
+- Cells are similar if they have one rock type, are on one side of the cutoff, and are within the
+  tolerance of each other. The owner doesn't need the audit to compare them with each other.
+- Flattening is measured against the unpacked cells, which hold whole units, and not against a box's
+  exact mean.
+- `pack` takes no expected count, so an export that was cut short can pack without a warning.
 - Column names may be in any case and order, and other columns are ignored. The whole file has to be
   UTF-8. Spaces around a value are dropped, and so are byte-order marks before it, but either is
   refused outside a value's quotes. `Skarn` and `skarn` are different rock types.

@@ -36,6 +36,9 @@ as grams. Rows can come in any order, and a place with no row is air.
 - `--order NAME`: try one growth order. Without it, all seven are tried and the smallest file is
   kept. `yxz` grows each box as far as it can along y, then x, then z. `even` steps along each in turn.
 
+`pack` can't tell that an export was cut short, since a missing row is air. So compare the cells and
+metal that it prints on the `all` line with those in your source.
+
 A box has one metal total, and crosses benches only where it holds the same metal on each.
 *Flattened* is the share of the variance in metal per cell that's gone once each box's metal is
 spread evenly over its cells, in whole units. So choose a unit that's small beside the tolerance:
