@@ -71,6 +71,68 @@ test "pack refuses bad cells, and leaves the output alone" with scenarios {
   })
 }
 
+test "pack refuses ditto marks, and leaves the output alone" with scenarios {
+  in_notes = """
+    x,y,z,rock,metal,note
+    1,1,1,skarn,120,checked
+    2,1,1,skarn,130,"
+    3,1,1,skarn,140,"
+    4,1,1,basalt,10,ok
+
+    """
+  in_rocks = """
+    x,y,z,rock,metal
+    1,1,1,basalt,10
+
+    2,1,1,skarn,120
+    3,1,1,",130
+    4,1,1,",140
+
+    """
+
+  (cells, line) = each((in_notes, 3), (in_rocks.replace("\n", "\r\n"), 5))
+  with_tool(() => {
+    write_file("pit.csv", cells)
+    write_file("pit.ore", "earlier")
+    expect run_command(pack_pit) == refused("line {line}: a quote isn't closed")
+    expect read_file("pit.ore") == "earlier"
+  })
+}
+
+test "a quoted value can hold commas and doubled quotes" with scenarios {
+  with_tool(() => {
+    write_file(
+      "pit.csv",
+      [
+        `x,y,z,rock,metal,note`,
+        `1,1,1,"skarn, ""B""",120,"6"" core, checked"`,
+        `2,1,1,"skarn, ""B""",130,""""`,
+        `3,1,1,basalt,10,""`,
+      ].join("\n") + "\n",
+    )
+    expect run_command("{pack_pit} --order xyz") == printed("""
+      Grid 3 x 1 x 1, cutoff 100, tolerance 25, order xyz
+
+      order  boxes  bytes  flattened
+      xyz        2    130      0.56%  kept
+
+             cells  metal  variance before  variance after  flattened
+      ore        2    250            25.00            0.00    100.00%
+      waste      1     10             0.00            0.00      0.00%
+      all        3    260          2955.56         2938.89      0.56%
+      Largest change to a cell: 5
+      """)
+    expect run_command("unpack pit.ore") == printed(
+      [
+        `x,y,z,rock,metal`,
+        `1,1,1,"skarn, ""B""",125`,
+        `2,1,1,"skarn, ""B""",125`,
+        `3,1,1,basalt,10`,
+      ].join("\n")
+    )
+  })
+}
+
 test "pack refuses a bad command line, and won't overwrite its input" with scenarios {
   with_tool(() => {
     expect run_command("pack x -o y --cutoff 1") == refused(`"x": no such file or folder`)
