@@ -101,3 +101,83 @@ test "where the text is cut into pieces changes neither the cells nor the compla
   for piece_size in 1..=text.size { expect outcome(text, piece_size) == whole }
   if whole is :cells(deposit) { expect deposit.rock_names.all(name => name.is_ascii()) }
 }
+
+// A value as it's typed, and the text that it stands for if it's whole.
+table Value    | typed: Str     | meant: Str? {
+  plain        | `skarn`        | `skarn`
+  quoted       | `"red, clay"`  | `red, clay`
+  doubled      | `"6"" core"`   | `6" core`
+  quoted_ditto | `""""`         | `"`
+  ditto        | `"`            | none
+  opened       | `"see, below`  | none
+  ends_doubled | `"core of 6""` | none
+  closing      | `above"`       | none
+}
+
+type Column = first_note | rock | last_note
+data DrawnRow { value: Value, column: Column, has_blank_before: Bool }
+type FewRows = List<DrawnRow> where 1 <= it.size <= 5
+
+fn DrawnRow.text(self, x: Int) -> Text {
+  match @column {
+    :first_note => "{@value.typed},{x},0,0,basalt,{x + 10},ok"
+    :rock => "ok,{x},0,0,{@value.typed},{x + 10},ok"
+    :last_note => "ok,{x},0,0,basalt,{x + 10},{@value.typed}"
+  }
+}
+
+// The line number that a row's fault should be given, and the words for it.
+fn fault_at(line: Int, value: Value) -> Outcome {
+  kind: csv.ErrorKind = if value == :closing { :bare_quote } else { :unclosed_quote }
+  :refused("line {line}: {kind.message()}")
+}
+
+test "each line is one cell, or else the first with a stray quote is refused" (
+  last_name: Value,
+  rows: FewRows,
+  is_crlf: Bool,
+  has_last_ending: Bool,
+) {
+  var lines: List<Text> = ["note,x,y,z,rock,metal,{last_name.typed}"], faults = List<Outcome>()
+  if last_name.meant is none { faults.push(fault_at(1, last_name)) }
+  for x, row in rows {
+    if row.has_blank_before { lines.push("") }
+    lines.push(row.text(x))
+    if row.value.meant is none { faults.push(fault_at(lines.size, row.value)) }
+  }
+
+  if has_last_ending { lines.push("") }
+  text = lines.join(if is_crlf { "\r\n" } else { "\n" })
+  for piece_size in [1, 30, 70, 1000] {
+    found = outcome(text, piece_size)
+    if faults.first() is some(first) {
+      expect found == first
+      continue
+    }
+
+    :cells(deposit) = found else panic("good rows were refused")
+    expect deposit.cells.size == rows.size
+    for x, row in rows {
+      rock = if row.column == :rock { row.value.meant } else { "basalt" }
+      expect deposit.rock_names[deposit.cells[x].rock - 1] == rock
+      expect deposit.cells[x].metal == x + 10
+    }
+  }
+}
+
+// This knows nothing of quoting. It tries every way to end a header and two rows with two marks.
+test "whatever ends its lines, a file that's accepted has a cell for each that isn't blank" {
+  marks = ["", "\"", ",", "\r", "\n"]
+  endings = marks.flat_map(first => marks.map(second => "{first}{second}"))
+  top = "x,y,z,rock,metal,{each(endings)}\n"
+  for first in endings {
+    for second in endings {
+      text = "{top}0,0,0,skarn,5,{first}\n1,0,0,skarn,5,{second}\n"
+      for piece_size in [1, 1000] {
+        :cells(deposit) = outcome(text, piece_size) else continue
+        expect deposit.cells.count(cell => cell.rock != grid.air)
+          == text.lines()[1..].count(line => not line.is_empty())
+      }
+    }
+  }
+}
