@@ -15,6 +15,7 @@
 6. The variation that's reported as flattened is what I'd find by comparing my cells with the
    unpacked ones.
 7. A damaged packed file is refused, and doesn't give me a wrong total.
+8. When `pack` succeeds, every line after the header that isn't blank has become exactly one cell.
 
 ## Other rules
 - A box crosses benches only where it holds the same metal on each, so a bench's share is its total
@@ -28,6 +29,8 @@
 - Column names may be in any case and order, and other columns are ignored. The whole file has to be
   UTF-8. Spaces around a value are dropped, and so are byte-order marks before it, but either is
   refused outside a value's quotes. `Skarn` and `skarn` are different rock types.
+- A line ends with LF or CR LF. It's blank only if it's empty, so a line of spaces is refused. A
+  quote in the middle of an unquoted value, as in `6" core`, is refused too.
 - `pack` refuses a cell that's given twice, a blank rock type, a fraction, negative metal (such as
   -99 for "not estimated"), a file with no cells, and an output that is its input or is where its
   tables are printed, such as /dev/stdout. It then leaves any earlier output as it was.

@@ -12,6 +12,10 @@ The input is CSV with the columns `x`, `y`, `z`, `rock` and `metal`, like exampl
 and `z` count cells, not meters, and each `z` is a bench. `metal` is a whole number in any unit, such
 as grams. Rows can come in any order, and a place with no row is air.
 
+A row is one line. A quoted value can hold commas and doubled quotes, but is refused, with its line
+number, if it isn't closed on the line where it opens. That goes for every column and for the header,
+so a ditto mark (`"`) is refused, and so is a note of two lines.
+
     $ tmp/orebox pack examples/pit.csv --out tmp/pit.ore --cutoff 100
     Grid 4 x 2 x 4, cutoff 100, tolerance 25, order xyz
 
@@ -114,7 +118,7 @@ changes, and doesn't stop someone who forges a file on purpose.
 The proofs are about calls that return, so they don't rule out a panic.
 
 **Only tested:**
-- Reading the command line, and the CSV into a grid.
+- Reading the command line, and the CSV into a grid, with one cell for each line.
 - That a good deposit always passes the audit.
 - That the cells of a box are within the tolerance of *each other*. The audit only compares each
   cell with what it unpacks to.

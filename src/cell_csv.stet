@@ -1,4 +1,4 @@
-// Reads a CSV file that has a row for each cell.
+// Reads a CSV file that has a row for each cell. A row is one line.
 import csv
 import parallel
 import csv/split
@@ -68,7 +68,7 @@ fn first_row_start(input: [u8]) -> Int {
 
 // Returns the field that each column holds, if it's one of ours.
 fn read_header(piece: [u8]) -> List<Field?> {
-  var reader = csv.reader(as_text(piece), ',')
+  var reader = row_reader(piece)
   _ = next_row(edit reader)  // An empty file lacks every column.
   columns = reader.row.map(name => Field.from_name(name.trim().lower_ascii()))
   for field in Field.all {
@@ -86,7 +86,7 @@ fn read_header(piece: [u8]) -> List<Field?> {
 }
 
 fn read_piece(piece: [u8], columns: [Field?], has_header: Bool) -> Batch {
-  var reader = csv.reader(as_text(piece), ','), batch = Batch()
+  var reader = row_reader(piece), batch = Batch()
   if has_header { _ = next_row(edit reader) }
   while next_row(edit reader) {
     add_row(edit batch, reader.row, columns) catch Problem(problem) {
@@ -126,6 +126,24 @@ fn without_marks(cell: Str) -> Str {
 fn parse_coordinate(text: Str) -> i32? { i32.of(try text.to_int()) }
 
 fn parse_metal(text: Str) -> Metal? { Metal.of(try text.to_int()) }
+
+// CSV lets a quoted value run on into later lines, and so swallow their rows. This reader's text
+// stops with the first line that leaves a quote open, so it fails there.
+fn row_reader(piece: [u8]) -> csv.Reader {
+  csv.reader(as_text(piece[..end_of_open_line(piece) else piece.size]), ',')
+}
+
+// Returns the end of the first line that has an odd number of quotes.
+fn end_of_open_line(piece: [u8]) -> Int? {
+  var end = 0
+  while piece[end..].find('"') is some(distance) {
+    from_quote = piece[end + distance..].cut('\n').0
+    end += distance + from_quote.size
+    if from_quote.count(byte => byte == '"') % 2 == 1 { return end }
+  }
+
+  none
+}
 
 fn next_row(edit reader: csv.Reader) -> Bool {
   reader.next() catch e { fail BadLine { line: e.line, problem: :not_csv(e.kind) } }

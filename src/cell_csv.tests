@@ -7,7 +7,7 @@ test "the same cells can be written in many ways" {
     "{header}1,5,-2,skarn,70\n3,5,-2,red clay,4294967295\n",
     "{header}3,5,-2,red clay,4294967295\n\n1,5,-2,skarn,70",
     "\u{feff}X, Y, Z, Rock, Metal\r\n 1, 5, -2, skarn , 70\r\n+3,05,-2,red clay,4294967295\r\n",
-    "metal,note,rock,z,y,x\n70,\"a,\nb\",\"skarn\",-2,5,1\n4294967295,,red clay,-2,5,3\n",
+    "metal,note,rock,z,y,x\n70,\"a,\"\"b\",\"skarn\",-2,5,1\n4294967295,,red clay,-2,5,3\n",
   )
 
   expect batches.arrange(read(text, each(1, 30, 1000))) == Grid {

@@ -18,7 +18,7 @@ pub fn write_boxes(file: PackedFile, add: fn([u8]) fails io.Error) {
   }
 }
 
-// The result can be packed again.
+// The result has the columns that `pack` reads.
 pub fn write_cells(file: PackedFile, add: fn([u8]) fails io.Error) {
   model = file.model()
   var rows = RowFormatter(model.rock_names)

@@ -7,6 +7,7 @@ import random
 import subprocess
 import time
 from fractions import Fraction
+from pathlib import Path
 
 CUTOFF, TOLERANCE = 400, 100
 
@@ -46,6 +47,22 @@ def run(*arguments):
     output = subprocess.check_output([os.environ["PROGRAM"], *map(str, arguments)], text=True)
     print(f"{arguments[0]}: {time.monotonic() - start:.2f} s")
     return output.splitlines()
+
+
+def check_ditto_marks():
+    """Ditto marks far into the file are refused by the first one's line, wherever they close."""
+    packed = Path("deposit.ore").read_bytes()
+    lines = Path("deposit.csv").read_text().splitlines()
+    for marked in ([1_500_000], [1_500_000, 1_500_001], [3, len(lines)]):
+        damaged = lines.copy()
+        for line in marked:
+            damaged[line - 1] = '0,0,-1,",5'
+        Path("ditto.csv").write_text("\n".join(damaged))
+        command = [os.environ["PROGRAM"], "pack", "ditto.csv", "-o", "deposit.ore", "--cutoff", "1"]
+        refusal = subprocess.run(command, capture_output=True, text=True)
+        assert (refusal.returncode, refusal.stdout) == (1, ""), marked
+        assert refusal.stderr == f"orebox: line {marked[0]}: a quote isn't closed\n", marked
+        assert Path("deposit.ore").read_bytes() == packed, marked
 
 
 def rows_by_label(lines):
@@ -114,6 +131,7 @@ def main():
     assert len(cells) > 2_000_000
     write_csv("deposit.csv", cells)
     run("pack", "deposit.csv", "-o", "deposit.ore", "--cutoff", CUTOFF, "--tolerance", TOLERANCE)
+    check_ditto_marks()
     os.remove("deposit.csv")
 
     bits_per_cell = 8 * os.path.getsize("deposit.ore") / len(cells)
