@@ -74,6 +74,9 @@ fn Bounds.shape(self) -> Shape fails BadDeposit {
 // Returns the smallest grid that holds the cells, with air in its other places. Rock types are
 // numbered in the order of their names, so the order of the cells makes no difference.
 pub fn arrange(batches: [Batch]) -> Grid fails BadDeposit {
+  // A few cells never get a huge grid.
+  claim if succeeds { is_in_proportion(result.cells.size, cells_given(batches)) }
+
   var bounds = Bounds {}, names = Set<Text>()
   for batch in batches {
     bounds.widen(batch.bounds)
@@ -100,4 +103,10 @@ pub fn arrange(batches: [Batch]) -> Grid fails BadDeposit {
 
 fn number_in(sorted_names: [Text], name: Str) -> Rock {
   Rock(1 + sorted_names.partition_point(other => other < name))
+}
+
+spec fn cells_given(batches: [Batch]) -> Int { batches.sum(batch => batch.rows.size) }
+
+spec fn is_in_proportion(places: Int, cells: Int) -> Bool {
+  places <= 16_777_216 or places <= 1000 * cells
 }
