@@ -1,10 +1,7 @@
 # Notes
 
 ## Open questions
-- **Should a grid that's nearly all air be refused?** It's accepted, and costs time and memory by its
-  places. Coordinates in meters pack with exact totals, but no two cells merge. One stray cell that
-  makes a bench 16,384 x 16,384 takes 5 GB to pack and 2 GB for `bench`, which a tablet may not have.
-  A limit on the share of air would catch both, but could refuse a thin, slanting vein.
+None.
 
 ## What must always hold
 1. Every cell belongs to exactly one box, and no box covers a place that had no cell.
@@ -16,6 +13,8 @@
    unpacked ones.
 7. A damaged packed file is refused, and doesn't give me a wrong total.
 8. When `pack` succeeds, every line after the header that isn't blank has become exactly one cell.
+9. A file that's already packed opens and answers as it did, even if its cells would now be refused.
+10. CSV that's still accepted gives the packed bytes and the tables that it always did.
 
 ## Other rules
 - A box crosses benches only where it holds the same metal on each, so a bench's share is its total
@@ -34,6 +33,9 @@
 - `pack` refuses a cell that's given twice, a blank rock type, a fraction, negative metal (such as
   -99 for "not estimated"), a file with no cells, and an output that is its input or is where its
   tables are printed, such as /dev/stdout. It then leaves any earlier output as it was.
+- A grid that's beyond the limits on its size is refused as too large, and not as nearly all air. One
+  that's nearly all air is refused before its cells are checked for repeats, and every row counts as
+  a cell given.
 - The packed file doesn't depend on the order of the rows. If growth orders tie, the first listed is
   kept. The default tolerance is rounded down.
 - Benches are stored in bands of eight, counted from the lowest, and no box leaves its band. Damage

@@ -87,6 +87,11 @@ the one you ask for.
 So that every sum is exact, a cell holds at most 4,294,967,295 units, and the grid has at most 2^30
 places, air included, with 2^20 on a side. There can be 65,535 rock types.
 
+Air takes as much memory as rock, so `pack` refuses a grid as *nearly all air* if it has both more
+than 16,777,216 places and more than 1,000 places for each cell that you gave. The message gives the
+lowest and highest x, y and z, to help you find a mistyped cell. A stray cell in a large deposit can
+still get through. It shows in the grid's size, on the first line that `pack` prints.
+
 ## What's proved, checked and tested
 
 **Checked on every `pack`.** The new file is decoded, and its boxes and flattening figures are audited
@@ -111,6 +116,10 @@ cells that were read and the cutoff and tolerance that you gave (src/faithful.st
 - Adding benches together, or ore to waste, keeps every one of those sums. The largest change of
   several benches is the largest of theirs.
 
+**Proved of the grid that's made from the rows** (src/batches.stet). It has at most 16,777,216 places,
+or at most 1,000 for each row. It's only refused as nearly all air if the lowest and highest x, y and z
+in the refusal span more than both.
+
 **Proved of any file.** A header or a band is decoded only if it matches its CRC-32, and a file is
 refused unless its last band ends where it does. A CRC-32 misses about one in four billion random
 changes, and doesn't stop someone who forges a file on purpose.
@@ -118,7 +127,8 @@ changes, and doesn't stop someone who forges a file on purpose.
 The proofs are about calls that return, so they don't rule out a panic.
 
 **Only tested:**
-- Reading the command line, and the CSV into a grid, with one cell for each line.
+- Reading the command line, and the CSV into a grid, with one cell for each line. That includes
+  finding the lowest and highest x, y and z.
 - That a good deposit always passes the audit.
 - That the cells of a box are within the tolerance of *each other*. The audit only compares each
   cell with what it unpacks to.
@@ -130,6 +140,8 @@ The proofs are about calls that return, so they don't rule out a panic.
 - The tables that `pack` prints, which come from its trials and not from the audited file.
 - That a damaged file is refused without a crash, and that a file of version 1 still gives the same
   boxes and flattening.
+
+That a grid is refused before it takes any memory was measured by hand.
 
 The tests compare growth with a plain version, and the totals and variation that `pack`, `report` and
 `bench` print with a plain count of the cells. test/millions.py checks two million cells through the

@@ -1,11 +1,16 @@
 // Collects cells that come in any order, and arranges them into a grid.
 import ./grid { Cell, Grid, Metal, Position, Rock, Shape, air, max_places, max_span }
 
+// Air takes as much memory as rock, so a grid that's over both of these is refused.
+const max_sparse_places = 1 << 24
+const max_places_per_cell = 1000
+
 pub type BadDeposit =
   | no_cells
   | repeated(Position)
   | too_many_rock_types
   | too_large(width: Int, depth: Int, height: Int)
+  | nearly_all_air(cell_count: Int, low: Position, high: Position)
 
 BadDeposit is Shown {
   fn text(self) -> LogLine {
@@ -16,6 +21,12 @@ BadDeposit is Shown {
       :too_large(width, depth, height) => {
         var line: LogLine = "the cells span {width} x {depth} x {height} places, and the limit is "
         line.add("{max_span} on a side and {max_places} in all (x, y and z have to count cells)")
+        line
+      }
+      :nearly_all_air(cell_count, low, high) => {
+        var line: LogLine = "the grid is nearly all air: its {cell_count} cells span "
+        line.add("x {low.x} to {high.x}, y {low.y} to {high.y} and z {low.z} to {high.z} ")
+        line.add("(look for a stray cell, and check that x, y and z count cells)")
         line
       }
     }
@@ -59,7 +70,7 @@ fn Bounds.widen(edit self, other: Bounds) {
   @high = Position { x: max(@high.x, high.x), y: max(@high.y, high.y), z: max(@high.z, high.z) }
 }
 
-fn Bounds.shape(self) -> Shape fails BadDeposit {
+fn Bounds.shape(self, cell_count: Int) -> Shape fails BadDeposit {
   width = Int(@high.x) - @low.x + 1
   depth = Int(@high.y) - @low.y + 1
   height = Int(@high.z) - @low.z + 1
@@ -68,14 +79,22 @@ fn Bounds.shape(self) -> Shape fails BadDeposit {
     fail :too_large(width, depth, height)
   }
 
-  Shape { width, depth, height }
+  shape = Shape { width, depth, height }
+  if shape.volume() > max(max_sparse_places, max_places_per_cell * cell_count) {
+    fail :nearly_all_air(cell_count, @low, @high)
+  }
+
+  shape
 }
 
 // Returns the smallest grid that holds the cells, with air in its other places. Rock types are
 // numbered in the order of their names, so the order of the cells makes no difference.
 pub fn arrange(batches: [Batch]) -> Grid fails BadDeposit {
-  // A few cells never get a huge grid.
+  // A few cells never get a huge grid, and a grid that's in proportion isn't called air.
   claim if succeeds { is_in_proportion(result.cells.size, cells_given(batches)) }
+  claim if fails :nearly_all_air(_, low, high) {
+    not is_in_proportion(places_between(low, high), cells_given(batches))
+  }
 
   var bounds = Bounds {}, names = Set<Text>()
   for batch in batches {
@@ -85,7 +104,7 @@ pub fn arrange(batches: [Batch]) -> Grid fails BadDeposit {
 
   if names.size > Rock.max_value() { fail :too_many_rock_types }
   rock_names = names.keys().sorted()
-  (origin, shape) = (bounds.low, bounds.shape())
+  (origin, shape) = (bounds.low, bounds.shape(batches.sum(batch => batch.rows.size)))
 
   var cells = List.filled(shape.volume(), Cell {})
   for batch in batches {
@@ -106,6 +125,10 @@ fn number_in(sorted_names: [Text], name: Str) -> Rock {
 }
 
 spec fn cells_given(batches: [Batch]) -> Int { batches.sum(batch => batch.rows.size) }
+
+spec fn places_between(low: Position, high: Position) -> Int {
+  (Int(high.x) - low.x + 1) * (Int(high.y) - low.y + 1) * (Int(high.z) - low.z + 1)
+}
 
 spec fn is_in_proportion(places: Int, cells: Int) -> Bool {
   places <= 16_777_216 or places <= 1000 * cells

@@ -52,6 +52,32 @@ test "a grid that's too large is refused before it's made" {
   )
 }
 
+test "a stray cell is refused along any axis, and in any batch" {
+  (x, y, z): (i32, i32, i32) = each((-99_999, 0, 0), (0, 99_999, 0), (0, 0, 99_999))
+  (deposit, stray) = (batch_at([(0, 0, 0), (15, 15, 15)]), batch_at([(x, y, z)]))
+  expect arrange(each([deposit, stray], [stray, deposit])) fails :nearly_all_air(
+    3,
+    Position { x: min(x, 0), y: 0, z: 0 },
+    Position { x: 15, y: max(y, 15), z: max(z, 15) },
+  )
+}
+
+fn is_allowed(width: i32, depth: i32, height: i32, cell_count: Int) -> Bool {
+  low = Position { x: 1, y: 1, z: 1 }
+  bounds = Bounds { low, high: Position { x: width, y: depth, z: height } }
+  _ = bounds.shape(cell_count) catch :nearly_all_air(_, _, _) { return false }
+  true
+}
+
+test is_allowed {
+  256, 256, 256, 2            => true   // 16,777,216 places
+  97, 257, 673, 2             => false  // one more
+  1000, 20_000, 1, 20_000     => true   // 1,000 places for each cell
+  3, 7, 952_381, 20_000       => false  // one more
+  1024, 1024, 1024, 1_073_742 => true
+  1024, 1024, 1024, 1_073_741 => false
+}
+
 test "there can be 65,535 rock types, and no more" {
   var batch = Batch()
   for x in 0..65_535 {

@@ -61,6 +61,11 @@ test "pack refuses bad cells, and leaves the output alone" with scenarios {
     ("", "there are no cells"),
     ("1,2,3,skarn,5\n1,2,3,skarn,5\n", "the cell at x 1, y 2, z 3 is given twice"),
     ("1,2,3,,5\n", "line 2: the rock type is blank"),
+    (
+      "1,2,-3,skarn,120\n2,2,-4,skarn,130\n16384,9999,-3,skarn,110\n",
+      "the grid is nearly all air: its 3 cells span x 1 to 16384, y 2 to 9999 and z -4 to -3 "
+        + "(look for a stray cell, and check that x, y and z count cells)",
+    ),
   )
 
   with_tool(() => {
@@ -297,6 +302,22 @@ test "a file of version 1 still lists each box's place, size, rock and metal" wi
 test "a file of version 1 still passes the audit against its cells" {
   deposit = batches.arrange(cell_csv.read(version1_cells))
   expect merge.passes_audit(version1, deposit, Rules { cutoff: 400, tolerance: 100 })
+}
+
+// This was packed at a cutoff of 100, before its grid and its rock type of two lines were refused.
+const sparse: [u8] = embed "../test/golden/sparse.ore"
+
+test "a file that couldn't be packed today still answers" with scenarios {
+  with_tool(() => {
+    write_file("old.ore", sparse)
+    expect run_command("boxes old.ore") == printed("""
+      x,y,z,x_cells,y_cells,z_cells,rock,metal
+      1,1,1,1,1,1,"red
+      clay",120
+      257,256,256,1,1,1,basalt,10
+      """)
+    expect figures(run_command("bench old.ore 256").stdout, "basalt") == ["0", "0", "1", "10", "10"]
+  })
 }
 
 data Line { x: Int, y: Int, z: Int, rock: Text, metal: Int }
