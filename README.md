@@ -116,9 +116,9 @@ cells that were read and the cutoff and tolerance that you gave (src/faithful.st
 - Adding benches together, or ore to waste, keeps every one of those sums. The largest change of
   several benches is the largest of theirs.
 
-**Proved of the grid that's made from the rows** (src/batches.stet). It has at most 16,777,216 places,
-or at most 1,000 for each row. It's only refused as nearly all air if the lowest and highest x, y and z
-in the refusal span more than both.
+**Proved of the grid that's made from the rows that were read** (src/batches.stet). It has as many
+cells as there were rows, and has at most 16,777,216 places or at most 1,000 for each row. It's only
+refused as nearly all air if the lowest and highest x, y and z in the refusal span more than both.
 
 **Proved of any file.** A header or a band is decoded only if it matches its CRC-32, and a file is
 refused unless its last band ends where it does. A CRC-32 misses about one in four billion random

@@ -90,6 +90,11 @@ fn Bounds.shape(self, cell_count: Int) -> Shape fails BadDeposit {
 // Returns the smallest grid that holds the cells, with air in its other places. Rock types are
 // numbered in the order of their names, so the order of the cells makes no difference.
 pub fn arrange(batches: [Batch]) -> Grid fails BadDeposit {
+  // No row is lost under another, and no cell is made up.
+  claim if succeeds {
+    result.cells.count(cell => cell.rock != air) == cells_given(batches)
+  }
+
   // A few cells never get a huge grid, and a grid that's in proportion isn't called air.
   claim if succeeds { is_in_proportion(result.cells.size, cells_given(batches)) }
   claim if fails :nearly_all_air(_, low, high) {
@@ -107,9 +112,13 @@ pub fn arrange(batches: [Batch]) -> Grid fails BadDeposit {
   (origin, shape) = (bounds.low, bounds.shape(batches.sum(batch => batch.rows.size)))
 
   var cells = List.filled(shape.volume(), Cell {})
-  for batch in batches {
+  for b, batch in batches {
+    invariant cells.count(cell => cell.rock != air) == cells_given(batches[..b])
+
     renumbered = batch.rock_numbers.keys().map(name => number_in(rock_names, name))
-    for row in batch.rows {
+    for r, row in batch.rows {
+      invariant cells.count(cell => cell.rock != air) == cells_given(batches[..b]) + r
+
       Position { x, y, z } = row.position
       edit cell = cells[shape.index(Int(x) - origin.x, Int(y) - origin.y, Int(z) - origin.z)]
       if cell.rock != air { fail :repeated(row.position) }
