@@ -14,14 +14,15 @@ None.
 7. A damaged packed file is refused, and doesn't give me a wrong total.
 8. When `pack` succeeds, every line after the header that isn't blank has become exactly one cell.
 9. A file that's already packed opens and answers as it did, even if its cells would now be refused.
-10. CSV that's still accepted gives the packed bytes and the tables that it always did.
+10. Refusing open quotes and grids of air changes neither the packed bytes nor the tables of any
+    other CSV.
 
 ## Other rules
 - A box crosses benches only where it holds the same metal on each, so a bench's share is its total
   divided by its height.
 - A cell's grade is the metal in it, and a cell exactly at the cutoff is ore.
 - Cells are similar if they have one rock type, are on one side of the cutoff, and are within the
-  tolerance of each other. The owner doesn't need the audit to compare them with each other.
+  tolerance of each other. Tests are enough for that last part, so the audit needn't check it.
 - Flattening is measured against the unpacked cells, which hold whole units, and not against a box's
   exact mean.
 - `pack` takes no expected count, so an export that was cut short can pack without a warning.

@@ -141,7 +141,7 @@ The proofs are about calls that return, so they don't rule out a panic.
 - That a damaged file is refused without a crash, and that a file of version 1 still gives the same
   boxes and flattening.
 
-That a grid is refused before it takes any memory was measured by hand.
+That a grid of air is refused before its memory is taken was only measured by hand.
 
 The tests compare growth with a plain version, and the totals and variation that `pack`, `report` and
 `bench` print with a plain count of the cells. test/millions.py checks two million cells through the
