@@ -1,9 +1,15 @@
 # Notes
 
 ## Open questions
-None.
+- Do your exports write exponents, such as `1.5E-03`, or `-1.0E+30` for unestimated? They're refused
+  for now, by their line.
+- Should a grade such as `-99.9999` be refused as finer than `--decimals`? For now, any number that's
+  -1 or lower means unestimated, however many digits it has.
 
 ## What must always hold
+A *block model* is an export that's packed with `--cell`. In one, a cell's grade, in units of its last
+decimal, takes the place of its metal in rules 2 to 6, and in the other rules for boxes and flattening.
+
 1. Every cell belongs to exactly one box, and no box covers a place that had no cell.
 2. Each bench's metal total is the same in the packed file as in my cells, to the unit.
 3. No box mixes rock types.
@@ -16,11 +22,18 @@ None.
 9. A file that's already packed opens and answers as it did, even if its cells would now be refused.
 10. Refusing open quotes and grids of air changes neither the packed bytes nor the tables of any
     other CSV.
+11. Before rounding, each bench of a block model has exactly my export's tonnes and metal, for the
+    ore, waste and unestimated cells of each rock type, both packed and unpacked.
+12. Every cell of a block model unpacks at its own centroid, with its own rock type and density. An
+    unestimated cell stays unestimated, and shares a box only with others of its rock type. Any other
+    stays on its side of the cutoff, and within the tolerance.
+13. A file that's packed without `--cell` has the bytes and the answers that it had before there were
+    block models.
 
 ## Other rules
 - A box crosses benches only where it holds the same metal on each, so a bench's share is its total
   divided by its height.
-- A cell's grade is the metal in it, and a cell exactly at the cutoff is ore.
+- Without `--cell`, a cell's grade is the metal in it. A cell exactly at the cutoff is ore.
 - Cells are similar if they have one rock type, are on one side of the cutoff, and are within the
   tolerance of each other. Tests are enough for that last part, so the audit needn't check it.
 - Flattening is measured against the unpacked cells, which hold whole units, and not against a box's
@@ -31,9 +44,12 @@ None.
   refused outside a value's quotes. `Skarn` and `skarn` are different rock types.
 - A line ends with LF or CR LF. It's blank only if it's empty, so a line of spaces is refused. A
   quote in the middle of an unquoted value, as in `6" core`, is refused too.
-- `pack` refuses a cell that's given twice, a blank rock type, a fraction, negative metal (such as
-  -99 for "not estimated"), a file with no cells, and an output that is its input or is where its
-  tables are printed, such as /dev/stdout. It then leaves any earlier output as it was.
+- `pack` refuses a cell that's given twice, a blank rock type, a file with no cells, and an output
+  that is its input or its standard output, even with `--quiet`. Without `--cell`, it also refuses a
+  fraction, even `5.0`, and negative metal (such as -99 for "not estimated"). It then leaves any
+  earlier output as it was.
+- A bad line is reported before any fault of the whole grid. A repeated cell is one of those, and is
+  named by its coordinates.
 - A grid that's beyond the limits on its size is refused as too large, and not as nearly all air. One
   that's nearly all air is refused before its cells are checked for repeats, and every row counts as
   a cell given.
@@ -49,3 +65,14 @@ None.
 - Variance is the population variance, good to about 15 digits. Flattening shows as 0.00% only if
   the variance is exactly what it was, though cells may have changed.
 - Rock names are printed in CSV exactly as given, with no marks for spreadsheets.
+
+## Other rules for block models
+- A number may have a sign, and may leave out the digits on one side of its point, as `.5` does. `-0`
+  is 0.
+- The names in `--columns` match in any case, so `AU` and `au` aren't distinct. None may be blank.
+- An unestimated cell needs its rock type's density, like any other.
+- Every estimated cell counts alike in flattening, whatever it weighs.
+- A bench's floor or a box's centroid can have a fifth decimal, since it can be half a cell from a
+  cell's centroid. `bench` takes an elevation with any number of decimals.
+- A row whose distance from the first, in cells, doesn't fit in 32 bits is refused by its line, as
+  spanning too many places.
