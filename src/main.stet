@@ -27,6 +27,7 @@ data PackOptions {
   cutoff: Metal,      // the least metal in a cell of ore
   tolerance: Metal?,  // how far a box's cells may differ (default: a quarter of the cutoff)
   order: Order?,      // try only this growth order
+  quiet: Bool,        // don't print the heading and the tables
 }
 
 Command is cli.Cli
@@ -69,7 +70,7 @@ fn pack(cells: Path, options: PackOptions) {
   }
 
   io.save(out, kept.file)
-  print(reports.of_packing(trials, kept))
+  if not options.quiet { print(reports.of_packing(trials, kept)) }
 }
 
 // A terminal or /dev/null keeps no file, so there's nothing for the tables to spoil.

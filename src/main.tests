@@ -56,6 +56,16 @@ test "pack tries just the order that it's given" with scenarios {
   })
 }
 
+test "a quiet pack saves the same file, and prints only its refusals" with scenarios {
+  with_packed_pit(() => {
+    expect run_command("pack pit.csv --out quiet.ore --cutoff 100 --quiet") == CommandResult {}
+    expect read_file_bytes("quiet.ore") == read_file_bytes("pit.ore")
+
+    write_file("pit.csv", "x,y,z,rock,metal\n")
+    expect run_command("{pack_pit} --quiet") == refused("there are no cells")
+  })
+}
+
 test "pack refuses bad cells, and leaves the output alone" with scenarios {
   (rows, message) = each(
     ("", "there are no cells"),
