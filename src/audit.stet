@@ -60,6 +60,7 @@ fn row_metal(band: Band, box: CellBox, rules: Rules, y: Int, z: Int) -> Int? {
   for x in box.x..box.x + box.width {
     cell = band.cell(x, y, z)
     if cell.rock != box.rock or rules.side(cell.metal) != side { return none }
+    if cell.is_estimated != box.is_estimated { return none }
     share = box.share(box.rank(x, y))
     if rules.side(share) != side or (share - cell.metal).abs() > rules.tolerance { return none }
     metal += cell.metal
@@ -128,9 +129,10 @@ pub fn is_flattening_right(
       (lost_squares, largest_change) = compare_with_shares(band, box, z)
       edit figures = benches[z]
       figures.largest_change = max(figures.largest_change, largest_change)
-      match rules.side(box.grade()) {
+      match box.class(rules) {
         :ore => figures.lost_ore_squares += lost_squares
         :waste => figures.lost_waste_squares += lost_squares
+        :unestimated => {}
       }
     }
   }

@@ -2,7 +2,7 @@ import ./grow { Order }
 import ./samples { Sample }
 
 test "the boxes of every order pass" (sample: Sample, order: Order) {
-  deposit = sample.grid()
+  deposit = each(sample.grid(), sample.partly_estimated())
   for number in 0..deposit.shape.band_count() {
     band = deposit.band(number)
     expect is_faithful(band, grow.cover(band, sample.rules(), order), sample.rules())
@@ -32,6 +32,15 @@ test "mixed rock types are caught" { expect not passes([(1, 50), (2, 50)], [pair
 test "ore that's mixed with waste is caught" {
   expect passes([(1, 45), (1, 55)], [pair])
   expect not passes([(1, 44), (1, 56)], [pair])
+}
+
+test "an unestimated cell that's taken for barren waste is caught, and so is the reverse" {
+  (first, second, is_estimated) = (each(true, false), each(true, false), each(true, false))
+  cells = [first, second].map(flag => Cell { rock: 1, is_estimated: flag })
+  band = Band { shape: Shape { width: 2, depth: 1, height: 1 }, cells }
+  found = [CellBox { ..pair, is_estimated, metal_per_bench: 0 }]
+  expect is_faithful(band, found, Rules { cutoff: 45, tolerance: 10 })
+    == (first == is_estimated and second == is_estimated)
 }
 
 test "a cell that would change by more than the tolerance is caught" {

@@ -4,9 +4,10 @@ import ./grid { Metal, Offset, Rock, Shape, Span }
 // The geologist's choices, both in units of metal per cell.
 pub data Rules { cutoff: Metal, tolerance: Metal }
 
-pub type Side = waste | ore
+pub type Class = waste | ore | unestimated
 
-pub fn Rules.side(self, metal: Int) -> Side {
+// The class of an estimated cell, which is its side of the cutoff.
+pub fn Rules.side(self, metal: Int) -> Class {
   if metal >= @cutoff { :ore } else { :waste }
 }
 
@@ -25,6 +26,7 @@ pub data CellBox {
   depth: Span = 1,
   height: Span = 1,
   rock: Rock,
+  is_estimated: Bool = true,
   metal_per_bench: Int where it >= 0,
 }
 
@@ -45,6 +47,10 @@ pub fn CellBox.fits(self, shape: Shape) -> Bool {
 
 // The mean metal in a cell, rounded down.
 pub fn CellBox.grade(self) -> Int { @metal_per_bench / @area() }
+
+pub fn CellBox.class(self, rules: Rules) -> Class {
+  if @is_estimated { rules.side(@grade()) } else { :unestimated }
+}
 
 // The units that are left on each bench once every cell has been given the grade.
 pub fn CellBox.spare_units(self) -> Int { @metal_per_bench % @area() }

@@ -41,7 +41,8 @@ pub spec fn metal_in_row(band: Band, box: CellBox, y: Int, z: Int) -> Int {
   range_list(box.x, box.x + box.width).sum(x => metal_at(band, x, y, z))
 }
 
-// Every cell of the box has its rock type, and is ore just if the box's mean grade is.
+// Every cell of the box has its rock type, is estimated just if the box is, and is on the same side
+// of the cutoff as the box's mean grade.
 pub spec fn is_unmixed(band: Band, box: CellBox, rules: Rules) -> Bool {
   lies_in(box, band.shape) and every z in box.z..box.z + box.height {
     every y in box.y..box.y + box.depth { is_row_unmixed(band, box, rules, y, z) }
@@ -52,6 +53,7 @@ pub spec fn is_row_unmixed(band: Band, box: CellBox, rules: Rules, y: Int, z: In
   every x in box.x..box.x + box.width {
     band.cells.get((z * band.shape.depth + y) * band.shape.width + x) is some(cell)
       and cell.rock == box.rock
+      and cell.is_estimated == box.is_estimated
       and (cell.metal >= rules.cutoff) == (mean_grade(box) >= rules.cutoff)
   }
 }
@@ -92,8 +94,8 @@ pub spec fn is_bench_flattening(
   z: Int,
 ) -> Bool {
   largest = Int(figures.largest_change)
-  figures.lost_ore_squares == squares_lost(band, found, z, Group { rules, side: :ore })
-    and figures.lost_waste_squares == squares_lost(band, found, z, Group { rules, side: :waste })
+  figures.lost_ore_squares == squares_lost(band, found, z, Group { rules, class: :ore })
+    and figures.lost_waste_squares == squares_lost(band, found, z, Group { rules, class: :waste })
     and all_change_at_most(band, found, z, largest)
     and (largest == 0 or not all_change_at_most(band, found, z, largest - 1))
 }
@@ -142,6 +144,7 @@ pub proof fn audited_boxes_unpack(band: Band, found: [CellBox], rules: Rules) {
 }
 
 // Every place unpacks to its own rock type, or to air if it had no cell, and to metal that's close.
+// It's unestimated just if it was before.
 pub proof fn unpacked_cells_are_close(
   band: Band,
   found: [CellBox],
@@ -157,6 +160,7 @@ pub proof fn unpacked_cells_are_close(
   spec before = cell_at(band.cells, band.shape, x, y, z)
   spec after = cell_at(unpacked, band.shape, x, y, z)
   claim after.rock == before.rock and is_close(before.metal, after.metal, rules)
+  claim after.is_estimated == before.is_estimated
 
   prove found.count(box => holds(box, x, y, z)) == 1
   if found.first_where(box => holds(box, x, y, z)) is some(box) {

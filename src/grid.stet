@@ -16,7 +16,8 @@ pub type Offset = Int where 0 <= it < max_span
 pub type Rock = u16
 pub const air: Rock = 0
 
-pub data Cell { rock: Rock = air, metal: Metal = 0 }
+// An unestimated cell has no metal.
+pub data Cell { rock: Rock = air, is_estimated: Bool = true, metal: Metal = 0 }
 
 // A place in the geologist's own numbering, which can start anywhere.
 pub data Position { x: i32, y: i32, z: i32 }

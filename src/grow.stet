@@ -49,7 +49,15 @@ type Face { x: Int, y: Int, z: Int, width: Int, depth: Int, height: Int }
 
 fn seed(band: Band, x: Int, y: Int, z: Int) -> Growing {
   cell = band.cell(x, y, z)
-  box = CellBox { x, y, z, rock: cell.rock, metal_per_bench: cell.metal }
+  box = CellBox {
+    x,
+    y,
+    z,
+    rock: cell.rock,
+    is_estimated: cell.is_estimated,
+    metal_per_bench: cell.metal,
+  }
+
   Growing { box, poorest: cell.metal, richest: cell.metal }
 }
 
@@ -100,6 +108,7 @@ inline fn Grower.add_face(self, edit growing: Growing, axis: Axis, face: Face) -
         richest = max(richest, cell.metal)
         metal += cell.metal
         if cell.rock != growing.box.rock or @covered[first_column + i] > z { return false }
+        if cell.is_estimated != growing.box.is_estimated { return false }
       }
 
       if not @rules.are_similar(poorest, richest) { return false }

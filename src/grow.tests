@@ -24,15 +24,18 @@ fn plain_box(band: Band, rules: Rules, taken: Set<(Int, Int, Int)>, block: Block
     bench_totals[z - block.corner[2]] += band.cell(x, y, z).metal
   }
 
+  Cell { rock, is_estimated, .. } = cells[0]
+  if cells.any(cell => cell.is_estimated != is_estimated) { return none }
+
   metals = cells.map(cell => cell.metal)
   ore_count = metals.count(metal => metal >= rules.cutoff)
-  if cells.any(cell => cell.rock != cells[0].rock) or 0 < ore_count < cells.size { return none }
+  if cells.any(cell => cell.rock != rock) or 0 < ore_count < cells.size { return none }
   if (try metals.max()) - (try metals.min()) > rules.tolerance { return none }
   if bench_totals.min() != bench_totals.max() { return none }
 
   [x, y, z] = block.corner
   [width, depth, height] = block.sizes
-  CellBox { x, y, z, width, depth, height, rock: cells[0].rock, metal_per_bench: bench_totals[0] }
+  CellBox { x, y, z, width, depth, height, rock, is_estimated, metal_per_bench: bench_totals[0] }
 }
 
 // The axes to try, with more turns for each than any sample has room for.
@@ -69,7 +72,7 @@ fn plain_cover(band: Band, rules: Rules, order: Order) -> List<CellBox> {
 }
 
 test "every order matches a plain version" (sample: Sample, order: Order) {
-  deposit = sample.grid()
+  deposit = each(sample.grid(), sample.partly_estimated())
   band = deposit.band(0)
   expect cover(band, sample.rules(), order) == plain_cover(band, sample.rules(), order)
 }

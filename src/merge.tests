@@ -7,7 +7,7 @@ test "every order's file passes the audit, and has all of the metal" (sample: Sa
   expect trials.map(trial => trial.model.order) == Order.all
   for trial in trials {
     expect passes_audit(trial.file, deposit, sample.rules())
-    expect trial.totals.all().metal == deposit.cells.sum(cell => Int(cell.metal))
+    expect trial.totals.estimated().metal == deposit.cells.sum(cell => Int(cell.metal))
   }
 }
 

@@ -96,7 +96,9 @@ const version1: [u8] = embed "../test/golden/version1.ore"
 
 test "a file of version 1 still reads" {
   (found, bands) = read(version1)
-  expect bands.flat_map(band => band.bench_totals(found.rules)).map(bench => bench.all().metal)
+  expect bands
+      .flat_map(band => band.bench_totals(found.rules))
+      .map(bench => bench.estimated().metal)
     == [6565, 12386, 20053, 26260, 30531, 29142, 25199, 18021, 12302, 5396]
 }
 

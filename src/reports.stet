@@ -13,7 +13,7 @@ pub fn of_packing(trials: [Trial], kept: Trial) -> Text {
       trial.model.order.name,
       trial.box_count.with_commas(),
       trial.file.size.with_commas(),
-      percent_flattened(trial.totals.all()),
+      percent_flattened(trial.totals.estimated()),
     ]
 
     if trial.model.order == kept.model.order { row.push("kept") }
@@ -27,7 +27,7 @@ pub fn of_packing(trials: [Trial], kept: Trial) -> Text {
 pub fn of_bench(model: Model, z: Int, rocks: [Totals], whole: Totals) -> Text {
   var rows: List<List<Text>> = [amount_titles("rock")]
   for i, rock in rocks {
-    if rock.all().cells > 0 { rows.push(amounts(model.rock_names[i], rock)) }
+    if rock.estimated().cells > 0 { rows.push(amounts(model.rock_names[i], rock)) }
   }
 
   ["Bench {z}, {describe(model.rules)}\n", format_rows(rows), variation(whole)].join("\n")
@@ -37,7 +37,7 @@ pub fn of_bench(model: Model, z: Int, rocks: [Totals], whole: Totals) -> Text {
 pub fn of_deposit(model: Model, benches: [Totals]) -> Text {
   var rows: List<List<Text>> = [amount_titles("bench") + ["flattened"]]
   for level, bench in benches {
-    rows.push(amounts("{level + model.origin.z}", bench) + [percent_flattened(bench.all())])
+    rows.push(amounts("{level + model.origin.z}", bench) + [percent_flattened(bench.estimated())])
   }
 
   [heading(model), format_rows(rows), variation(totals.combined(benches))].join("\n")
@@ -62,7 +62,7 @@ fn amounts(label: Str, sums: Totals) -> List<Text> {
     row.extend([tally.cells.with_commas(), tally.metal.with_commas()])
   }
 
-  row + [sums.all().metal.with_commas()]
+  row + [sums.estimated().metal.with_commas()]
 }
 
 fn variation(sums: Totals) -> Text {
@@ -70,7 +70,7 @@ fn variation(sums: Totals) -> Text {
     ["", "cells", "metal", "variance before", "variance after", "flattened"],
     variation_row("ore", sums.ore),
     variation_row("waste", sums.waste),
-    variation_row("all", sums.all()),
+    variation_row("all", sums.estimated()),
   ]
 
   "{format_rows(rows)}Largest change to a cell: {Int(sums.largest_change).with_commas()}\n"

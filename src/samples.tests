@@ -38,6 +38,16 @@ pub fn Sample.grid(self) -> Grid {
   Grid { origin, shape, rock_names: ["basalt", "oxide", "skarn"], cells }
 }
 
+// The cells that have two of the eight values lose their estimates, so those come in patches too.
+pub fn Sample.partly_estimated(self) -> Grid {
+  var deposit = @grid()
+  for edit cell in deposit.cells {
+    if cell.metal % 4 == 2 { cell = Cell { rock: cell.rock, is_estimated: false } }
+  }
+
+  deposit
+}
+
 // The same cells as `grid` gives, in scan order.
 pub fn Sample.csv(self) -> Text {
   deposit = @grid()

@@ -2,7 +2,7 @@
 //
 // Merging leaves the number of cells and their total as they were, so all of the variance that it
 // removes comes out of the sum of the cells' squares. That sum is kept as an exact integer.
-import ./boxes { CellBox, Rules, Side, mean_grade }
+import ./boxes { CellBox, Rules, Class, mean_grade }
 import ./grid { Band, Metal, Rock, air }
 
 // What merging did to one bench. It's all that a report needs and can't get from the boxes.
@@ -35,9 +35,10 @@ fn Flattening.add(edit self, band: Band, box: CellBox, rules: Rules, z: Int) {
   }
 
   @largest_change = Metal(largest_change)
-  match rules.side(box.grade()) {
+  match box.class(rules) {
     :ore => @lost_ore_squares += lost_squares
     :waste => @lost_waste_squares += lost_squares
+    :unestimated => {}
   }
 }
 
@@ -89,18 +90,24 @@ pub fn Variance.percent_lost(self) -> F64 {
   if @lost == 0.0 { 0.0 } else { 100.0 * @lost / @original() }
 }
 
-pub data Totals { ore: Tally = Tally {}, waste: Tally = Tally {}, largest_change: Metal = 0 }
+pub data Totals {
+  ore: Tally = Tally {},
+  waste: Tally = Tally {},
+  unestimated: Tally = Tally {},
+  largest_change: Metal = 0,
+}
 
-pub fn Totals.all(self) -> Tally {
+pub fn Totals.estimated(self) -> Tally {
   claim is_sum_of(result, [@ore, @waste])
 
   @ore.plus(@waste)
 }
 
-fn Totals.add(edit self, side: Side, more: Tally) {
-  match side {
+fn Totals.add(edit self, class: Class, more: Tally) {
+  match class {
     :ore => @ore = @ore.plus(more)
     :waste => @waste = @waste.plus(more)
+    :unestimated => @unestimated = @unestimated.plus(more)
   }
 }
 
@@ -109,15 +116,19 @@ fn tally_per_bench(box: CellBox) -> Tally {
   Tally { cells: box.area(), metal: box.metal_per_bench, squares: unpacked_squares(box) }
 }
 
-// What a tally is about: ore or waste, of one rock type or of any. Air is in no group.
-pub spec data Group { rules: Rules, side: Side, rock: Int? = none }
+// What a tally is about: one class of cells, of one rock type or of any. Air is in no group.
+pub spec data Group { rules: Rules, class: Class, rock: Int? = none }
 
-pub spec fn Group.has(self, rock: Rock, grade: Int) -> Bool {
-  rock != air and (@rock else rock) == rock and (grade >= @rules.cutoff) == (@side is :ore)
+pub spec fn Group.has(self, rock: Rock, is_estimated: Bool, grade: Int) -> Bool {
+  rock != air and (@rock else rock) == rock and match @class {
+    :ore => is_estimated and grade >= @rules.cutoff
+    :waste => is_estimated and grade < @rules.cutoff
+    :unestimated => not is_estimated
+  }
 }
 
 pub spec fn is_counted(box: CellBox, z: Int, group: Group) -> Bool {
-  box.z <= z < box.z + box.height and group.has(box.rock, mean_grade(box))
+  box.z <= z < box.z + box.height and group.has(box.rock, box.is_estimated, mean_grade(box))
 }
 
 // The tally has what the group's boxes hold on bench z, and nothing else.
@@ -133,15 +144,19 @@ pub spec fn is_tally_of(tally: Tally, found: [CellBox], z: Int, group: Group) ->
 pub fn by_bench(found: [CellBox], rules: Rules, flattening: [Flattening]) -> List<Totals> {
   claim result.size == flattening.size
   claim every z, bench in result {
-    bench.ore.metal + bench.waste.metal == metal_on_bench(found, z)
+    bench.ore.metal + bench.waste.metal + bench.unestimated.metal == metal_on_bench(found, z)
   }
 
   claim every z, bench in result {
-    is_tally_of(bench.ore, found, z, Group { rules, side: :ore })
+    is_tally_of(bench.ore, found, z, Group { rules, class: :ore })
   }
 
   claim every z, bench in result {
-    is_tally_of(bench.waste, found, z, Group { rules, side: :waste })
+    is_tally_of(bench.waste, found, z, Group { rules, class: :waste })
+  }
+
+  claim every z, bench in result {
+    is_tally_of(bench.unestimated, found, z, Group { rules, class: :unestimated })
   }
 
   claim every z, bench in result { flattening_in(bench) == flattening[z] }
@@ -154,12 +169,14 @@ pub fn by_bench(found: [CellBox], rules: Rules, flattening: [Flattening]) -> Lis
 
   for done, box in found {
     invariant every z, bench in benches {
-      bench.ore.metal + bench.waste.metal == metal_on_bench(found[..done], z)
+      bench.ore.metal + bench.waste.metal + bench.unestimated.metal
+        == metal_on_bench(found[..done], z)
     }
 
     invariant every z, bench in benches {
-      is_tally_of(bench.ore, found[..done], z, Group { rules, side: :ore })
-        and is_tally_of(bench.waste, found[..done], z, Group { rules, side: :waste })
+      is_tally_of(bench.ore, found[..done], z, Group { rules, class: :ore })
+        and is_tally_of(bench.waste, found[..done], z, Group { rules, class: :waste })
+        and is_tally_of(bench.unestimated, found[..done], z, Group { rules, class: :unestimated })
         and flattening_in(bench) == flattening[z]
     }
 
@@ -194,18 +211,21 @@ fn add_to_benches(edit benches: [Totals], box: CellBox, rules: Rules) {
     }
   }
 
-  (side, tally) = (rules.side(box.grade()), tally_per_bench(box))
-  for z in box.z..box.z + box.height { benches[z].add(side, tally) }
+  (class, tally) = (box.class(rules), tally_per_bench(box))
+  for z in box.z..box.z + box.height { benches[z].add(class, tally) }
 }
 
-// One bench's worth of the box has been added to its side of the totals.
+// One bench's worth of the box has been added to the tally of its class.
 spec fn has_gained(now: Totals, was: Totals, box: CellBox, rules: Rules) -> Bool {
+  is_rich = mean_grade(box) >= rules.cutoff
   now.largest_change == was.largest_change
-    and if mean_grade(box) >= rules.cutoff {
-      is_one_box_more(now.ore, was.ore, box) and now.waste == was.waste
-    } else {
-      is_one_box_more(now.waste, was.waste, box) and now.ore == was.ore
-    }
+    and gains_if(box.is_estimated and is_rich, now.ore, was.ore, box)
+    and gains_if(box.is_estimated and not is_rich, now.waste, was.waste, box)
+    and gains_if(not box.is_estimated, now.unestimated, was.unestimated, box)
+}
+
+spec fn gains_if(is_its_class: Bool, now: Tally, was: Tally, box: CellBox) -> Bool {
+  if is_its_class { is_one_box_more(now, was, box) } else { now == was }
 }
 
 spec fn is_one_box_more(now: Tally, was: Tally, box: CellBox) -> Bool {
@@ -220,19 +240,25 @@ spec fn is_one_box_more(now: Tally, was: Tally, box: CellBox) -> Bool {
 pub fn by_rock(found: [CellBox], z: Int, rules: Rules, last_rock: Rock) -> List<Totals> {
   claim result.size == last_rock
   claim every i, rock in result {
-    is_tally_of(rock.ore, found, z, Group { rules, side: :ore, rock: i + 1 })
-      and is_tally_of(rock.waste, found, z, Group { rules, side: :waste, rock: i + 1 })
+    is_tally_of(rock.ore, found, z, Group { rules, class: :ore, rock: i + 1 })
+      and is_tally_of(rock.waste, found, z, Group { rules, class: :waste, rock: i + 1 })
+      and is_tally_of(rock.unestimated, found, z, Group { rules, class: :unestimated, rock: i + 1 })
   }
 
   var rocks = List.filled(last_rock, Totals {})
   for done, box in found {
     invariant every i, rock in rocks {
-      is_tally_of(rock.ore, found[..done], z, Group { rules, side: :ore, rock: i + 1 })
-        and is_tally_of(rock.waste, found[..done], z, Group { rules, side: :waste, rock: i + 1 })
+      is_tally_of(rock.ore, found[..done], z, Group { rules, class: :ore, rock: i + 1 })
+        and is_tally_of(rock.waste, found[..done], z, Group { rules, class: :waste, rock: i + 1 })
+        and is_tally_of(rock.unestimated, found[..done], z, Group {
+          rules,
+          class: :unestimated,
+          rock: i + 1,
+        })
     }
 
     if box.rock != air and box.is_on(z) {
-      rocks[box.rock - 1].add(rules.side(box.grade()), tally_per_bench(box))
+      rocks[box.rock - 1].add(box.class(rules), tally_per_bench(box))
     }
   }
 
@@ -242,6 +268,7 @@ pub fn by_rock(found: [CellBox], z: Int, rules: Rules, last_rock: Rock) -> List<
 pub fn combined(parts: [Totals]) -> Totals {
   claim is_sum_of(result.ore, parts.map(part => part.ore))
   claim is_sum_of(result.waste, parts.map(part => part.waste))
+  claim is_sum_of(result.unestimated, parts.map(part => part.unestimated))
   claim every part in parts { part.largest_change <= result.largest_change }
   claim result.largest_change == 0
     or any part in parts { part.largest_change == result.largest_change }
@@ -251,6 +278,7 @@ pub fn combined(parts: [Totals]) -> Totals {
     whole = Totals {
       ore: whole.ore.plus(part.ore),
       waste: whole.waste.plus(part.waste),
+      unestimated: whole.unestimated.plus(part.unestimated),
       largest_change: max(whole.largest_change, part.largest_change),
     }
   }

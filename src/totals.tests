@@ -12,6 +12,7 @@ fn deal(band: Band, found: [CellBox], z: Int) -> List<Dealt> {
     for y in box.y..box.y + box.depth {
       for x in box.x..box.x + box.width {
         cell = band.cell(x, y, z)
+        if not cell.is_estimated { continue }
         after = metal_left.ceil_div(cells_left)
         dealt.push(Dealt { rock: cell.rock, before: cell.metal, after })
         metal_left -= after
@@ -34,11 +35,15 @@ fn plain_tally(cells: [Dealt]) -> Tally {
 }
 
 test "a bench's totals match a count of its cells" (sample: Sample, order: Order) {
-  (deposit, rules) = (sample.grid(), sample.rules())
+  (deposit, rules) = (each(sample.grid(), sample.partly_estimated()), sample.rules())
   band = deposit.band(0)
   found = grow.cover(band, rules, order)
   for z, totals in by_bench(found, rules, measure(band, found, rules)) {
     cells = deal(band, found, z)
+    unestimated = band.bench(z)
+      .filter(cell => not cell.is_estimated)
+      .map(cell => Dealt { rock: cell.rock, before: 0, after: 0 })
+    expect totals.unestimated == plain_tally(unestimated)
     expect totals.ore == plain_tally(cells.filter(cell => cell.before >= rules.cutoff))
     expect totals.waste == plain_tally(cells.filter(cell => cell.before < rules.cutoff))
     expect totals.largest_change
@@ -46,9 +51,10 @@ test "a bench's totals match a count of its cells" (sample: Sample, order: Order
 
     for i, rock in by_rock(found, z, rules, 3) {
       expected = plain_tally(cells.filter(cell => cell.rock == i + 1))
-      expect rock.all() == Tally { ..expected, lost_squares: 0 }
+      expect rock.estimated() == Tally { ..expected, lost_squares: 0 }
       ore = plain_tally(cells.filter(cell => cell.rock == i + 1 and cell.before >= rules.cutoff))
       expect rock.ore == Tally { ..ore, lost_squares: 0 }
+      expect rock.unestimated == plain_tally(unestimated.filter(cell => cell.rock == i + 1))
     }
   }
 }
@@ -62,7 +68,7 @@ test "variance, worked by hand" {
   found = grow.cover(band, rules, :xyz)
   totals = by_bench(found, rules, measure(band, found, rules))[0]
   expect totals.ore.variance() == Variance { kept: 25.0, lost: 1.0 }
-  expect combined([totals, Totals {}, totals]).all().variance() == totals.ore.variance()
+  expect combined([totals, Totals {}, totals]).estimated().variance() == totals.ore.variance()
   expect totals.waste.variance() is none
 }
 
@@ -75,7 +81,7 @@ test "a tiny variance is exact in the largest and richest deposit" {
   most = Int(Metal.max_value())
   half = CellBox { x: 0, y: 0, z: 0, width: 1 << 15, depth: 1 << 14, rock: 1, metal_per_bench: 0 }
   found = [most, most - 2].map(grade => CellBox { ..half, metal_per_bench: grade * half.area() })
-  tally = by_bench(found, Rules { cutoff: 0, tolerance: 0 }, [Flattening {}])[0].all()
+  tally = by_bench(found, Rules { cutoff: 0, tolerance: 0 }, [Flattening {}])[0].estimated()
   expect tally.cells == max_places and tally.metal == (most - 1) * max_places
   expect tally.variance() == Variance { kept: 1.0, lost: 0.0 }
 }

@@ -14,7 +14,7 @@ pub spec fn over_cells(band: Band, z: Int, group: Group, amount: fn(Int, Int) ->
 
 spec fn is_in(group: Group, band: Band, x: Int, y: Int, z: Int) -> Bool {
   cell = cell_at(band.cells, band.shape, x, y, z)
-  group.has(cell.rock, cell.metal)
+  group.has(cell.rock, cell.is_estimated, cell.metal)
 }
 
 spec fn counts_the_cells(tally: Tally, band: Band, z: Int, group: Group) -> Bool {
@@ -22,7 +22,7 @@ spec fn counts_the_cells(tally: Tally, band: Band, z: Int, group: Group) -> Bool
     and tally.metal == over_cells(band, z, group, (x, y) => metal_at(band, x, y, z))
 }
 
-// A bench's ore and waste have just the cells and the metal that were given.
+// A bench's ore, waste and unestimated rock have just the cells and the metal that were given.
 pub proof fn bench_totals_are_true(
   band: Band,
   found: [CellBox],
@@ -32,15 +32,17 @@ pub proof fn bench_totals_are_true(
 ) {
   require keeps_rules(band, found, rules), stored.size == band.shape.height, 0 <= z < stored.size
   claim if totals.by_bench(found, rules, stored) returns benches {
-    counts_the_cells(benches[z].ore, band, z, Group { rules, side: :ore })
-      and counts_the_cells(benches[z].waste, band, z, Group { rules, side: :waste })
+    counts_the_cells(benches[z].ore, band, z, Group { rules, class: :ore })
+      and counts_the_cells(benches[z].waste, band, z, Group { rules, class: :waste })
+      and counts_the_cells(benches[z].unestimated, band, z, Group { rules, class: :unestimated })
   }
 
-  boxes_count_the_cells(band, found, z, Group { rules, side: :ore })
-  boxes_count_the_cells(band, found, z, Group { rules, side: :waste })
+  boxes_count_the_cells(band, found, z, Group { rules, class: :ore })
+  boxes_count_the_cells(band, found, z, Group { rules, class: :waste })
+  boxes_count_the_cells(band, found, z, Group { rules, class: :unestimated })
 }
 
-// So do the ore and the waste of each rock type.
+// So does each class of each rock type.
 pub proof fn rock_totals_are_true(
   band: Band,
   found: [CellBox],
@@ -51,12 +53,18 @@ pub proof fn rock_totals_are_true(
 ) {
   require keeps_rules(band, found, rules), 0 <= z < band.shape.height, 1 <= rock <= last_rock
   claim if totals.by_rock(found, z, rules, last_rock) returns rocks {
-    counts_the_cells(rocks[rock - 1].ore, band, z, Group { rules, side: :ore, rock })
-      and counts_the_cells(rocks[rock - 1].waste, band, z, Group { rules, side: :waste, rock })
+    counts_the_cells(rocks[rock - 1].ore, band, z, Group { rules, class: :ore, rock })
+      and counts_the_cells(rocks[rock - 1].waste, band, z, Group { rules, class: :waste, rock })
+      and counts_the_cells(rocks[rock - 1].unestimated, band, z, Group {
+        rules,
+        class: :unestimated,
+        rock,
+      })
   }
 
-  boxes_count_the_cells(band, found, z, Group { rules, side: :ore, rock })
-  boxes_count_the_cells(band, found, z, Group { rules, side: :waste, rock })
+  boxes_count_the_cells(band, found, z, Group { rules, class: :ore, rock })
+  boxes_count_the_cells(band, found, z, Group { rules, class: :waste, rock })
+  boxes_count_the_cells(band, found, z, Group { rules, class: :unestimated, rock })
 }
 
 proof fn boxes_count_the_cells(band: Band, found: [CellBox], z: Int, group: Group) {

@@ -1,7 +1,7 @@
 // Proves that the sums behind a bench's variation are the ones that a geologist would get by
 // comparing the cells with the unpacked ones. Nothing here is compiled.
 import ./box_sums { over_box, two_amounts_add_up }
-import ./boxes { CellBox, Rules, Side, holds, mean_grade, share_at }
+import ./boxes { CellBox, Rules, Class, holds, mean_grade, share_at }
 import ./faithful {
   all_change_at_most, is_flattening, keeps_rules, metal_at, square, squares_lost, squares_lost_in,
 }
@@ -39,12 +39,12 @@ spec fn Bench.changes_at_most(self, limit: Int) -> Bool {
 
 // For ore and for waste, the totals have the unpacked cells' metal and squares, and the squares
 // that the given cells lost. Turning those into variances is only tested.
-pub proof fn sums_of_squares_are_true(bench: Bench, stored: [Flattening], side: Side) {
+pub proof fn sums_of_squares_are_true(bench: Bench, stored: [Flattening], is_ore: Bool) {
   require bench.is_audited(), is_flattening(stored, bench.band, bench.found, bench.rules)
 
-  spec group = Group { rules: bench.rules, side }
+  spec group = Group { rules: bench.rules, class: if is_ore { :ore } else { :waste } }
   claim if totals.by_bench(bench.found, bench.rules, stored) returns benches {
-    tally = if side is :ore { benches[bench.z].ore } else { benches[bench.z].waste }
+    tally = if is_ore { benches[bench.z].ore } else { benches[bench.z].waste }
     tally.metal == over_cells(bench.band, bench.z, group, (x, y) => bench.dealt(x, y))
       and tally.squares
         == over_cells(bench.band, bench.z, group, (x, y) => square(bench.dealt(x, y)))
