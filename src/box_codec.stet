@@ -2,19 +2,28 @@
 //
 // No position is stored, since each box starts at the first place in scan order that's still free.
 // What's stored for a box is its rock type, grade, width, depth, height and spare units. The rock
-// type and the grade are guessed from the boxes beside and below its low corner.
+// type and the grade are guessed from the boxes beside and below its low corner. A block model
+// also stores whether each box is estimated, and no grade for one that isn't.
 import leb128
 import ./boxes { CellBox }
 import ./grid { Metal, Offset, Rock, Shape, Span, air }
 import ./range_coder { Chance, Decoder, Encoder, Malformed, NumberModel }
 
+// The kinds of box that a deposit can have.
+pub data Kinds { last_rock: Rock, allows_unestimated: Bool }
+
 // `found` has to cover the band, in the order that `grow.cover` gives.
-pub fn encode(found: [CellBox], shape: Shape, last_rock: Rock) -> List<u8> {
+pub fn encode(found: [CellBox], shape: Shape, kinds: Kinds) -> List<u8> {
   var encoder = Encoder(), models = Models(), surface = Surface(shape)
   for box in found {
     near = surface.neighbors(box.x, box.y)
-    put_rock(edit encoder, edit models, near, last_rock, box.rock)
-    if box.rock != air {
+    put_rock(edit encoder, edit models, near, kinds.last_rock, box.rock)
+    if kinds.allows_unestimated and box.rock != air {
+      encoder.put_bit(edit models.is_estimated[near.estimated_count()], box.is_estimated)
+    }
+
+    has_grade = box.rock != air and box.is_estimated
+    if has_grade {
       guess = near.guess_grade(box.rock)
       encoder.put_number(edit models.like(guess).miss, Int(leb128.zigzag(box.grade() - guess)))
     }
@@ -23,7 +32,7 @@ pub fn encode(found: [CellBox], shape: Shape, last_rock: Rock) -> List<u8> {
     encoder.put_number(edit alike.width, box.width - 1)
     encoder.put_number(edit alike.depth, box.depth - 1)
     encoder.put_number(edit alike.height, box.height - 1)
-    if box.rock != air and box.area() > 1 {
+    if has_grade and box.area() > 1 {
       encoder.put_bit(edit alike.has_spare_units, box.spare_units() > 0)
       if box.spare_units() > 0 { encoder.put_choice(box.area() - 1, box.spare_units() - 1) }
     }
@@ -35,14 +44,14 @@ pub fn encode(found: [CellBox], shape: Shape, last_rock: Rock) -> List<u8> {
 }
 
 // Returns boxes that cover the band exactly, or fails.
-pub fn decode(input: [u8], shape: Shape, last_rock: Rock) -> List<CellBox> {
+pub fn decode(input: [u8], shape: Shape, kinds: Kinds) -> List<CellBox> {
   var decoder = Decoder(input), models = Models(), surface = Surface(shape)
   var found = List<CellBox>()
   for z in 0..shape.height {
     for y in 0..shape.depth {
       for x in 0..shape.width {
         if surface.column(x, y).covered > z { continue }
-        unplaced = read_box(edit decoder, edit models, surface.neighbors(x, y), shape, last_rock)
+        unplaced = read_box(edit decoder, edit models, surface.neighbors(x, y), shape, kinds)
         box = CellBox { ..unplaced, x, y, z }
         if not box.fits(shape) or not surface.place(box) { fail Malformed {} }
         found.push(box)
@@ -59,11 +68,16 @@ fn read_box(
   edit models: Models,
   near: Neighbors,
   shape: Shape,
-  last_rock: Rock,
+  kinds: Kinds,
 ) -> CellBox {
-  rock = read_rock(edit decoder, edit models, near, last_rock)
-  var grade: Metal = 0
-  if rock != air {
+  rock = read_rock(edit decoder, edit models, near, kinds.last_rock)
+  var is_estimated = true, grade: Metal = 0
+  if kinds.allows_unestimated and rock != air {
+    is_estimated = decoder.bit(edit models.is_estimated[near.estimated_count()])
+  }
+
+  has_grade = rock != air and is_estimated
+  if has_grade {
     guess = near.guess_grade(rock)
     miss = leb128.from_zigzag(u64(decoder.number(edit models.like(guess).miss)))
     grade = Metal.of(miss + guess) else fail Malformed {}
@@ -75,12 +89,12 @@ fn read_box(
   height = read_span(edit decoder, edit alike.height, shape.height)
   area = width * depth
   var metal_per_bench = area * grade
-  if rock != air and area > 1 and decoder.bit(edit alike.has_spare_units) {
+  if has_grade and area > 1 and decoder.bit(edit alike.has_spare_units) {
     if grade == Metal.max_value() { fail Malformed {} }  // No cell could hold a spare unit.
     metal_per_bench += 1 + decoder.choice(area - 1)
   }
 
-  CellBox { x: 0, y: 0, z: 0, width, depth, height, rock, metal_per_bench }
+  CellBox { x: 0, y: 0, z: 0, width, depth, height, rock, is_estimated, metal_per_bench }
 }
 
 fn read_span(edit decoder: Decoder, edit model: NumberModel, most: Span) -> Span {
@@ -117,8 +131,11 @@ fn read_rock(edit decoder: Decoder, edit models: Models, near: Neighbors, last_r
 
 // What the coder has learned so far. Rich rock is noisier than poor rock and has smaller boxes, so
 // grades of each bit width are learned separately.
-type Models { is_same_rock: [[Chance; 3]; 4], by_grade: List<GradeModels> }
-  where by_grade.size == 33
+type Models {
+  is_same_rock: [[Chance; 3]; 4],
+  is_estimated: [Chance; 4],
+  by_grade: List<GradeModels>,
+} where by_grade.size == 33
 
 type GradeModels {
   miss: NumberModel = NumberModel(),
@@ -129,7 +146,11 @@ type GradeModels {
 }
 
 fn Models.new() -> Models {
-  Models { is_same_rock: [[Chance(); 3]; 4], by_grade: List.filled(33, GradeModels {}) }
+  Models {
+    is_same_rock: [[Chance(); 3]; 4],
+    is_estimated: [Chance(); 4],
+    by_grade: List.filled(33, GradeModels {}),
+  }
 }
 
 fn Models.like(self, grade: Metal) -> edit GradeModels { @by_grade[u64(grade).bit_width()] }
@@ -137,7 +158,7 @@ fn Models.like(self, grade: Metal) -> edit GradeModels { @by_grade[u64(grade).bi
 // The boxes so far, as seen from above. Each column of the band has the number of its cells that
 // are covered, and the rock type and grade of its top box.
 type Surface { shape: Shape, columns: List<Column> } where columns.size == shape.area()
-type Column { covered: u8 = 0, rock: Rock = air, grade: Metal = 0 }
+type Column { covered: u8 = 0, is_estimated: Bool = true, rock: Rock = air, grade: Metal = 0 }
 
 fn Surface.new(shape: Shape) -> Surface {
   Surface { shape, columns: List.filled(shape.area(), Column {}) }
@@ -147,7 +168,13 @@ fn Surface.column(self, x: Offset, y: Offset) -> Column { @columns[@shape.index(
 
 // Returns false unless all of the box rests on the surface.
 fn Surface.place(edit self, box: CellBox) -> Bool {
-  top = Column { covered: u8(box.z + box.height), rock: box.rock, grade: Metal(box.grade()) }
+  top = Column {
+    covered: u8(box.z + box.height),
+    is_estimated: box.is_estimated,
+    rock: box.rock,
+    grade: Metal(box.grade()),
+  }
+
   for y in box.y..box.y + box.depth {
     start = @shape.index(box.x, y, 0)
     for edit column in @columns[start..start + box.width] {
@@ -175,9 +202,13 @@ fn Neighbors.agreement(self) -> Int {
   Int(@columns[1].rock == @columns[0].rock) + 2 * Int(@columns[2].rock == @columns[0].rock)
 }
 
-// The mean grade of those that have this rock type, or 0 if none does.
+fn Neighbors.estimated_count(self) -> Int { @columns.count(column => column.is_estimated) }
+
+fn Column.has_grade_for(self, rock: Rock) -> Bool { @rock == rock and @is_estimated }
+
+// The mean grade of those that have a grade for this rock type, or 0 if none does.
 fn Neighbors.guess_grade(self, rock: Rock) -> Metal {
-  count = @columns.count(column => column.rock == rock)
-  total = @columns.sum(column => if column.rock == rock { Int(column.grade) } else { 0 })
+  count = @columns.count(column => column.has_grade_for(rock))
+  total = @columns.sum(column => if column.has_grade_for(rock) { Int(column.grade) } else { 0 })
   if count == 0 { 0 } else { Metal(total / count) }
 }

@@ -1,4 +1,5 @@
 // The deposit as the geologist gives it: equal cells on a grid, where each z is one bench.
+import ./survey { Survey }
 
 // These limits keep every total exact. A deposit's metal fits in an Int, and the sum of its cells'
 // squares fits in an i128.
@@ -49,6 +50,7 @@ pub data Grid {
   shape: Shape,
   rock_names: List<Text>,  // The name of rock type 1 comes first.
   cells: List<Cell>,
+  survey: Survey? = none,  // Only a block model has one.
 } where cells.size == shape.volume()
 
 // Some benches of a grid, with z counted from the lowest of them.

@@ -30,6 +30,7 @@ fn model_of(deposit: Grid, rules: Rules, order: Order) -> Model {
     rock_names: deposit.rock_names,
     rules,
     order,
+    survey: deposit.survey,
   }
 }
 
@@ -87,6 +88,7 @@ pub spec fn is_faithful_file(file: [u8], deposit: Grid, rules: Rules) -> Bool {
     and index.model.origin == deposit.origin
     and index.model.shape == deposit.shape
     and index.model.rock_names == deposit.rock_names
+    and index.model.survey == deposit.survey
     and index.model.rules == rules
     and every z in 0..deposit.shape.height {
       has_faithful_band(file, index, deposit, z / band_height)

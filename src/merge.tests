@@ -2,7 +2,7 @@ import ./grid { Cell, Position, Shape }
 import ./samples { Sample }
 
 test "every order's file passes the audit, and has all of the metal" (sample: Sample) {
-  deposit = sample.grid()
+  deposit = each(sample.grid(), sample.partly_estimated())
   trials = compare(deposit, sample.rules(), Order.all)
   expect trials.map(trial => trial.model.order) == Order.all
   for trial in trials {
@@ -97,4 +97,24 @@ test "the audit notices another origin, other rules, and damage to any byte" {
     damaged[at] ^= 1
     expect not passes_audit(damaged, deposit, rules)
   }
+}
+
+type Detail = start | cell_size | decimals | density | estimate
+
+test "the audit notices a change to any detail of a block model" {
+  var known = copy samples.pit_survey
+  known.densities.truncate(1)
+  var deposit = Grid { ..zigzag(), survey: known }
+  file = try_order(deposit, rules, :xyz).file
+  expect passes_audit(file, deposit, rules) and not passes_audit(file, zigzag(), rules)
+
+  match each(Detail.all) {
+    :start => known.axes.y.start += 1
+    :cell_size => known.axes.z.cell_size += 1
+    :decimals => known.decimals += 1
+    :density => known.densities[0] += 1
+    :estimate => deposit.cells[1].is_estimated = false
+  }
+
+  expect not passes_audit(file, Grid { ..deposit, survey: known }, rules)
 }

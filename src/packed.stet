@@ -3,20 +3,23 @@
 //   8 bytes   "OREBOX", a zero and the version
 //   8 bytes   the size of the header, lowest byte first
 //   4 bytes   the CRC-32 of the header
-//   a Header, which has the size and the CRC-32 of each band
+//   a Header, which has the size and the CRC-32 of each band. In version 2, it's a SurveyedHeader
 //   a StoredBand for each band, from the lowest up
 import bytes { Bytes }
 import crc
-import ./box_codec
+import ./box_codec { Kinds }
 import ./boxes { CellBox, Rules }
 import ./grid { Position, Rock, Shape, band_height }
 import ./grow { Order }
+import ./survey { Survey }
 import ./totals { Flattening, Totals }
 
 const magic = "OREBOX\0"
 
-// Any change to how boxes are coded, or to `band_height`, needs a new version.
-const version: u8 = 1
+// Any change to how boxes are coded, or to `band_height`, needs a new version. Only block models
+// get version 2, so older programs can still read every other file.
+const plain_version: u8 = 1
+const surveyed_version: u8 = 2
 
 pub const prefix_size = 20
 
@@ -26,13 +29,13 @@ pub type Unreadable =
   | cut_short
   | too_long
   | bad_header
-  | bad_band(lowest_bench: Int, highest_bench: Int)
+  | bad_band(lowest_bench: Text, highest_bench: Text)
 
 Unreadable is Shown {
   fn text(self) -> LogLine {
     match self {
       :not_packed => "this isn't a packed ore model"
-      :other_version(found) => "the packed file has version {found}, and only {version} can be read"
+      :other_version(found) => "the packed file has version {found}, and only {plain_version} and {surveyed_version} can be read"
       :cut_short => "the packed file is cut short"
       :too_long => "the packed file has extra bytes at its end"
       :bad_header => "the packed file's header is damaged"
@@ -48,9 +51,22 @@ pub data Model {
   rock_names: List<Text> where it.size <= Rock.max_value(),
   rules: Rules,
   order: Order,
+  survey: Survey? = none,
 }
 
+// The survey is stored apart, since even a none would change the bytes of version 1.
+Model is Bytes { skip survey }
+
 pub fn Model.last_rock(self) -> Rock { Rock(@rock_names.size) }
+
+fn Model.kinds(self) -> Kinds {
+  Kinds { last_rock: @last_rock(), allows_unestimated: @survey is not none }
+}
+
+// A block model's bench is named by its floor's elevation, and any other by its number.
+pub fn Model.bench_name(self, z: Int) -> Text {
+  if @survey is some(known) { survey.meters(known.axes.z.low_face(z)) } else { "{z}" }
+}
 
 // The geologist's number for a band's lowest bench.
 pub fn Model.lowest_bench(self, band_number: Int) -> Int { band_number * band_height + @origin.z }
@@ -61,10 +77,15 @@ pub fn Model.locate(self, band_number: Int, x: Int, y: Int, z: Int) -> (Int, Int
 }
 
 data Header { model: Model, bands: List<BandEntry> } where bands.size == model.shape.band_count()
+
+data SurveyedHeader { plain: Header, survey: Survey }
+  where survey.densities.size == plain.model.rock_names.size
+
 data BandEntry { size: Size, checksum: u32 }
 data StoredBand { benches: List<Flattening>, boxes: List<u8> }
 
 Header is Bytes { is_saved = true }
+SurveyedHeader is Bytes { is_saved = true }
 StoredBand is Bytes { is_saved = true }
 
 // A band's boxes, and what they flattened on each of its benches.
@@ -75,14 +96,14 @@ pub fn MergedBand.bench_totals(self, rules: Rules) -> List<Totals> {
 }
 
 pub fn encode_band(model: Model, band_number: Int, band: MergedBand) -> List<u8> {
-  coded = box_codec.encode(band.boxes, model.shape.band_shape(band_number), model.last_rock())
+  coded = box_codec.encode(band.boxes, model.shape.band_shape(band_number), model.kinds())
   bytes.encode(StoredBand { benches: band.benches, boxes: coded })
 }
 
 // Returns the whole file, given the result of `encode_band` for each band.
 pub fn assemble(model: Model, bands: [List<u8>]) -> List<u8> {
   entries = bands.map(band => BandEntry { size: band.size, checksum: crc.crc32(0, band) })
-  header = bytes.encode(Header { model, bands: entries })
+  (version, header) = encode_header(Header { model, bands: entries })
   var file = copy magic.bytes
   file.push(version)
   file.put_le64(u64(header.size))
@@ -92,11 +113,25 @@ pub fn assemble(model: Model, bands: [List<u8>]) -> List<u8> {
   file
 }
 
+// Returns the file's version too.
+fn encode_header(header: Header) -> (u8, List<u8>) {
+  known = header.model.survey else return (plain_version, bytes.encode(header))
+  (surveyed_version, bytes.encode(SurveyedHeader { plain: header, survey: known }))
+}
+
+// The checksum doesn't cover the version, but neither kind of header decodes as the other.
+fn decode_header(version: u8, stored: [u8]) -> Header? {
+  if version == plain_version { return bytes.try_decode<Header>(stored) }
+  both = try bytes.try_decode<SurveyedHeader>(stored)
+  Header { ..both.plain, model: Model { ..both.plain.model, survey: both.survey } }
+}
+
 // Returns where the header ends, given at least the file's prefix, or all of it if it's shorter.
 pub fn header_end(start: [u8], file_size: Size) -> Size fails Unreadable {
   if not start.starts_with(magic) { fail :not_packed }
   if start.size < prefix_size { fail :cut_short }
-  if start[magic.size] != version { fail :other_version(start[magic.size]) }
+  version = start[magic.size]
+  if version != plain_version and version != surveyed_version { fail :other_version(version) }
   header_size = Size.of(start.load_le64(8)) else fail :bad_header
   if header_size > file_size - prefix_size { fail :cut_short }
   prefix_size + header_size
@@ -118,7 +153,7 @@ pub fn Index.read(start: [u8], file_size: Size) -> Index fails Unreadable {
   var offset = header_end(start, file_size)
   stored = start.slice(prefix_size, offset) else fail :cut_short
   if start.le32(16) != crc.crc32(0, stored) { fail :bad_header }
-  header = bytes.try_decode<Header>(stored) else fail :bad_header
+  header = decode_header(start[magic.size], stored) else fail :bad_header
 
   var bands = List<BandExtent>()
   for entry in header.bands {
@@ -137,13 +172,14 @@ pub fn Index.decode_band(self, band_number: Int, input: [u8]) -> MergedBand fail
 
   shape = @model.shape.band_shape(band_number)
   lowest = @model.lowest_bench(band_number)
-  damaged = Unreadable.bad_band(lowest, lowest + shape.height - 1)
+  damaged =
+    Unreadable.bad_band(@model.bench_name(lowest), @model.bench_name(lowest + shape.height - 1))
   if crc.crc32(0, input) != @bands[band_number].checksum { fail damaged }
 
   stored = bytes.try_decode<StoredBand>(input) else fail damaged
   if stored.benches.size != shape.height { fail damaged }
   if not stored.benches.all(bench => is_possible(bench, shape)) { fail damaged }
-  found = box_codec.decode(stored.boxes, shape, @model.last_rock()) catch _ { fail damaged }
+  found = box_codec.decode(stored.boxes, shape, @model.kinds()) catch _ { fail damaged }
   MergedBand { boxes: found, benches: stored.benches }
 }
 

@@ -1,4 +1,5 @@
 import ./grid { air }
+import ./samples
 
 const model = Model {
   origin: Position { x: 1, y: 1, z: 100 },
@@ -6,6 +7,11 @@ const model = Model {
   rock_names: ["basalt", "skarn"],
   rules: Rules { cutoff: 50, tolerance: 10 },
   order: :yxz,
+}
+
+const block_model = Model {
+  ..model,
+  survey: Survey { ..samples.pit_survey, densities: [1, 300_000] },
 }
 
 const merged: List<MergedBand> = [
@@ -23,8 +29,8 @@ const merged: List<MergedBand> = [
   },
 ]
 
-fn write(bands: [MergedBand]) -> List<u8> {
-  assemble(model, List.filled_by(bands.size, number => encode_band(model, number, bands[number])))
+fn write(bands: [MergedBand], about: Model = model) -> List<u8> {
+  assemble(about, List.filled_by(bands.size, number => encode_band(about, number, bands[number])))
 }
 
 fn read(file: [u8]) -> (Model, List<MergedBand>) {
@@ -37,17 +43,32 @@ fn read(file: [u8]) -> (Model, List<MergedBand>) {
   (index.model, bands)
 }
 
-test "a file reads back" { expect read(write(merged)) == (model, merged) }
+test "a file reads back" {
+  about = each(model, block_model)
+  expect read(write(merged, about)) == (about, merged)
+}
+
+test "neither version passes for the other" {
+  var file = write(merged, each(model, block_model))
+  file[magic.size] = 3 - file[magic.size]
+  expect read(file) fails :bad_header
+}
+
+test "a block model's damaged benches are named by their floors" {
+  var file = write(merged, Model { ..block_model, origin: Position { x: 0, y: 0, z: 0 } })
+  file[file.size - 1] ^= 1
+  expect read(file) fails :bad_band("12.5", "12.5")
+}
 
 test "a file that's cut short anywhere is refused, and so is one that's too long" {
-  file = write(merged)
+  file = write(merged, each(model, block_model))
   for size in 0..magic.size { expect read(file[..size]) fails :not_packed }
   for size in magic.size..file.size { expect read(file[..size]) fails :cut_short }
   expect read(file + [0]) fails :too_long
 }
 
 test "every flipped bit is noticed" {
-  file = write(merged)
+  file = write(merged, each(model, block_model))
   for bit in 0..8 * file.size {
     var damaged = copy file
     damaged[bit / 8] ^= u8(1) << (bit % 8)
@@ -58,11 +79,11 @@ test "every flipped bit is noticed" {
 test "a refusal says what's wrong" {
   var file = write(merged)
   file[file.size - 1] ^= 1
-  expect read(file) fails :bad_band(108, 108)
+  expect read(file) fails :bad_band("108", "108")
   file[prefix_size] ^= 1
   expect read(file) fails :bad_header
-  file[magic.size] = 2
-  expect read(file) fails :other_version(2)
+  file[magic.size] = 3
+  expect read(file) fails :other_version(3)
 }
 
 test "impossible flattening is refused, even with a right checksum" {
@@ -73,11 +94,11 @@ test "impossible flattening is refused, even with a right checksum" {
     [Flattening { lost_waste_squares: i128.max_value() }],
   )
 
-  expect read(write(forged)) fails :bad_band(108, 108)
+  expect read(write(forged)) fails :bad_band("108", "108")
 }
 
 test "a header that's forged with a right checksum can't cause a panic" {
-  file = write(merged)
+  file = write(merged, each(model, block_model))
   end = header_end(file, file.size)
   for at in prefix_size..end {
     for byte in [0, 1, 0x7f, 0x80, 0xff, file[at] +% 1, file[at] -% 1] {

@@ -2,6 +2,7 @@
 import random
 import ./boxes { Rules }
 import ./grid { Cell, Grid, Position, Shape }
+import ./survey { Axes, Axis, Survey }
 
 pub data Sample {
   width: Int where 1 <= it <= 6,
@@ -38,9 +39,19 @@ pub fn Sample.grid(self) -> Grid {
   Grid { origin, shape, rock_names: ["basalt", "oxide", "skarn"], cells }
 }
 
+pub const pit_survey = Survey {
+  axes: Axes {
+    x: Axis { start: 4_512_050_000, cell_size: 100_000 },
+    y: Axis { start: -31_250, cell_size: 62_500 },
+    z: Axis { start: -62_500, cell_size: 25_000 },
+  },
+  decimals: 3,
+  densities: [29_000, 22_000, 31_000],
+}
+
 // The cells that have two of the eight values lose their estimates, so those come in patches too.
 pub fn Sample.partly_estimated(self) -> Grid {
-  var deposit = @grid()
+  var deposit = Grid { ..@grid(), survey: pit_survey }
   for edit cell in deposit.cells {
     if cell.metal % 4 == 2 { cell = Cell { rock: cell.rock, is_estimated: false } }
   }
