@@ -101,8 +101,10 @@ fn bench(file: PackedFile, z: i32) {
     any PackedFile.band(_, number) returned read {
       (known, at) = (file.model(), z - file.model().origin.z - number * band_height)
       0 <= at < band_height
-        and shown_rocks == totals.by_rock(read.boxes, at, known.rules, known.last_rock())
-        and totals.by_bench(read.boxes, known.rules, read.benches).get(at) == shown_whole
+        and shown_rocks
+          == totals.by_rock(read.boxes, at, known.rules, known.last_rock(), known.survey)
+        and totals.by_bench(read.boxes, known.rules, read.benches, known.survey).get(at)
+          == shown_whole
     }
   }
 
@@ -113,8 +115,8 @@ fn bench(file: PackedFile, z: i32) {
 
   level = Int(z) - lowest
   (band, z_in_band) = (file.band(level / band_height), level % band_height)
-  rocks = totals.by_rock(band.boxes, z_in_band, model.rules, model.last_rock())
-  whole = band.bench_totals(model.rules)[z_in_band]
+  rocks = totals.by_rock(band.boxes, z_in_band, model.rules, model.last_rock(), model.survey)
+  whole = band.bench_totals(model)[z_in_band]
   print(reports.of_bench(model, z, rocks, whole))
 }
 
@@ -122,7 +124,7 @@ fn report(file: PackedFile) {
   model = file.model()
   var benches = List<Totals>()
   for number in 0..model.shape.band_count() {
-    benches.append(file.band(number).bench_totals(model.rules))
+    benches.append(file.band(number).bench_totals(model))
   }
 
   print(reports.of_deposit(model, benches))

@@ -54,7 +54,7 @@ fn try_band(deposit: Grid, model: Model, number: Int) -> BandTrial {
   BandTrial {
     encoded: packed.encode_band(model, number, merged),
     box_count: merged.boxes.count(box => box.rock != air),
-    totals: totals.combined(merged.bench_totals(model.rules)),
+    totals: totals.combined(merged.bench_totals(model)),
   }
 }
 

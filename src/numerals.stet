@@ -5,7 +5,11 @@ pub type Places = Int where 0 <= it <= 6
 
 const powers_of_ten = [1, 10, 100, 1000, 10_000, 100_000, 1_000_000]
 
-pub fn units_in_one(places: Places) -> Int { powers_of_ten[places] }
+pub fn units_in_one(places: Places) -> Int {
+  claim result == 10.pow(places)
+
+  powers_of_ten[places]
+}
 
 // A number of any length. `whole` has no leading zeros, and `fraction` has no trailing ones.
 pub type Numeral { has_minus: Bool, whole: [u8], fraction: [u8] }

@@ -91,8 +91,8 @@ StoredBand is Bytes { is_saved = true }
 // A band's boxes, and what they flattened on each of its benches.
 pub data MergedBand { boxes: List<CellBox>, benches: List<Flattening> }
 
-pub fn MergedBand.bench_totals(self, rules: Rules) -> List<Totals> {
-  totals.by_bench(@boxes, rules, @benches)
+pub fn MergedBand.bench_totals(self, model: Model) -> List<Totals> {
+  totals.by_bench(@boxes, model.rules, @benches, model.survey)
 }
 
 pub fn encode_band(model: Model, band_number: Int, band: MergedBand) -> List<u8> {

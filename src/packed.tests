@@ -106,7 +106,7 @@ test "a header that's forged with a right checksum can't cause a panic" {
       forged[at] = byte
       forged.store_le32(16, crc.crc32(0, forged[prefix_size..end]))
       (found, bands) = read(forged) catch Unreadable(_) { continue }
-      expect bands.sum(band => band.bench_totals(found.rules).size) == found.shape.height
+      expect bands.sum(band => band.bench_totals(found).size) == found.shape.height
     }
   }
 }
@@ -117,9 +117,7 @@ const version1: [u8] = embed "../test/golden/version1.ore"
 
 test "a file of version 1 still reads" {
   (found, bands) = read(version1)
-  expect bands
-      .flat_map(band => band.bench_totals(found.rules))
-      .map(bench => bench.estimated().metal)
+  expect bands.flat_map(band => band.bench_totals(found)).map(bench => bench.estimated().metal)
     == [6565, 12386, 20053, 26260, 30531, 29142, 25199, 18021, 12302, 5396]
 }
 

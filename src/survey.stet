@@ -64,3 +64,66 @@ pub fn Axis.cell_holding(self, position: FinePosition) -> Int {
 }
 
 pub fn meters(position: FinePosition) -> Text { numerals.short(position, fine_places) }
+
+// Without a survey, cells have no known weight.
+pub fn density_of(known: Survey?, rock: Int) -> Int {
+  claim result == density_given(known, rock)
+
+  if known is some(model) { model.densities[rock - 1] } else { 0 }
+}
+
+pub spec fn density_given(known: Survey?, rock: Int) -> Int {
+  if known is some(model) and model.densities.get(rock - 1) is some(density) { density } else { 0 }
+}
+
+// A weight is three lengths times a density.
+const units_in_tonne = 10_000 * 10_000 * 10_000 * 10_000
+
+fn Survey.cell_volume(self) -> i128 {
+  i128(@axes.x.cell_size) * @axes.y.cell_size * @axes.z.cell_size
+}
+
+// The sums of some cells' densities, and of each density times its cell's grade. All cells have one
+// volume, so these are their exact tonnes and metal, short of that factor.
+pub data Weight { rock: Int = 0, metal: i128 = 0 }
+
+// Weighs cells that have one density, given the sum of their grades.
+pub fn Weight.new(density: Int, cells: Int, grades: Int) -> Weight {
+  Weight { rock: density * cells, metal: i128(density) * grades }
+}
+
+pub fn Weight.plus(self, other: Weight) -> Weight {
+  Weight { rock: @rock + other.rock, metal: @metal + other.metal }
+}
+
+// Metal over tonnes, in a grade's units, or none if there are no cells.
+pub fn Weight.grade(self) -> Int? {
+  claim (result is none) == (@rock == 0)
+  claim if result is some(grade) { is_rounded(grade, @metal, @rock) }
+
+  Int(try @metal.div_round(@rock, :half_up))
+}
+
+pub fn Survey.tonnes(self, weight: Weight) -> i128 {
+  claim is_rounded(result, weight.rock * volume(@axes), 10_000_000_000_000_000)
+
+  i128(weight.rock).mul_div(@cell_volume(), units_in_tonne, :half_up)
+    else panic("the largest grid's tonnes fit in 65 bits")
+}
+
+pub fn Survey.metal(self, weight: Weight) -> i128 {
+  claim is_rounded(result, weight.metal * volume(@axes), 10_000_000_000_000_000 * 10.pow(@decimals))
+
+  units_in_one = i128(units_in_tonne) * numerals.units_in_one(@decimals)
+  weight.metal.mul_div(@cell_volume(), units_in_one, :half_up)
+    else panic("the largest grid's metal fits in 97 bits")
+}
+
+spec fn volume(axes: Axes) -> Int { axes.x.cell_size * axes.y.cell_size * axes.z.cell_size }
+
+// `figure` is the whole number that's nearest to the fraction, and a half goes up.
+spec fn is_rounded(figure: Int, numerator: Int, denominator: Int) -> Bool {
+  if numerator >= 0 and denominator > 0 {
+    -denominator < 2 * (figure * denominator - numerator) <= denominator
+  }
+}

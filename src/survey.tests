@@ -18,3 +18,26 @@ test "half of the smallest cell is exact" {
   expect meters(axis.middle(1, 2)) == "0.00015"
   expect meters(axis.starting_at(-3).middle(0)) == "-0.0003"
 }
+
+fn cubes(cell_size: CellSize, decimals: Places) -> Survey {
+  axis = Axis { start: 0, cell_size }
+  Survey { axes: Axes { x: axis, y: axis, z: axis }, decimals, densities: [] }
+}
+
+test "halves go up, and metal comes from tonnes that aren't rounded" {
+  meter = cubes(10_000, 1)
+  expect meter.tonnes(Weight(25_000, 1, 0)) == 3 and meter.tonnes(Weight(24_999, 1, 0)) == 2
+  expect meter.metal(Weight(25_000, 1, 50)) == 13 and meter.metal(Weight(24_999, 1, 50)) == 12
+}
+
+test "a grade is weighted by tonnes" {
+  expect Weight(30_000, 1, 100).plus(Weight(10_000, 1, 502)).grade() == 201
+  expect Weight {}.grade() is none
+}
+
+test "the largest, heaviest and richest deposit is weighed exactly" {
+  (largest, cells) = (cubes(10_000_000, 0), 1 << 30)
+  weight = Weight(300_000, cells, cells * u32.max_value() - 1)
+  expect largest.tonnes(weight) == i128(30_000_000_000) * cells
+  expect largest.metal(weight) == i128(30_000_000_000) * (cells * u32.max_value() - 1)
+}

@@ -4,6 +4,7 @@
 // removes comes out of the sum of the cells' squares. That sum is kept as an exact integer.
 import ./boxes { CellBox, Rules, Class, mean_grade }
 import ./grid { Band, Metal, Rock, air }
+import ./survey { Survey, Weight, density_given }
 
 // What merging did to one bench. It's all that a report needs and can't get from the boxes.
 pub data Flattening {
@@ -60,7 +61,13 @@ fn unpacked_squares(box: CellBox) -> i128 {
 
 // The sums for some cells. `squares` is for the unpacked cells, and the original ones had
 // `lost_squares` more.
-pub data Tally { cells: Int = 0, metal: Int = 0, squares: i128 = 0, lost_squares: i128 = 0 }
+pub data Tally {
+  cells: Int = 0,
+  metal: Int = 0,
+  squares: i128 = 0,
+  lost_squares: i128 = 0,
+  weight: Weight = Weight {},
+}
 
 fn Tally.plus(self, other: Tally) -> Tally {
   Tally {
@@ -68,6 +75,7 @@ fn Tally.plus(self, other: Tally) -> Tally {
     metal: @metal + other.metal,
     squares: @squares + other.squares,
     lost_squares: @lost_squares + other.lost_squares,
+    weight: @weight.plus(other.weight),
   }
 }
 
@@ -112,8 +120,13 @@ fn Totals.add(edit self, class: Class, more: Tally) {
 }
 
 // The cells that the box has on any one of its benches.
-fn tally_per_bench(box: CellBox) -> Tally {
-  Tally { cells: box.area(), metal: box.metal_per_bench, squares: unpacked_squares(box) }
+fn tally_per_bench(box: CellBox, known: Survey?) -> Tally {
+  Tally {
+    cells: box.area(),
+    metal: box.metal_per_bench,
+    squares: unpacked_squares(box),
+    weight: Weight(survey.density_of(known, box.rock), box.area(), box.metal_per_bench),
+  }
 }
 
 // What a tally is about: one class of cells, of one rock type or of any. Air is in no group.
@@ -132,33 +145,58 @@ pub spec fn is_counted(box: CellBox, z: Int, group: Group) -> Bool {
 }
 
 // The tally has what the group's boxes hold on bench z, and nothing else.
-pub spec fn is_tally_of(tally: Tally, found: [CellBox], z: Int, group: Group) -> Bool {
+pub spec fn is_tally_of(
+  tally: Tally,
+  found: [CellBox],
+  z: Int,
+  group: Group,
+  known: Survey?,
+) -> Bool {
   tally.cells == found.sum(box => if is_counted(box, z, group) { box.width * box.depth } else { 0 })
     and tally.metal
       == found.sum(box => if is_counted(box, z, group) { box.metal_per_bench } else { 0 })
     and tally.squares
       == found.sum(box => if is_counted(box, z, group) { squared_shares(box) } else { 0 })
+    and tally.weight.rock
+      == found.sum(box => if is_counted(box, z, group) { rock_weight(box, known) } else { 0 })
+    and tally.weight.metal
+      == found.sum(box => if is_counted(box, z, group) { metal_weight(box, known) } else { 0 })
+}
+
+spec fn are_totals_of(
+  sums: Totals,
+  found: [CellBox],
+  z: Int,
+  rules: Rules,
+  rock: Int?,
+  known: Survey?,
+) -> Bool {
+  is_tally_of(sums.ore, found, z, Group { rules, class: :ore, rock }, known)
+    and is_tally_of(sums.waste, found, z, Group { rules, class: :waste, rock }, known)
+    and is_tally_of(sums.unestimated, found, z, Group { rules, class: :unestimated, rock }, known)
+}
+
+pub spec fn rock_weight(box: CellBox, known: Survey?) -> Int {
+  density_given(known, box.rock) * (box.width * box.depth)
+}
+
+pub spec fn metal_weight(box: CellBox, known: Survey?) -> Int {
+  density_given(known, box.rock) * box.metal_per_bench
 }
 
 // Returns the totals for each bench of a band.
-pub fn by_bench(found: [CellBox], rules: Rules, flattening: [Flattening]) -> List<Totals> {
+pub fn by_bench(
+  found: [CellBox],
+  rules: Rules,
+  flattening: [Flattening],
+  known: Survey?,
+) -> List<Totals> {
   claim result.size == flattening.size
   claim every z, bench in result {
     bench.ore.metal + bench.waste.metal + bench.unestimated.metal == metal_on_bench(found, z)
   }
 
-  claim every z, bench in result {
-    is_tally_of(bench.ore, found, z, Group { rules, class: :ore })
-  }
-
-  claim every z, bench in result {
-    is_tally_of(bench.waste, found, z, Group { rules, class: :waste })
-  }
-
-  claim every z, bench in result {
-    is_tally_of(bench.unestimated, found, z, Group { rules, class: :unestimated })
-  }
-
+  claim every z, bench in result { are_totals_of(bench, found, z, rules, none, known) }
   claim every z, bench in result { flattening_in(bench) == flattening[z] }
 
   var benches = flattening.map(bench => Totals {
@@ -174,13 +212,11 @@ pub fn by_bench(found: [CellBox], rules: Rules, flattening: [Flattening]) -> Lis
     }
 
     invariant every z, bench in benches {
-      is_tally_of(bench.ore, found[..done], z, Group { rules, class: :ore })
-        and is_tally_of(bench.waste, found[..done], z, Group { rules, class: :waste })
-        and is_tally_of(bench.unestimated, found[..done], z, Group { rules, class: :unestimated })
+      are_totals_of(bench, found[..done], z, rules, none, known)
         and flattening_in(bench) == flattening[z]
     }
 
-    if box.rock != air { add_to_benches(edit benches, box, rules) }
+    if box.rock != air { add_to_benches(edit benches, box, rules, known) }
   }
 
   benches
@@ -202,63 +238,59 @@ spec fn flattening_in(bench: Totals) -> Flattening {
   }
 }
 
-fn add_to_benches(edit benches: [Totals], box: CellBox, rules: Rules) {
+fn add_to_benches(edit benches: [Totals], box: CellBox, rules: Rules, known: Survey?) {
   claim every z, bench in benches {
     if box.is_on(z) {
-      has_gained(bench, (old benches)[z], box, rules)
+      has_gained(bench, (old benches)[z], box, rules, known)
     } else {
       bench == (old benches)[z]
     }
   }
 
-  (class, tally) = (box.class(rules), tally_per_bench(box))
+  (class, tally) = (box.class(rules), tally_per_bench(box, known))
   for z in box.z..box.z + box.height { benches[z].add(class, tally) }
 }
 
 // One bench's worth of the box has been added to the tally of its class.
-spec fn has_gained(now: Totals, was: Totals, box: CellBox, rules: Rules) -> Bool {
+spec fn has_gained(now: Totals, was: Totals, box: CellBox, rules: Rules, known: Survey?) -> Bool {
   is_rich = mean_grade(box) >= rules.cutoff
   now.largest_change == was.largest_change
-    and gains_if(box.is_estimated and is_rich, now.ore, was.ore, box)
-    and gains_if(box.is_estimated and not is_rich, now.waste, was.waste, box)
-    and gains_if(not box.is_estimated, now.unestimated, was.unestimated, box)
+    and gains_if(box.is_estimated and is_rich, now.ore, was.ore, box, known)
+    and gains_if(box.is_estimated and not is_rich, now.waste, was.waste, box, known)
+    and gains_if(not box.is_estimated, now.unestimated, was.unestimated, box, known)
 }
 
-spec fn gains_if(is_its_class: Bool, now: Tally, was: Tally, box: CellBox) -> Bool {
-  if is_its_class { is_one_box_more(now, was, box) } else { now == was }
+spec fn gains_if(is_its_class: Bool, now: Tally, was: Tally, box: CellBox, known: Survey?) -> Bool {
+  if is_its_class { is_one_box_more(now, was, box, known) } else { now == was }
 }
 
-spec fn is_one_box_more(now: Tally, was: Tally, box: CellBox) -> Bool {
+spec fn is_one_box_more(now: Tally, was: Tally, box: CellBox, known: Survey?) -> Bool {
   now.cells == was.cells + box.width * box.depth
     and now.metal == was.metal + box.metal_per_bench
     and now.squares == was.squares + squared_shares(box)
     and now.lost_squares == was.lost_squares
+    and now.weight.rock == was.weight.rock + rock_weight(box, known)
+    and now.weight.metal == was.weight.metal + metal_weight(box, known)
 }
 
 // Returns a bench's cells and metal for each rock type, from type 1 on. Flattening isn't measured
 // by rock type, so these have none.
-pub fn by_rock(found: [CellBox], z: Int, rules: Rules, last_rock: Rock) -> List<Totals> {
+pub fn by_rock(
+  found: [CellBox],
+  z: Int,
+  rules: Rules,
+  last_rock: Rock,
+  known: Survey?,
+) -> List<Totals> {
   claim result.size == last_rock
-  claim every i, rock in result {
-    is_tally_of(rock.ore, found, z, Group { rules, class: :ore, rock: i + 1 })
-      and is_tally_of(rock.waste, found, z, Group { rules, class: :waste, rock: i + 1 })
-      and is_tally_of(rock.unestimated, found, z, Group { rules, class: :unestimated, rock: i + 1 })
-  }
+  claim every i, rock in result { are_totals_of(rock, found, z, rules, i + 1, known) }
 
   var rocks = List.filled(last_rock, Totals {})
   for done, box in found {
-    invariant every i, rock in rocks {
-      is_tally_of(rock.ore, found[..done], z, Group { rules, class: :ore, rock: i + 1 })
-        and is_tally_of(rock.waste, found[..done], z, Group { rules, class: :waste, rock: i + 1 })
-        and is_tally_of(rock.unestimated, found[..done], z, Group {
-          rules,
-          class: :unestimated,
-          rock: i + 1,
-        })
-    }
+    invariant every i, rock in rocks { are_totals_of(rock, found[..done], z, rules, i + 1, known) }
 
     if box.rock != air and box.is_on(z) {
-      rocks[box.rock - 1].add(box.class(rules), tally_per_bench(box))
+      rocks[box.rock - 1].add(box.class(rules), tally_per_bench(box, known))
     }
   }
 
@@ -291,4 +323,6 @@ spec fn is_sum_of(whole: Tally, parts: [Tally]) -> Bool {
     and whole.metal == parts.sum(part => part.metal)
     and whole.squares == parts.sum(part => part.squares)
     and whole.lost_squares == parts.sum(part => part.lost_squares)
+    and whole.weight.rock == parts.sum(part => part.weight.rock)
+    and whole.weight.metal == parts.sum(part => part.weight.metal)
 }

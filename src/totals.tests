@@ -24,11 +24,15 @@ fn deal(band: Band, found: [CellBox], z: Int) -> List<Dealt> {
   dealt
 }
 
-fn plain_tally(cells: [Dealt]) -> Tally {
+fn plain_tally(cells: [Dealt], known: Survey?) -> Tally {
   var tally = Tally { cells: cells.size, metal: cells.sum(cell => cell.before) }
   for cell in cells {
     tally.squares += i128(cell.after) * cell.after
     tally.lost_squares += i128(cell.before) * cell.before - i128(cell.after) * cell.after
+    if known is some(model) {
+      tally.weight.rock += model.densities[cell.rock - 1]
+      tally.weight.metal += model.densities[cell.rock - 1] * cell.before
+    }
   }
 
   tally
@@ -36,25 +40,28 @@ fn plain_tally(cells: [Dealt]) -> Tally {
 
 test "a bench's totals match a count of its cells" (sample: Sample, order: Order) {
   (deposit, rules) = (each(sample.grid(), sample.partly_estimated()), sample.rules())
-  band = deposit.band(0)
+  (band, known) = (deposit.band(0), deposit.survey)
   found = grow.cover(band, rules, order)
-  for z, totals in by_bench(found, rules, measure(band, found, rules)) {
+  for z, totals in by_bench(found, rules, measure(band, found, rules), known) {
     cells = deal(band, found, z)
     unestimated = band.bench(z)
       .filter(cell => not cell.is_estimated)
       .map(cell => Dealt { rock: cell.rock, before: 0, after: 0 })
-    expect totals.unestimated == plain_tally(unestimated)
-    expect totals.ore == plain_tally(cells.filter(cell => cell.before >= rules.cutoff))
-    expect totals.waste == plain_tally(cells.filter(cell => cell.before < rules.cutoff))
+    expect totals.unestimated == plain_tally(unestimated, known)
+    expect totals.ore == plain_tally(cells.filter(cell => cell.before >= rules.cutoff), known)
+    expect totals.waste == plain_tally(cells.filter(cell => cell.before < rules.cutoff), known)
     expect totals.largest_change
       == (cells.map(cell => (cell.after - cell.before).abs()).max() else 0)
 
-    for i, rock in by_rock(found, z, rules, 3) {
-      expected = plain_tally(cells.filter(cell => cell.rock == i + 1))
+    for i, rock in by_rock(found, z, rules, 3, known) {
+      expected = plain_tally(cells.filter(cell => cell.rock == i + 1), known)
       expect rock.estimated() == Tally { ..expected, lost_squares: 0 }
-      ore = plain_tally(cells.filter(cell => cell.rock == i + 1 and cell.before >= rules.cutoff))
+      ore = plain_tally(
+        cells.filter(cell => cell.rock == i + 1 and cell.before >= rules.cutoff),
+        known,
+      )
       expect rock.ore == Tally { ..ore, lost_squares: 0 }
-      expect rock.unestimated == plain_tally(unestimated.filter(cell => cell.rock == i + 1))
+      expect rock.unestimated == plain_tally(unestimated.filter(cell => cell.rock == i + 1), known)
     }
   }
 }
@@ -66,7 +73,7 @@ test "variance, worked by hand" {
   band = Band { shape: Shape { width: 4, depth: 1, height: 1 }, cells }
   rules = Rules { cutoff: 0, tolerance: 2 }
   found = grow.cover(band, rules, :xyz)
-  totals = by_bench(found, rules, measure(band, found, rules))[0]
+  totals = by_bench(found, rules, measure(band, found, rules), none)[0]
   expect totals.ore.variance() == Variance { kept: 25.0, lost: 1.0 }
   expect combined([totals, Totals {}, totals]).estimated().variance() == totals.ore.variance()
   expect totals.waste.variance() is none
@@ -81,7 +88,7 @@ test "a tiny variance is exact in the largest and richest deposit" {
   most = Int(Metal.max_value())
   half = CellBox { x: 0, y: 0, z: 0, width: 1 << 15, depth: 1 << 14, rock: 1, metal_per_bench: 0 }
   found = [most, most - 2].map(grade => CellBox { ..half, metal_per_bench: grade * half.area() })
-  tally = by_bench(found, Rules { cutoff: 0, tolerance: 0 }, [Flattening {}])[0].estimated()
+  tally = by_bench(found, Rules { cutoff: 0, tolerance: 0 }, [Flattening {}], none)[0].estimated()
   expect tally.cells == max_places and tally.metal == (most - 1) * max_places
   expect tally.variance() == Variance { kept: 1.0, lost: 0.0 }
 }

@@ -6,6 +6,7 @@ import ./faithful {
   all_change_at_most, is_flattening, keeps_rules, metal_at, square, squares_lost, squares_lost_in,
 }
 import ./grid { Band, Cell, air, cell_at }
+import ./survey { Survey }
 import ./totals { Flattening, Group, is_counted, squared_shares }
 import ./true_totals { boxes_add_up_to_cells, over_cells }
 import ./unpacking { is_from, is_unpacking }
@@ -39,11 +40,16 @@ spec fn Bench.changes_at_most(self, limit: Int) -> Bool {
 
 // For ore and for waste, the totals have the unpacked cells' metal and squares, and the squares
 // that the given cells lost. Turning those into variances is only tested.
-pub proof fn sums_of_squares_are_true(bench: Bench, stored: [Flattening], is_ore: Bool) {
+pub proof fn sums_of_squares_are_true(
+  bench: Bench,
+  stored: [Flattening],
+  known: Survey?,
+  is_ore: Bool,
+) {
   require bench.is_audited(), is_flattening(stored, bench.band, bench.found, bench.rules)
 
   spec group = Group { rules: bench.rules, class: if is_ore { :ore } else { :waste } }
-  claim if totals.by_bench(bench.found, bench.rules, stored) returns benches {
+  claim if totals.by_bench(bench.found, bench.rules, stored, known) returns benches {
     tally = if is_ore { benches[bench.z].ore } else { benches[bench.z].waste }
     tally.metal == over_cells(bench.band, bench.z, group, (x, y) => bench.dealt(x, y))
       and tally.squares
@@ -55,9 +61,9 @@ pub proof fn sums_of_squares_are_true(bench: Bench, stored: [Flattening], is_ore
 }
 
 // No cell changes by more than the largest change that's reported, and one changes by that much.
-pub proof fn largest_change_is_true(bench: Bench, stored: [Flattening]) {
+pub proof fn largest_change_is_true(bench: Bench, stored: [Flattening], known: Survey?) {
   require bench.is_audited(), is_flattening(stored, bench.band, bench.found, bench.rules)
-  claim if totals.by_bench(bench.found, bench.rules, stored) returns benches {
+  claim if totals.by_bench(bench.found, bench.rules, stored, known) returns benches {
     largest = Int(benches[bench.z].largest_change)
     bench.changes_at_most(largest) and not bench.changes_at_most(largest - 1)
   }
