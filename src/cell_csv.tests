@@ -1,3 +1,4 @@
+import csv
 import ./grid { Cell, Grid, Shape }
 
 const header = "x,y,z,rock,metal\n"

@@ -1,0 +1,138 @@
+// Finds the columns and the rows of a CSV file, whatever they hold. A row is one line.
+import csv
+import csv/split
+
+pub data BadLine { line: Int, problem: Problem }
+
+pub type Problem =
+  | not_utf8
+  | not_csv(csv.ErrorKind)
+  | missing_column(name: Text)
+  | repeated_column(name: Text)
+  | wrong_column_count(expected: Int, found: Int)
+  | blank_rock
+  | bad_value(reason: LogLine)
+
+BadLine is Shown {
+  fn text(self) -> LogLine { "line {@line}: {@problem.message()}" }
+}
+
+fn Problem.message(self) -> LogLine {
+  match self {
+    :not_utf8 => "the text isn't UTF-8"
+    :not_csv(kind) => "{kind.message()}"
+    :missing_column(name) => "the header has no column called {name}"
+    :repeated_column(name) => "the header has more than one column called {name}"
+    :wrong_column_count(expected, found) => "expected {expected} columns, but found {found}"
+    :blank_rock => "the rock type is blank"
+    :bad_value(reason) => reason
+  }
+}
+
+const byte_order_mark = "\u{feff}"
+const line_endings = ascii_set("\r\n")
+
+// Some whole rows of the input. Pieces can be read side by side.
+pub data Piece { start: Size, text: [u8], has_header: Bool }
+
+// Cuts the input between rows, about every `piece_size` bytes. There's always a first piece.
+pub fn cut(input: [u8], piece_size: Size) -> List<Piece> {
+  header_start = first_row_start(input)
+  var ends = split.split_offsets(input, piece_size).filter(end => end > header_start)
+  ends.push(input.size)
+
+  var pieces = List<Piece>()
+  for i, end in ends {
+    // A later piece starts with the LF before it, or its reader would take it for a file's start.
+    start = if i == 0 { 0 } else { ends[i - 1] - 1 }
+    pieces.push(Piece { start, text: input[start..end], has_header: i == 0 })
+  }
+
+  pieces
+}
+
+// Turns a line of the piece that begins at `start` into a line of the whole input.
+pub fn BadLine.in_whole(self, input: [u8], start: Size) -> BadLine {
+  BadLine { ..self, line: @line + input[..start].count(byte => byte == '\n') }
+}
+
+fn first_row_start(input: [u8]) -> Int {
+  after_mark = if input.starts_with(byte_order_mark) { byte_order_mark.size } else { 0 }
+  input.skip(after_mark, line_endings)
+}
+
+// How many columns there are, and which of them has each name that was asked for.
+pub data Header { width: Int, columns: List<Int> }
+
+// The names may come in any case and any order, among others.
+pub fn read_header(first: Piece, names: [Text]) -> Header {
+  var reader = row_reader(first.text), columns = List<Int>()
+  _ = next_row(edit reader)  // An empty file lacks every column.
+  for name in names {
+    column = reader.row.find_where(title => title.trim().equals_no_case_ascii(name))
+      else fail BadLine { line: reader.line, problem: :missing_column(name) }
+    if reader.row[column + 1..].any(title => title.trim().equals_no_case_ascii(name)) {
+      fail BadLine { line: reader.line, problem: :repeated_column(name) }
+    }
+
+    columns.push(column)
+  }
+
+  Header { width: reader.row.size, columns }
+}
+
+// Goes through a piece's rows, apart from the header. Lines count from the piece's start.
+pub type Rows { reader: csv.Reader, width: Int }
+
+pub fn Rows.new(piece: Piece, header: Header) -> Rows {
+  var reader = row_reader(piece.text)
+  if piece.has_header { _ = next_row(edit reader) }
+  Rows { reader, width: header.width }
+}
+
+// Moves to the next row, or returns false if there's none.
+pub fn Rows.advance(edit self) -> Bool {
+  if not next_row(edit @reader) { return false }
+  if @reader.row.size != @width { fail @refusal(:wrong_column_count(@width, @reader.row.size)) }
+  true
+}
+
+pub fn Rows.value(self, column: Int) -> Str { without_marks(@reader.row[column]).trim() }
+
+pub fn Rows.refusal(self, problem: Problem) -> BadLine { BadLine { line: @reader.line, problem } }
+
+// Where exports have been joined, a row starts with the mark of each one that begins there.
+fn without_marks(cell: Str) -> Str {
+  var rest = cell
+  while rest.strip_prefix(byte_order_mark) is some(after) { rest = after }
+  rest
+}
+
+// CSV lets a quoted value run on into later lines, and so swallow their rows. This reader's text
+// stops with the first line that leaves a quote open, so it fails there.
+fn row_reader(piece: [u8]) -> csv.Reader {
+  csv.reader(as_text(piece[..end_of_open_line(piece) else piece.size]), ',')
+}
+
+// Returns the end of the first line that has an odd number of quotes.
+fn end_of_open_line(piece: [u8]) -> Int? {
+  var end = 0
+  while piece[end..].find('"') is some(distance) {
+    from_quote = piece[end + distance..].cut('\n').0
+    end += distance + from_quote.size
+    if from_quote.count(byte => byte == '"') % 2 == 1 { return end }
+  }
+
+  none
+}
+
+fn next_row(edit reader: csv.Reader) -> Bool {
+  reader.next() catch e { fail BadLine { line: e.line, problem: :not_csv(e.kind) } }
+}
+
+fn as_text(piece: [u8]) -> Str {
+  if piece.utf8() is some(text) { return text }
+  index = piece.split('\n').list().find_where(line => line.utf8() is none)
+    else panic("bytes that aren't UTF-8 have a line that isn't")
+  fail BadLine { line: index + 1, problem: :not_utf8 }
+}
