@@ -61,6 +61,16 @@ test "text that isn't UTF-8 is refused" {
   expect complaint(input, each(1, 1000)) == "line 3: the text isn't UTF-8"
 }
 
+test "text that isn't UTF-8 doesn't hide an earlier fault" {
+  (before, message) = each(
+    ("", "line 1: the text isn't UTF-8"),
+    ("x,y\n", "line 1: the header has no column called z"),
+    ("{header}0,0,0,,5\n", "line 2: the rock type is blank"),
+  )
+
+  expect complaint(concat([before, [0xe8], "\n"]), each(1, 1000)) == message
+}
+
 // Lines that a reader might treat differently at the start of its text.
 type Start = plain | marked | marked_twice | spaced
 type Rest = blank | crlf_blank | row | crlf_row | quoted_row | two_line_row | short_row

@@ -66,8 +66,9 @@ pub data Header { width: Int, columns: List<Int> }
 
 // The names may come in any case and any order, among others.
 pub fn read_header(first: Piece, names: [Text]) -> Header {
-  var reader = row_reader(first.text), columns = List<Int>()
-  _ = next_row(edit reader)  // An empty file lacks every column.
+  var lines = Lines(first.text), columns = List<Int>()
+  _ = lines.advance()  // An empty file lacks every column.
+  reader = lines.reader
   for name in names {
     column = reader.row.find_where(title => title.trim().equals_no_case_ascii(name))
       else fail BadLine { line: reader.line, problem: :missing_column(name) }
@@ -82,24 +83,27 @@ pub fn read_header(first: Piece, names: [Text]) -> Header {
 }
 
 // Goes through a piece's rows, apart from the header. Lines count from the piece's start.
-pub type Rows { reader: csv.Reader, width: Int }
+pub type Rows { lines: Lines, width: Int }
 
 pub fn Rows.new(piece: Piece, header: Header) -> Rows {
-  var reader = row_reader(piece.text)
-  if piece.has_header { _ = next_row(edit reader) }
-  Rows { reader, width: header.width }
+  var lines = Lines(piece.text)
+  if piece.has_header { _ = lines.advance() }
+  Rows { lines, width: header.width }
 }
 
 // Moves to the next row, or returns false if there's none.
 pub fn Rows.advance(edit self) -> Bool {
-  if not next_row(edit @reader) { return false }
-  if @reader.row.size != @width { fail @refusal(:wrong_column_count(@width, @reader.row.size)) }
+  if not @lines.advance() { return false }
+  found = @lines.reader.row.size
+  if found != @width { fail @refusal(:wrong_column_count(@width, found)) }
   true
 }
 
-pub fn Rows.value(self, column: Int) -> Str { without_marks(@reader.row[column]).trim() }
+pub fn Rows.value(self, column: Int) -> Str { without_marks(@lines.reader.row[column]).trim() }
 
-pub fn Rows.refusal(self, problem: Problem) -> BadLine { BadLine { line: @reader.line, problem } }
+pub fn Rows.refusal(self, problem: Problem) -> BadLine {
+  BadLine { line: @lines.reader.line, problem }
+}
 
 // Where exports have been joined, a row starts with the mark of each one that begins there.
 fn without_marks(cell: Str) -> Str {
@@ -108,10 +112,20 @@ fn without_marks(cell: Str) -> Str {
   rest
 }
 
+// The reader's text stops before any line that isn't UTF-8, so that an earlier fault comes first.
+type Lines { reader: csv.Reader, line_not_utf8: Int? }
+
 // CSV lets a quoted value run on into later lines, and so swallow their rows. This reader's text
 // stops with the first line that leaves a quote open, so it fails there.
-fn row_reader(piece: [u8]) -> csv.Reader {
-  csv.reader(as_text(piece[..end_of_open_line(piece) else piece.size]), ',')
+fn Lines.new(piece: [u8]) -> Lines {
+  (text, line_not_utf8) = leading_text(piece[..end_of_open_line(piece) else piece.size])
+  Lines { reader: csv.reader(text, ','), line_not_utf8 }
+}
+
+fn Lines.advance(edit self) -> Bool {
+  has_row = @reader.next() catch e { fail BadLine { line: e.line, problem: :not_csv(e.kind) } }
+  if not has_row and @line_not_utf8 is some(line) { fail BadLine { line, problem: :not_utf8 } }
+  has_row
 }
 
 // Returns the end of the first line that has an odd number of quotes.
@@ -126,13 +140,12 @@ fn end_of_open_line(piece: [u8]) -> Int? {
   none
 }
 
-fn next_row(edit reader: csv.Reader) -> Bool {
-  reader.next() catch e { fail BadLine { line: e.line, problem: :not_csv(e.kind) } }
-}
-
-fn as_text(piece: [u8]) -> Str {
-  if piece.utf8() is some(text) { return text }
-  index = piece.split('\n').list().find_where(line => line.utf8() is none)
+// Returns the text before the first line that isn't UTF-8, and that line's number.
+fn leading_text(piece: [u8]) -> (Str, Int?) {
+  if piece.utf8() is some(text) { return (text, none) }
+  lines = piece.split('\n').list()
+  index = lines.find_where(line => line.utf8() is none)
     else panic("bytes that aren't UTF-8 have a line that isn't")
-  fail BadLine { line: index + 1, problem: :not_utf8 }
+  end = lines[..index].sum(line => line.size + 1)
+  (piece[..end].utf8() else panic("the lines before it are UTF-8"), index + 1)
 }
