@@ -1,5 +1,6 @@
 // Collects cells that come in any order, and arranges them into a grid.
 import ./grid { Cell, Grid, Metal, Position, Rock, Shape, air, max_places, max_span }
+import ./survey { Axes, meters }
 
 // Air takes as much memory as rock, so a grid that's over both of these is refused.
 const max_sparse_places = 1 << 24
@@ -13,24 +14,39 @@ pub type BadDeposit =
   | nearly_all_air(cell_count: Int, low: Position, high: Position)
 
 BadDeposit is Shown {
-  fn text(self) -> LogLine {
-    match self {
-      :no_cells => "there are no cells"
-      :repeated(place) => "the cell at x {place.x}, y {place.y}, z {place.z} is given twice"
-      :too_many_rock_types => "there are more than {Rock.max_value()} rock types"
-      :too_large(width, depth, height) => {
-        var line: LogLine = "the cells span {width} x {depth} x {height} places, and the limit is "
-        line.add("{max_span} on a side and {max_places} in all (x, y and z have to count cells)")
-        line
-      }
-      :nearly_all_air(cell_count, low, high) => {
-        var line: LogLine = "the grid is nearly all air: its {cell_count} cells span "
-        line.add("x {low.x} to {high.x}, y {low.y} to {high.y} and z {low.z} to {high.z} ")
-        line.add("(look for a stray cell, and check that x, y and z count cells)")
-        line
-      }
+  fn text(self) -> LogLine { @message(none) }
+}
+
+// With a block model's axes, it gives coordinates in meters.
+pub fn BadDeposit.message(self, axes: Axes?) -> LogLine {
+  in_meters: LogLine = "(look for a stray cell, and check --cell)"
+  match self {
+    :no_cells => "there are no cells"
+    :repeated(place) => {
+      (x, y, z) = coordinates(place, axes)
+      "the cell at x {x}, y {y}, z {z} is given twice"
+    }
+    :too_many_rock_types => "there are more than {Rock.max_value()} rock types"
+    :too_large(width, depth, height) => {
+      var line: LogLine = "the cells span {width} x {depth} x {height} places, and the limit is "
+      line.add("{max_span} on a side and {max_places} in all ")
+      line.add(if axes is none { "(x, y and z have to count cells)" } else { in_meters })
+      line
+    }
+    :nearly_all_air(cell_count, low, high) => {
+      (from, to) = (coordinates(low, axes), coordinates(high, axes))
+      in_cells: LogLine = "(look for a stray cell, and check that x, y and z count cells)"
+      var line: LogLine = "the grid is nearly all air: its {cell_count} cells span "
+      line.add("x {from.0} to {to.0}, y {from.1} to {to.1} and z {from.2} to {to.2} ")
+      line.add(if axes is none { in_cells } else { in_meters })
+      line
     }
   }
+}
+
+fn coordinates(place: Position, axes: Axes?) -> (Text, Text, Text) {
+  Axes { x, y, z } = axes else return ("{place.x}", "{place.y}", "{place.z}")
+  (meters(x.middle(place.x)), meters(y.middle(place.y)), meters(z.middle(place.z)))
 }
 
 // Some of a deposit's cells. Each batch numbers the rock types for itself, so that batches can be
@@ -52,9 +68,9 @@ pub fn Batch.rock_number(edit self, name: Str) -> Rock {
   number
 }
 
-// `rock` has to come from this batch's `rock_number`.
-pub fn Batch.add(edit self, position: Position, rock: Rock, metal: Metal) {
-  @rows.push(Row { position, cell: Cell { rock, metal } })
+// The cell's rock has to come from this batch's `rock_number`.
+pub fn Batch.add(edit self, position: Position, cell: Cell) {
+  @rows.push(Row { position, cell })
   @bounds.widen(Bounds { low: position, high: position })
 }
 

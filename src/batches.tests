@@ -4,7 +4,7 @@ import ./samples { Sample }
 fn batch_at(places: [(i32, i32, i32)]) -> Batch {
   var batch = Batch()
   for (x, y, z) in places {
-    batch.add(Position { x, y, z }, batch.rock_number("skarn"), 5)
+    batch.add(Position { x, y, z }, Cell { rock: batch.rock_number("skarn"), metal: 5 })
   }
 
   batch
@@ -29,7 +29,7 @@ test "cells in any order and any batches make the same grid" (sample: Sample) {
 
     edit batch = batches[rng.below(3)]
     rock = batch.rock_number(deposit.rock_names[deposit.cells[i].rock - 1])
-    batch.add(position, rock, deposit.cells[i].metal)
+    batch.add(position, Cell { ..deposit.cells[i], rock })
   }
 
   expect arrange(batches) == deposit
@@ -81,7 +81,7 @@ test is_allowed {
 test "there can be 65,535 rock types, and no more" {
   var batch = Batch()
   for x in 0..65_535 {
-    batch.add(Position { x: i32(x), y: 0, z: 0 }, batch.rock_number("{x}"), 0)
+    batch.add(Position { x: i32(x), y: 0, z: 0 }, Cell { rock: batch.rock_number("{x}") })
   }
 
   expect arrange([batch]).rock_names.size == 65_535

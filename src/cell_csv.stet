@@ -2,7 +2,7 @@
 import parallel
 import ./batches { Batch }
 import ./csv_rows { BadLine, Header, Piece, Problem, Rows }
-import ./grid { Metal, Position }
+import ./grid { Cell, Metal, Position }
 
 // The columns that are needed.
 type Field = x | y | z | rock | metal
@@ -47,7 +47,7 @@ fn add_row(edit batch: Batch, rows: Rows, fields: [Field?]) {
     }
   }
 
-  batch.add(position, rock, metal)
+  batch.add(position, Cell { rock, metal })
 }
 
 fn parse_coordinate(text: Str) -> i32? { i32.of(try text.to_int()) }
