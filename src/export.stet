@@ -1,19 +1,30 @@
 // Writes a packed file's boxes or cells as CSV, in the geologist's own coordinates.
 import csv
 import io
-import ./grid { Rock, air }
+import ./boxes { CellBox }
+import ./grid { Cell, Rock, air }
+import ./numerals { Places }
 import ./packed_file { PackedFile }
+import ./survey { Survey, Weight, fine_places }
 import ./unpacking { unpack }
 
 pub fn write_boxes(file: PackedFile, add: fn([u8]) fails io.Error) {
   model = file.model()
   var rows = RowFormatter(model.rock_names)
-  add("x,y,z,x_cells,y_cells,z_cells,rock,metal\n")
+  add(match model.survey {
+    none => "x,y,z,x_cells,y_cells,z_cells,rock,metal\n"
+    some(_) => "x,y,z,x_size,y_size,z_size,rock,tonnes,grade,metal\n"
+  })
+
   for number in 0..model.shape.band_count() {
     for box in file.band(number).boxes {
       if box.rock == air { continue }
       (x, y, z) = model.locate(number, box.x, box.y, box.z)
-      add(rows.format([x, y, z, box.width, box.depth, box.height], box.rock, box.metal()))
+      if model.survey is some(known) {
+        add(rows.format_surveyed_box(known, x, y, z, box))
+      } else {
+        add(rows.format([x, y, z, box.width, box.depth, box.height], box.rock, box.metal()))
+      }
     }
   }
 }
@@ -22,14 +33,18 @@ pub fn write_boxes(file: PackedFile, add: fn([u8]) fails io.Error) {
 pub fn write_cells(file: PackedFile, add: fn([u8]) fails io.Error) {
   model = file.model()
   var rows = RowFormatter(model.rock_names)
-  add("x,y,z,rock,metal\n")
+  add(if model.survey is none { "x,y,z,rock,metal\n" } else { "x,y,z,rock,grade,density\n" })
   for number in 0..model.shape.band_count() {
     shape = model.shape.band_shape(number)
     for i, cell in unpack(file.band(number).boxes, shape) {
       if cell.rock == air { continue }
       row = i / shape.width
       (x, y, z) = model.locate(number, i % shape.width, row % shape.depth, row / shape.depth)
-      add(rows.format([x, y, z], cell.rock, cell.metal))
+      if model.survey is some(known) {
+        add(rows.format_surveyed_cell(known, x, y, z, cell))
+      } else {
+        add(rows.format([x, y, z], cell.rock, cell.metal))
+      }
     }
   }
 }
@@ -59,4 +74,57 @@ fn RowFormatter.format(edit self, numbers: [Int], rock: Rock, metal: Int) -> edi
   @line.extend_number(metal, 10)
   @line.push('\n')
   @line[..]
+}
+
+// x, y and z number the box's first cell.
+fn RowFormatter.format_surveyed_box(
+  edit self,
+  known: Survey,
+  x: Int,
+  y: Int,
+  z: Int,
+  box: CellBox,
+) -> edit [u8] {
+  runs = [(known.axes.x, x, box.width), (known.axes.y, y, box.depth), (known.axes.z, z, box.height)]
+  weight = Weight(known.densities[box.rock - 1], box.area() * box.height, box.metal())
+
+  @line.clear()
+  for (axis, first, count) in runs { @add_length(axis.middle(first, count), fine_places) }
+  for (axis, _, count) in runs { @add_length(axis.cell_size * count, survey.places) }
+  @line.extend(@quoted_names[box.rock - 1])
+  @line.extend(",{known.tonnes(weight)},")
+  if box.is_estimated {
+    numerals.write_fixed(edit @line, weight.grade() else panic("a box has cells"), known.decimals)
+    @line.extend(",{known.metal(weight)}\n")
+  } else {
+    @line.extend(",\n")
+  }
+
+  @line[..]
+}
+
+fn RowFormatter.format_surveyed_cell(
+  edit self,
+  known: Survey,
+  x: Int,
+  y: Int,
+  z: Int,
+  cell: Cell,
+) -> edit [u8] {
+  @line.clear()
+  @add_length(known.axes.x.middle(x), fine_places)
+  @add_length(known.axes.y.middle(y), fine_places)
+  @add_length(known.axes.z.middle(z), fine_places)
+  @line.extend(@quoted_names[cell.rock - 1])
+  @line.push(',')
+  if cell.is_estimated { numerals.write_fixed(edit @line, cell.metal, known.decimals) }
+  @line.push(',')
+  numerals.write_short(edit @line, known.densities[cell.rock - 1], survey.places)
+  @line.push('\n')
+  @line[..]
+}
+
+fn RowFormatter.add_length(edit self, units: Int, places: Places) {
+  numerals.write_short(edit @line, units, places)
+  @line.push(',')
 }

@@ -2,7 +2,9 @@
 import cli
 import io
 import system
+import ./arguments
 import ./batches
+import ./block_csv { Format }
 import ./boxes { Rules }
 import ./cell_csv
 import ./export
@@ -16,22 +18,45 @@ import ./totals { Totals }
 // Merges the cells of an ore model into boxes, keeping each bench's metal exact and ore apart from
 // waste.
 type Command =
-  | pack(cells: cli.File, PackOptions)  // merge a CSV file of x, y, z, rock and metal
+  // merge a CSV file of x, y, z, rock and metal, or a block model
+  | pack(cells: cli.File, PackOptions)
   | bench(packed: cli.File, z: i32)  // total one bench by rock type, as ore and waste
-  | report(packed: cli.File)  // total every bench, and show the variation flattened
-  | boxes(packed: cli.File)  // print the boxes as CSV
-  | unpack(packed: cli.File)  // print the cells as CSV, with each box's metal shared evenly
+  | report(packed: cli.File)         // total every bench, and show the variation flattened
+  | boxes(packed: cli.File)          // print the boxes as CSV
+  | unpack(packed: cli.File)         // print the cells as CSV, with each box's metal shared evenly
 
 data PackOptions {
-  out: cli.File,      // the packed file to write
-  cutoff: Metal,      // the least metal in a cell of ore
-  tolerance: Metal?,  // how far a box's cells may differ (default: a quarter of the cutoff)
-  order: Order?,      // try only this growth order
-  quiet: Bool,        // don't print the heading and the tables
+  out: cli.File,     // the packed file to write
+  cutoff: Text,      // the least metal in a cell of ore, or with --cell the least grade
+  tolerance: Text?,  // how far a box's cells may differ (default: a quarter of the cutoff)
+  order: Order?,     // try only this growth order
+  cell: Text?,       // read a block model whose cells have this size in meters
+  columns: Text?,    // a block model's own names for x,y,z,rock,grade,density
+  decimals: Text?,   // the decimals in a block model's grades, from 0 to 6 (default: 3)
+  quiet: Bool,       // don't print the heading and the tables
 }
 
 Command is cli.Cli
-PackOptions is cli.Cli { out as "-o --out", order as "--order" }
+
+PackOptions is cli.Cli {
+  out as "-o --out"
+  cutoff as "--cutoff N"
+  tolerance as "--tolerance N"
+  order as "--order"
+  cell as "--cell X,Y,Z"
+  columns as "--columns NAMES"
+  decimals as "--decimals N"
+}
+
+// What the options say, once their numbers have been read.
+data Request { format: Format?, cutoff: Metal, tolerance: Metal? }
+
+fn read_request(options: PackOptions) -> Request {
+  format = arguments.block_format(options.cell, options.columns, options.decimals)
+  cutoff = arguments.amount("--cutoff", options.cutoff, format)
+  tolerance = options.tolerance.map(text => arguments.amount("--tolerance", text, format))
+  Request { format, cutoff, tolerance }
+}
 
 // Nothing is saved unless those very bytes have passed the audit.
 claim before io.save(_, saved, _) { merge.passes_audit(file: saved) returned true }
@@ -39,10 +64,14 @@ claim never uses files except [files.read, pack]
 
 fn pack(cells: Path, options: PackOptions) {
   // What's saved keeps the rules for the cells that were read, at the cutoff and the tolerance that
-  // were asked for. Reading the cells is only tested.
+  // were asked for. Reading the options and the cells is only tested.
   claim before io.save(_, saved, _) {
-    any read_deposit(path) returned read {
-      identical(path, cells) and merge.is_faithful_file(saved, read, rules_asked_for(options))
+    any read_request(given) returned asked {
+      identical(given, options) and any read_deposit(path, format) returned read {
+        identical(path, cells)
+          and format == asked.format
+          and merge.is_faithful_file(saved, read, rules_asked_for(asked))
+      }
     }
   }
 
@@ -53,15 +82,17 @@ fn pack(cells: Path, options: PackOptions) {
   }
 
   claim never uses files except [files.read, io.save]
+  claim if options.quiet { print never called }
 
+  request = read_request(options)
   out = options.out.path()
-  if io.is_same_file(cells, out) { fail cli.invalid("orebox", "--out is the input") }
+  if io.is_same_file(cells, out) { fail arguments.invalid("--out is the input") }
   if would_mix_with_tables(out) {
-    fail cli.invalid("orebox", "--out is standard output, which is for the tables")
+    fail arguments.invalid("--out is standard output, which is for the tables")
   }
 
-  deposit = read_deposit(cells)
-  rules = Rules { cutoff: options.cutoff, tolerance: options.tolerance else (options.cutoff / 4) }
+  deposit = read_deposit(cells, request.format)
+  rules = Rules { cutoff: request.cutoff, tolerance: request.tolerance else (request.cutoff / 4) }
   orders = Order.all.filter(order => options.order is none or options.order == order)
   trials = merge.compare(deposit, rules, orders)
   kept = merge.smallest(trials)
@@ -78,12 +109,18 @@ fn would_mix_with_tables(out: Path) -> Bool {
   io.is_same_file(out, "/dev/stdout") and io.stat(out)?.kind != :char_device
 }
 
-spec fn rules_asked_for(options: PackOptions) -> Rules {
-  Rules { cutoff: options.cutoff, tolerance: options.tolerance else (options.cutoff / 4) }
+spec fn rules_asked_for(request: Request) -> Rules {
+  Rules { cutoff: request.cutoff, tolerance: request.tolerance else (request.cutoff / 4) }
 }
 
-fn read_deposit(cells: Path) -> Grid {
-  rows = cell_csv.read(io.read(cells))  // The text is freed here, before the grid is made.
+// The text is freed as soon as it has been read, before the grid is made.
+fn read_deposit(cells: Path, format: Format?) -> Grid {
+  if format is some(known) {
+    blocks = block_csv.read(io.read(cells), known)
+    return blocks.arrange()
+  }
+
+  rows = cell_csv.read(io.read(cells))
   batches.arrange(rows)
 }
 

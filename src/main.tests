@@ -473,3 +473,111 @@ test "the figures hold when the richest cells lie beside barren ones" with scena
     is_rich: true,
   })
 }
+
+const block_model: Str = embed "../examples/model.csv"
+const pack_model = "pack model.csv --out pit.ore"
+const model_options = "--cell 10,10,5 --columns XC,YC,ZC,LITH,AU,SG --cutoff 0.5 --order xyz"
+
+fn with_packed_model(scene: fn()) {
+  with_tool(() => {
+    write_file("model.csv", block_model)
+    expect run_command("{pack_model} {model_options} --quiet") == CommandResult {}
+    scene()
+  })
+}
+
+test "a block model's boxes are in meters, tonnes and grade" with scenarios {
+  with_packed_model(() => {
+    expect run_command("boxes pit.ore") == printed("""
+      x,y,z,x_size,y_size,z_size,rock,tonnes,grade,metal
+      451205,7012410,347.5,10,20,5,skarn,3100,0.425,1318
+      451220,7012405,347.5,20,10,5,skarn,3100,1.251,3877
+      451235,7012410,350,10,20,10,skarn,6200,,
+      451215,7012415,347.5,10,10,5,oxide,1100,0.500,550
+      451225,7012415,347.5,10,10,5,skarn,1550,0.000,0
+      451210,7012405,352.5,20,10,5,oxide,2200,0.585,1287
+      451225,7012405,352.5,10,10,5,oxide,1100,0.499,549
+      """)
+  })
+}
+
+test "a block model unpacks to centroids, grades and densities" with scenarios {
+  with_packed_model(() => {
+    expect run_command("unpack pit.ore") == printed("""
+      x,y,z,rock,grade,density
+      451205,7012405,347.5,skarn,0.425,3.1
+      451215,7012405,347.5,skarn,1.251,3.1
+      451225,7012405,347.5,skarn,1.250,3.1
+      451235,7012405,347.5,skarn,,3.1
+      451205,7012415,347.5,skarn,0.425,3.1
+      451215,7012415,347.5,oxide,0.500,2.2
+      451225,7012415,347.5,skarn,0.000,3.1
+      451235,7012415,347.5,skarn,,3.1
+      451205,7012405,352.5,oxide,0.585,2.2
+      451215,7012405,352.5,oxide,0.585,2.2
+      451225,7012405,352.5,oxide,0.499,2.2
+      451235,7012405,352.5,skarn,,3.1
+      451235,7012415,352.5,skarn,,3.1
+      """)
+  })
+}
+
+test "pack refuses a block model's first bad row, and leaves the output alone" with scenarios {
+  (options, rows, message): (Str, Text, Text) = each(
+    (
+      "--cell 6.25,6.25,2.5 --decimals 4 --cutoff 0.3",
+      "3.125,3.125,-1.25,skarn,0.3125,3.1\n-3.125,3.125,-3.75,skarn,0.2,3.1\n"
+        + "7.8125,3.125,-1.25,skarn,0.4,3.1\n",
+      "line 4: the cell at x 7.8125 is off the grid: "
+        + "it isn't a whole number of 6.25 m cells from the first row's 3.125",
+    ),
+    (
+      "--cell 10,10,5 --cutoff 0.5",
+      "5,5,2.5,skarn,0.6,3.1\n15,5,2.5,oxide,0.6,2.2\n25,5,2.5,skarn,0.7,3.100\n"
+        + "35,5,2.5,skarn,-99,3.05\n45,5,2.5,skarn,0.7001,3.1\n",
+      "line 5: the density is 3.05, but the first row of skarn has 3.1",
+    ),
+  )
+
+  with_tool(() => {
+    write_file("model.csv", "x,y,z,rock,grade,density\n{rows}")
+    write_file("pit.ore", "earlier")
+    expect run_command("{pack_model} {options}") == refused(message)
+    expect read_file("pit.ore") == "earlier"
+  })
+}
+
+fn misused(message: Str) -> CommandResult {
+  CommandResult { exit_code: 2, stderr: "orebox: {message} (see --help)\n" }
+}
+
+test "pack refuses bad options before it looks for its input" with scenarios {
+  bad_cell = "--cell takes three sizes, above 0 and at most 1000, with up to 4 decimals"
+  bad_columns = "--columns takes six distinct names, for x, y, z, rock, grade and density"
+  bad_grade = "has to be a number from 0 to 4294967.295, with up to 3 decimals"
+  with_tool(() => {
+    for cell in ["10,10", "1,1,1,1", "1,1,1,", "0,1,1", "1,-1,1", "1,1,1000.0001", "1,1,1.00001"] {
+      expect run_command("{pack_model} --cutoff 1 --cell {cell}") == misused(bad_cell)
+    }
+
+    for names in ["a,b,c,d,e", "a,b,c,d,e,f,g", "a,b,c,d,e,A", "a,b,,d,e,f"] {
+      expect run_command("{pack_model} --cutoff 1 --cell 1,1,1 --columns {names}")
+        == misused(bad_columns)
+    }
+
+    cases: List<(Str, Text)> = [
+      ("--cutoff 1 --columns a,b,c,d,e,f", "--columns needs --cell"),
+      ("--cutoff 1 --decimals 3", "--decimals needs --cell"),
+      ("--cutoff 0.5", "--cutoff has to be an integer"),
+      ("--cutoff 1 --tolerance 4294967296", "--tolerance must be from 0 to 4294967295"),
+      ("--cell 1,1,1 --cutoff 1 --decimals 7", "--decimals must be from 0 to 6"),
+      ("--cell 1,1,1 --cutoff 0.0005", "--cutoff {bad_grade}"),
+      ("--cell 1,1,1 --cutoff -1", "--cutoff {bad_grade}"),
+      ("--cell 1,1,1 --cutoff 1 --tolerance 4294967.296", "--tolerance {bad_grade}"),
+    ]
+
+    for (options, message) in cases {
+      expect run_command("{pack_model} {options}") == misused(message)
+    }
+  })
+}
