@@ -2,8 +2,8 @@
 import cli
 import ./block_csv { Field, Format }
 import ./grid { Metal }
-import ./numerals { Places }
-import ./survey { CellSize }
+import ./numerals { Numeral, Places }
+import ./survey { CellSize, Survey, fine_places }
 
 const default_decimals = 3
 
@@ -62,6 +62,24 @@ pub fn amount(option: LogLine, text: Str, format: Format?) -> Metal {
 
   fail invalid("{option} has to be {block_csv.grade_range(decimals)}")
 }
+
+// Which of the two it has to be isn't known until the packed file is open.
+pub type BenchName = Text
+  where Numeral.read(it) is not none, "has to be an integer, or a block model's elevation"
+
+// The result may be outside the grid. It's none if the elevation is beyond any grid.
+pub fn bench_number(name: BenchName, known: Survey?) -> Int? {
+  claim if succeeds and known is none { result == name.to_int() }
+  claim if succeeds and known is some(model) and result is some(z) {
+    parse_elevation(name) is some(elevation) and survey.is_in_cell(model.axes.z, z, elevation)
+  }
+
+  axes = known?.axes else return integer("Z", name, i32.min_value(), i32.max_value())
+  axes.z.cell_holding(try parse_elevation(name))
+}
+
+// Every floor is a whole number of fine units, so rounding down can't cross one.
+fn parse_elevation(text: Str) -> Int? { (try Numeral.read(text)).units_rounded_down(fine_places) }
 
 fn integer(name: LogLine, text: Str, least: Int, most: Int) -> Int {
   number = text.to_int() else fail invalid("{name} has to be an integer")

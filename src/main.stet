@@ -2,7 +2,7 @@
 import cli
 import io
 import system
-import ./arguments
+import ./arguments { BenchName }
 import ./batches
 import ./block_csv { Format }
 import ./boxes { Rules }
@@ -20,10 +20,10 @@ import ./totals { Totals }
 type Command =
   // merge a CSV file of x, y, z, rock and metal, or a block model
   | pack(cells: cli.File, PackOptions)
-  | bench(packed: cli.File, z: i32)  // total one bench by rock type, as ore and waste
-  | report(packed: cli.File)         // total every bench, and show the variation flattened
-  | boxes(packed: cli.File)          // print the boxes as CSV
-  | unpack(packed: cli.File)         // print the cells as CSV, with each box's metal shared evenly
+  | bench(packed: cli.File, z: BenchName)  // total the bench that has this number or elevation
+  | report(packed: cli.File)  // total every bench, and show the variation flattened
+  | boxes(packed: cli.File)  // print the boxes as CSV
+  | unpack(packed: cli.File)  // print the cells as CSV, with each box's metal shared evenly
 
 data PackOptions {
   out: cli.File,     // the packed file to write
@@ -124,7 +124,7 @@ fn read_deposit(cells: Path, format: Format?) -> Grid {
   batches.arrange(rows)
 }
 
-type NoSuchBench { z: i32, lowest: i32, highest: Int }
+type NoSuchBench { z: Text, lowest: Text, highest: Text }
 
 NoSuchBench is Shown {
   fn text(self) -> LogLine {
@@ -132,11 +132,15 @@ NoSuchBench is Shown {
   }
 }
 
-fn bench(file: PackedFile, z: i32) {
+fn bench(file: PackedFile, asked: BenchName) {
   // The totals that it shows are for the bench that was asked for, at the file's own cutoff.
-  claim before reports.of_bench(_, _, shown_rocks, shown_whole) {
+  claim before reports.of_bench(_, shown_z, _, _) {
+    arguments.bench_number(asked, file.model().survey) returns number and number == shown_z
+  }
+
+  claim before reports.of_bench(_, shown_z, shown_rocks, shown_whole) {
     any PackedFile.band(_, number) returned read {
-      (known, at) = (file.model(), z - file.model().origin.z - number * band_height)
+      (known, at) = (file.model(), shown_z - file.model().origin.z - number * band_height)
       0 <= at < band_height
         and shown_rocks
           == totals.by_rock(read.boxes, at, known.rules, known.last_rock(), known.survey)
@@ -148,9 +152,18 @@ fn bench(file: PackedFile, z: i32) {
   model = file.model()
   lowest = model.origin.z
   highest = model.shape.height - 1 + lowest
-  if z < lowest or z > highest { fail NoSuchBench { z, lowest, highest } }
+  missing = NoSuchBench {
+    z: asked,
+    lowest: model.bench_name(lowest),
+    highest: model.bench_name(highest),
+  }
 
-  level = Int(z) - lowest
+  z = arguments.bench_number(asked, model.survey) else fail missing
+  if z < lowest or z > highest {
+    fail if model.survey is none { NoSuchBench { ..missing, z: "{z}" } } else { missing }
+  }
+
+  level = z - lowest
   (band, z_in_band) = (file.band(level / band_height), level % band_height)
   rocks = totals.by_rock(band.boxes, z_in_band, model.rules, model.last_rock(), model.survey)
   whole = band.bench_totals(model)[z_in_band]

@@ -486,6 +486,76 @@ fn with_packed_model(scene: fn()) {
   })
 }
 
+test "a block model's bench is found by any elevation in it" with scenarios {
+  elevation = each("345", "347.5", "349.9", "349.9999999999999999999999")
+  with_packed_model(() => {
+    expect run_command("bench pit.ore {elevation}") == printed("""
+      Bench 345, cutoff 0.500, tolerance 0.125
+
+      rock   ore tonnes  ore grade  ore metal  waste tonnes  unestimated tonnes  all metal
+      oxide       1,100      0.500        550             0                   0        550
+      skarn       3,100      1.251      3,877         4,650               3,100      5,194
+
+                   cells  tonnes  grade  metal  flattened
+      ore              3   4,200  1.054  4,427      1.34%
+      waste            3   4,650  0.283  1,318      1.03%
+      estimated        6   8,850  0.649  5,744      0.50%
+      unestimated      2   3,100      -      -          -
+      Largest change to a grade: 0.051
+      """)
+  })
+}
+
+test "an elevation outside a block model is refused, with its benches" with scenarios {
+  with_packed_model(() => {
+    expect run_command("bench pit.ore 350.00").stdout.starts_with("Bench 350, ")
+    for elevation in ["355", "344.999999", "0", "-99999999999999999999999"] {
+      expect run_command("bench pit.ore {elevation}")
+        == refused("there's no bench {elevation}: the benches are 345 to 350")
+    }
+  })
+}
+
+test "only a block model's benches have elevations" with scenarios {
+  with_packed_pit(() => {
+    expect run_command("bench pit.ore 3.0") == misused("Z has to be an integer")
+    expect run_command("bench pit.ore 2147483648")
+      == misused("Z must be from -2147483648 to 2147483647")
+    expect run_command("bench missing.ore top")
+      == misused("Z: has to be an integer, or a block model's elevation")
+  })
+}
+
+test "a block model's report is in tonnes and grade" with scenarios {
+  with_packed_model(() => {
+    expect run_command("report pit.ore") == printed("""
+      Grid 4 x 2 x 2, cutoff 0.500, tolerance 0.125, order xyz
+
+      bench  ore tonnes  ore grade  ore metal  waste tonnes  unestimated tonnes  all metal  flattened
+      345         4,200      1.054      4,427         4,650               3,100      5,744      0.50%
+      350         2,200      0.585      1,287         1,100               3,100      1,836     33.19%
+
+                   cells  tonnes  grade  metal  flattened
+      ore              5   6,400  0.893  5,714      1.28%
+      waste            4   5,750  0.325  1,866      0.80%
+      estimated        9  12,150  0.624  7,580      0.68%
+      unestimated      4   6,200      -      -          -
+      Largest change to a grade: 0.051
+      """)
+  })
+}
+
+test "a block model's orders come between its report's heading and closing table" with scenarios {
+  with_packed_model(() => {
+    report = run_command("report pit.ore").stdout
+    parts = report.split_text("\n\n").list()
+    size = read_file_bytes("pit.ore")?.size else panic("it was just saved")
+    orders = "order  boxes  bytes  flattened\nxyz        7    {size}      0.68%  kept"
+    expect run_command("{pack_model} {model_options}").stdout
+      == "{parts[0]}\n\n{orders}\n\n{parts[2]}"
+  })
+}
+
 test "a block model's boxes are in meters, tonnes and grade" with scenarios {
   with_packed_model(() => {
     expect run_command("boxes pit.ore") == printed("""

@@ -1,9 +1,10 @@
 // The tables that people read.
 import unicode { Align }
-import ./boxes { Rules }
-import ./grid { Shape }
+import ./grid { Metal, Shape }
 import ./merge { Trial }
+import ./numerals
 import ./packed { Model }
+import ./survey { Survey }
 import ./totals { Tally, Totals }
 
 pub fn of_packing(trials: [Trial], kept: Trial) -> Text {
@@ -20,49 +21,109 @@ pub fn of_packing(trials: [Trial], kept: Trial) -> Text {
     rows.push(row)
   }
 
-  [heading(kept.model), format_rows(rows), variation(kept.totals)].join("\n")
+  [heading(kept.model), format_rows(rows), closing_table(kept.model, kept.totals)].join("\n")
 }
 
 // `rocks` has the bench's totals for each of the model's rock types.
 pub fn of_bench(model: Model, z: Int, rocks: [Totals], whole: Totals) -> Text {
-  var rows: List<List<Text>> = [amount_titles("rock")]
+  var rows: List<List<Text>> = [amount_titles(model, "rock")]
   for i, rock in rocks {
-    if rock.estimated().cells > 0 { rows.push(amounts(model.rock_names[i], rock)) }
+    if rock.estimated().cells + rock.unestimated.cells > 0 {
+      rows.push(amounts(model, model.rock_names[i], rock))
+    }
   }
 
-  ["Bench {z}, {describe(model.rules)}\n", format_rows(rows), variation(whole)].join("\n")
+  title = "Bench {model.bench_name(z)}, {describe_rules(model)}\n"
+  [title, format_rows(rows), closing_table(model, whole)].join("\n")
 }
 
 // `benches` has the totals for each bench, from the lowest up.
 pub fn of_deposit(model: Model, benches: [Totals]) -> Text {
-  var rows: List<List<Text>> = [amount_titles("bench") + ["flattened"]]
+  var rows: List<List<Text>> = [amount_titles(model, "bench") + ["flattened"]]
   for level, bench in benches {
-    rows.push(amounts("{level + model.origin.z}", bench) + [percent_flattened(bench.estimated())])
+    name = model.bench_name(level + model.origin.z)
+    rows.push(amounts(model, name, bench) + [percent_flattened(bench.estimated())])
   }
 
-  [heading(model), format_rows(rows), variation(totals.combined(benches))].join("\n")
+  [heading(model), format_rows(rows), closing_table(model, totals.combined(benches))].join("\n")
 }
 
 fn heading(model: Model) -> Text {
   Shape { width, depth, height } = model.shape
-  "Grid {width} x {depth} x {height}, {describe(model.rules)}, order {model.order.name}\n"
+  "Grid {width} x {depth} x {height}, {describe_rules(model)}, order {model.order.name}\n"
 }
 
-fn describe(rules: Rules) -> Text {
-  "cutoff {Int(rules.cutoff).with_commas()}, tolerance {Int(rules.tolerance).with_commas()}"
+fn describe_rules(model: Model) -> Text {
+  "cutoff {per_cell(model, model.rules.cutoff)}, tolerance {per_cell(model, model.rules.tolerance)}"
 }
 
-fn amount_titles(label: Str) -> List<Text> {
-  [label, "ore cells", "ore metal", "waste cells", "waste metal", "all metal"]
+// A block model's grade, or else a cell's metal.
+fn per_cell(model: Model, units: Metal) -> Text {
+  known = model.survey else return Int(units).with_commas()
+  numerals.fixed(units, known.decimals)
 }
 
-fn amounts(label: Str, sums: Totals) -> List<Text> {
+fn amount_titles(model: Model, label: Str) -> List<Text> {
+  if model.survey is none {
+    return [label, "ore cells", "ore metal", "waste cells", "waste metal", "all metal"]
+  }
+
+  [label, "ore tonnes", "ore grade", "ore metal", "waste tonnes", "unestimated tonnes", "all metal"]
+}
+
+fn amounts(model: Model, label: Str, sums: Totals) -> List<Text> {
+  known = model.survey else return counted_amounts(label, sums)
+  [
+    label,
+    tonnes(known, sums.ore),
+    grade(known, sums.ore),
+    metal(known, sums.ore),
+    tonnes(known, sums.waste),
+    tonnes(known, sums.unestimated),
+    metal(known, sums.estimated()),
+  ]
+}
+
+fn counted_amounts(label: Str, sums: Totals) -> List<Text> {
   var row: List<Text> = [label]
   for tally in [sums.ore, sums.waste] {
     row.extend([tally.cells.with_commas(), tally.metal.with_commas()])
   }
 
   row + [sums.estimated().metal.with_commas()]
+}
+
+fn closing_table(model: Model, sums: Totals) -> Text {
+  known = model.survey else return variation(sums)
+  unestimated = sums.unestimated
+  rows: List<List<Text>> = [
+    ["", "cells", "tonnes", "grade", "metal", "flattened"],
+    weighed_row(known, "ore", sums.ore),
+    weighed_row(known, "waste", sums.waste),
+    weighed_row(known, "estimated", sums.estimated()),
+    ["unestimated", unestimated.cells.with_commas(), tonnes(known, unestimated), "-", "-", "-"],
+  ]
+
+  "{format_rows(rows)}Largest change to a grade: {per_cell(model, sums.largest_change)}\n"
+}
+
+fn weighed_row(known: Survey, label: Str, tally: Tally) -> List<Text> {
+  [
+    label,
+    tally.cells.with_commas(),
+    tonnes(known, tally),
+    grade(known, tally),
+    metal(known, tally),
+    percent_flattened(tally),
+  ]
+}
+
+fn tonnes(known: Survey, tally: Tally) -> Text { known.tonnes(tally.weight).text().with_commas() }
+
+fn metal(known: Survey, tally: Tally) -> Text { known.metal(tally.weight).text().with_commas() }
+
+fn grade(known: Survey, tally: Tally) -> Text {
+  tally.weight.grade().map(units => numerals.fixed(units, known.decimals)) else "-"
 }
 
 fn variation(sums: Totals) -> Text {

@@ -58,9 +58,14 @@ pub fn Axis.middle(self, first: Int, count: Int = 1) -> FinePosition {
 }
 
 pub fn Axis.cell_holding(self, position: FinePosition) -> Int {
-  claim -5 * @cell_size <= position - 10 * centroid(self, result) < 5 * @cell_size
+  claim is_in_cell(self, result, position)
 
   Int((i128(position) - @low_face(0)).floor_div(10 * @cell_size))
+}
+
+// A cell holds its low face, but not its high one.
+pub spec fn is_in_cell(axis: Axis, cell: Int, position: FinePosition) -> Bool {
+  -5 * axis.cell_size <= position - 10 * centroid(axis, cell) < 5 * axis.cell_size
 }
 
 pub fn meters(position: FinePosition) -> Text { numerals.short(position, fine_places) }
