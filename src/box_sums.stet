@@ -96,6 +96,48 @@ proof fn bench_sums_add(
   }
 }
 
+pub proof fn box_sum_scales(
+  box: CellBox,
+  factor: Int,
+  amount: fn(Int, Int) -> Int,
+  scaled: fn(Int, Int) -> Int,
+) {
+  require every y in box.y..box.y + box.depth {
+    every x in box.x..box.x + box.width { scaled(x, y) == factor * amount(x, y) }
+  }
+
+  claim over_box(box, scaled) == factor * over_box(box, amount)
+
+  spec columns = range_list(box.x, box.x + box.width)
+  prove every y in box.y..box.y + box.depth {
+    columns.sum(x => scaled(x, y)) == factor * columns.sum(x => amount(x, y))
+  } by {
+    sum_scales(box.x, box.x + box.width, factor, x => amount(x, y), x => scaled(x, y))
+  }
+
+  sum_scales(
+    box.y,
+    box.y + box.depth,
+    factor,
+    y => columns.sum(x => amount(x, y)),
+    y => columns.sum(x => scaled(x, y)),
+  )
+}
+
+proof fn sum_scales(
+  start: Int,
+  end: Int,
+  factor: Int,
+  amount: fn(Int) -> Int,
+  scaled: fn(Int) -> Int,
+) {
+  require every i in start..end { scaled(i) == factor * amount(i) }
+  claim range_list(start, end).sum(scaled) == factor * range_list(start, end).sum(amount)
+  decreases max(end - start, 0)
+
+  if end > start { sum_scales(start, end - 1, factor, amount, scaled) }
+}
+
 // The sum when a box's first `count` cells, in scan order, have one amount and the rest another.
 pub proof fn two_amounts_add_up(
   box: CellBox,

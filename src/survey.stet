@@ -90,7 +90,7 @@ fn Survey.cell_volume(self) -> i128 {
 
 // The sums of some cells' densities, and of each density times its cell's grade. All cells have one
 // volume, so these are their exact tonnes and metal, short of that factor.
-pub data Weight { rock: Int = 0, metal: i128 = 0 }
+pub data Weight { rock: Int = 0, metal: i128 = 0 } where rock >= 0 and metal >= 0
 
 // Weighs cells that have one density, given the sum of their grades.
 pub fn Weight.new(density: Int, cells: Int, grades: Int) -> Weight {
@@ -128,7 +128,5 @@ spec fn volume(axes: Axes) -> Int { axes.x.cell_size * axes.y.cell_size * axes.z
 
 // `figure` is the whole number that's nearest to the fraction, and a half goes up.
 spec fn is_rounded(figure: Int, numerator: Int, denominator: Int) -> Bool {
-  if numerator >= 0 and denominator > 0 {
-    -denominator < 2 * (figure * denominator - numerator) <= denominator
-  }
+  -denominator < 2 * (figure * denominator - numerator) <= denominator
 }

@@ -13,7 +13,7 @@ pub spec fn over_cells(band: Band, z: Int, group: Group, amount: fn(Int, Int) ->
   over_bench(band.shape, (x, y) => if is_in(group, band, x, y, z) { amount(x, y) } else { 0 })
 }
 
-spec fn is_in(group: Group, band: Band, x: Int, y: Int, z: Int) -> Bool {
+pub spec fn is_in(group: Group, band: Band, x: Int, y: Int, z: Int) -> Bool {
   cell = cell_at(band.cells, band.shape, x, y, z)
   group.has(cell.rock, cell.is_estimated, cell.metal)
 }
@@ -148,6 +148,6 @@ proof fn box_is_in_or_out(
   }
 }
 
-proof fn metal_adds_up(band: Band, box: CellBox, z: Int) {
+pub proof fn metal_adds_up(band: Band, box: CellBox, z: Int) {
   claim faithful.metal_in(band, box, z) == over_box(box, (x, y) => metal_at(band, x, y, z))
 }

@@ -15,7 +15,7 @@ import ./unpacking { is_from, is_unpacking }
 pub data Bench { band: Band, found: [CellBox], unpacked: [Cell], rules: Rules, z: Int }
 
 // This is what `audit.is_faithful` and `unpacking.unpack` claim.
-spec fn Bench.is_audited(self) -> Bool {
+pub spec fn Bench.is_audited(self) -> Bool {
   keeps_rules(@band, @found, @rules)
     and is_unpacking(@unpacked, @found, @band.shape)
     and 0 <= @z < @band.shape.height
@@ -23,7 +23,9 @@ spec fn Bench.is_audited(self) -> Bool {
 
 spec fn Bench.given(self, x: Int, y: Int) -> Int { metal_at(@band, x, y, @z) }
 
-spec fn Bench.dealt(self, x: Int, y: Int) -> Int { cell_at(@unpacked, @band.shape, x, y, @z).metal }
+pub spec fn Bench.dealt(self, x: Int, y: Int) -> Int {
+  cell_at(@unpacked, @band.shape, x, y, @z).metal
+}
 
 spec fn Bench.loss(self, x: Int, y: Int) -> Int { square(@given(x, y)) - square(@dealt(x, y)) }
 
@@ -125,7 +127,7 @@ spec fn adds_up(bench: Bench, box: CellBox) -> Bool {
     and squares_lost_in(bench.band, box, bench.z) == over_box(box, (x, y) => bench.loss(x, y))
 }
 
-proof fn box_adds_up(bench: Bench, box: CellBox) {
+pub proof fn box_adds_up(bench: Bench, box: CellBox) {
   require bench.is_audited(), bench.found.has(box), box.z <= bench.z < box.z + box.height
   claim adds_up(bench, box)
 
