@@ -314,6 +314,16 @@ test "a file of version 1 still passes the audit against its cells" {
   expect merge.passes_audit(version1, deposit, Rules { cutoff: 400, tolerance: 100 })
 }
 
+// This one stands for the block models on tablets, so don't make it again either.
+const version2: [u8] = embed "../test/golden/version2.ore"
+const version2_cells: Str = embed "../test/golden/version2_cells.csv"
+
+test "a file of version 2 still passes the audit against its cells" {
+  format = arguments.block_format("10,10,5", none, none) else panic("--cell is given")
+  deposit = block_csv.read(version2_cells, format).arrange()
+  expect merge.passes_audit(version2, deposit, Rules { cutoff: 400, tolerance: 100 })
+}
+
 // This was packed at a cutoff of 100, before its grid and its rock type of two lines were refused.
 const sparse: [u8] = embed "../test/golden/sparse.ore"
 

@@ -30,10 +30,11 @@ def draw_length(rng, most):
 
 
 def draw_model(rng, sizes, counts):
-    """The cells are in the order that `unpack` prints, and the numbers are often at their limits."""
+    """Cells are in the order that `unpack` prints, and numbers are often at their limits."""
     axes = []
     for size, count in zip(sizes, counts):
-        start = rng.choice([Decimal(-(10**8)), 10**8 - (count - 1) * size, -size, Decimal("-1.2345")])
+        lowest, highest = Decimal(-(10**8)), 10**8 - (count - 1) * size
+        start = rng.choice([lowest, highest, -size, Decimal("-1.2345")])
         axes.append([start + i * size for i in range(count)])
     densities = {rock: draw_length(rng, 30) for rock in ("basalt", "oxide", "skarn")}
     least = rng.choice([0, 0, 495, MAX_GRADE - 9])
@@ -162,8 +163,8 @@ def check_unpacked(model):
 
     given, dealt = (grouped(cells, lambda c: (c.z, c.rock)) for cells in (model.cells, unpacked))
     for key, cells in given.items():
-        for before, after in zip(classes(model, cells).values(), classes(model, dealt[key]).values()):
-            assert weigh(model, before) == weigh(model, after), key
+        before, after = classes(model, cells), classes(model, dealt[key])
+        assert all(weigh(model, before[name]) == weigh(model, after[name]) for name in before), key
     return unpacked
 
 
@@ -178,7 +179,8 @@ def check_boxes(model):
             for middle, span, size in zip(numbers[:3], numbers[3:], model.sizes)
         ]
         cells = [unclaimed.pop(centroid) for centroid in itertools.product(*axes)]
-        assert all(cell.rock == rock and (cell.grade is None) == (grade == "") for cell in cells), line
+        assert all(cell.rock == rock for cell in cells), line
+        assert all((cell.grade is None) == (grade == "") for cell in cells), line
         expected = [figure.replace(",", "") for figure in figures(model, cells)]
         assert [tonnes, grade, metal] == (expected if grade else [expected[0], "", ""]), line
     assert not unclaimed
@@ -196,7 +198,7 @@ def check_tables(model, unpacked, packing, rng):
 
         above = rng.choice([0, height / 2, height - Decimal("1e-9")])
         output = run("bench", "model.ore", short(floor + above))
-        assert output.startswith(f"Bench {short(floor)}, cutoff {fixed(model, model.cutoff)},"), output
+        assert output.startswith(f"Bench {short(floor)}, cutoff {fixed(model, model.cutoff)},")
         rocks = sorted(grouped(before, lambda cell: cell.rock).items())
         expected = [[[rock, *amounts(model, cells)] for rock, cells in rocks], closing]
         assert tables(output) == expected, (output, expected)
