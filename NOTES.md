@@ -3,12 +3,13 @@
 ## Open questions
 - Do your exports write exponents, such as `1.5E-03`, or `-1.0E+30` for unestimated? They're refused
   for now, by their line.
-- Should a grade such as `-99.9999` be refused as finer than `--decimals`? For now, any number that's
-  -1 or lower means unestimated, however many digits it has.
+- Should a grade such as `-99.9999` be refused as finer than `--decimals`? For now, any number
+  that's -1 or lower means unestimated, however many digits it has.
 
 ## What must always hold
-A *block model* is an export that's packed with `--cell`. In one, a cell's grade, in units of its last
-decimal, takes the place of its metal in rules 2 to 6, and in the other rules for boxes and flattening.
+A *block model* is an export that's packed with `--cell`. In one, a cell's grade, in units of its
+last decimal, takes the place of its metal in rules 2 to 6, and in the other rules for boxes and
+flattening.
 
 1. Every cell belongs to exactly one box, and no box covers a place that had no cell.
 2. Each bench's metal total is the same in the packed file as in my cells, to the unit.
@@ -25,10 +26,10 @@ decimal, takes the place of its metal in rules 2 to 6, and in the other rules fo
 11. Before rounding, each bench of a block model has exactly my export's tonnes and metal, for the
     ore, waste and unestimated cells of each rock type, both packed and unpacked.
 12. Every cell of a block model unpacks at its own centroid, with its own rock type and density. An
-    unestimated cell stays unestimated, and shares a box only with others of its rock type. Any other
-    stays on its side of the cutoff, and within the tolerance.
-13. A file that's packed without `--cell` has the bytes and the answers that it had before there were
-    block models.
+    unestimated cell stays unestimated, and shares a box only with others of its rock type. Any
+    other stays on its side of the cutoff, and within the tolerance.
+13. A file that's packed without `--cell` has the bytes and the answers that it had before there
+    were block models.
 
 ## Other rules
 - A box crosses benches only where it holds the same metal on each, so a bench's share is its total
@@ -50,9 +51,9 @@ decimal, takes the place of its metal in rules 2 to 6, and in the other rules fo
   earlier output as it was.
 - A bad line is reported before any fault of the whole grid. A repeated cell is one of those, and is
   named by its coordinates.
-- A grid that's beyond the limits on its size is refused as too large, and not as nearly all air. One
-  that's nearly all air is refused before its cells are checked for repeats, and every row counts as
-  a cell given.
+- A grid that's beyond the limits on its size is refused as too large, and not as nearly all air.
+  One that's nearly all air is refused before its cells are checked for repeats, and every row
+  counts as a cell given.
 - The packed file doesn't depend on the order of the rows. If growth orders tie, the first listed is
   kept. The default tolerance is rounded down.
 - Benches are stored in bands of eight, counted from the lowest, and no box leaves its band. Damage
@@ -60,15 +61,15 @@ decimal, takes the place of its metal in rules 2 to 6, and in the other rules fo
   bands below a damaged one before they fail.
 - Air isn't counted or printed as cells or boxes. A bench of air inside the grid totals 0, and one
   outside it is refused.
-- When a box's metal doesn't divide evenly, its first cells on each bench (by y, then x) get one more
-  unit.
+- When a box's metal doesn't divide evenly, its first cells on each bench (by y, then x) get one
+  more unit.
 - Variance is the population variance, good to about 15 digits. Flattening shows as 0.00% only if
   the variance is exactly what it was, though cells may have changed.
 - Rock names are printed in CSV exactly as given, with no marks for spreadsheets.
 
 ## Other rules for block models
-- A number may have a sign, and may leave out the digits on one side of its point, as `.5` does. `-0`
-  is 0.
+- A number may have a sign, and may leave out the digits on one side of its point, as `.5` does.
+  `-0` is 0.
 - The names in `--columns` match in any case, so `AU` and `au` aren't distinct. None may be blank.
 - An unestimated cell needs its rock type's density, like any other.
 - Every estimated cell counts alike in flattening, whatever it weighs.

@@ -10,7 +10,8 @@ ore with waste.
 
 The input is CSV with the columns `x`, `y`, `z`, `rock` and `metal`, like examples/pit.csv. `x`, `y`
 and `z` count cells, not meters, and each `z` is a bench. `metal` is a whole number in any unit, such
-as grams. Rows can come in any order, and a place with no row is air.
+as grams. Rows can come in any order, and a place with no row is air. For an export in meters, with
+grades and densities, see [Block models](#block-models).
 
 A row is one line. A quoted value can hold commas and doubled quotes, but is refused, with its line
 number, if it isn't closed on the line where it opens. That goes for every column and for the header,
@@ -39,6 +40,7 @@ so a ditto mark (`"`) is refused, and so is a note of two lines.
   say, and 0 loses nothing.
 - `--order NAME`: try one growth order. Without it, all seven are tried and the smallest file is
   kept. `yxz` grows each box as far as it can along y, then x, then z. `even` steps along each in turn.
+- `--quiet`: print no heading or tables.
 
 `pack` can't tell that an export was cut short, since a missing row is air. So compare the cells and
 metal that it prints on the `all` line with those in your source.
@@ -73,6 +75,56 @@ There are three more commands:
 The exit code is 1 for bad input or a damaged file, and 2 for a wrong command line.
 src/packed.stet describes the format.
 
+## Block models
+
+With `--cell`, `pack` reads a block model as it's exported, like examples/model.csv. Its columns are
+`x`, `y`, `z`, `rock`, `grade` and `density`, where `x`, `y` and `z` are centroids in meters.
+
+    $ tmp/orebox pack examples/model.csv --out tmp/model.ore --cell 10,10,5 \
+        --columns XC,YC,ZC,LITH,AU,SG --cutoff 0.5 --order xyz --quiet
+    $ tmp/orebox bench tmp/model.ore 349.9
+    Bench 345, cutoff 0.500, tolerance 0.125
+
+    rock   ore tonnes  ore grade  ore metal  waste tonnes  unestimated tonnes  all metal
+    oxide       1,100      0.500        550             0                   0        550
+    skarn       3,100      1.251      3,877         4,650               3,100      5,194
+
+                 cells  tonnes  grade  metal  flattened
+    ore              3   4,200  1.054  4,427      1.34%
+    waste            3   4,650  0.283  1,318      1.03%
+    estimated        6   8,850  0.649  5,744      0.50%
+    unestimated      2   3,100      -      -          -
+    Largest change to a grade: 0.051
+
+- `--cell X,Y,Z`: the size of a cell in meters. Each centroid has to be a whole number of cells from
+  the first row's, or it's refused as off the grid.
+- `--columns NAMES`: your own names for those six columns, in that order.
+- `--decimals N`: how many decimals the grades, `--cutoff` and `--tolerance` may have, from 0 to 6.
+  It's 3 unless you say. A finer number is refused, never rounded. Trailing zeros don't count.
+
+Grade takes the place of metal in the rules for ore, tolerance, boxes and flattening. A grade that's
+blank, or -1 or lower, is *unestimated*. Such a cell has tonnes but no metal, is neither ore nor
+waste, and merges only with unestimated cells of its rock type.
+
+Tonnes are volume times density, and metal is tonnes times grade, so grades in g/t give grams. A
+group's grade is its metal over its tonnes. Each is rounded once, from exact sums, with halves going
+up, so a total can differ from the sum of its printed parts.
+
+The packed file remembers all this, so the other commands take no options:
+- A bench is named by its floor, and `bench` takes any elevation from there to just below its top.
+- `boxes` gives each box's centroid, size in meters, rock type, tonnes, grade and metal.
+- `unpack` prints the six default columns. To pack them again, give the same `--cell` and
+  `--decimals`.
+
+These are the limits:
+- There are no sub-blocks and no rotated grids, and each rock type has one density.
+- **A `--cell` that divides the true size passes, but understates tonnes.** Cells of 10 m are all on
+  a grid of 5 m too, with air between them.
+- Centroids are within 100,000,000 m of zero. Sizes are above 0 and at most 1,000, and densities
+  above 0 and at most 30. All of those have up to four decimals.
+- A grade is at most 4,294,967,295 units of its last decimal. The limits on a grid, below, apply too.
+- An orebox from before block models refuses their packed files, as version 2.
+
 ## Size and speed
 
 These are made-up deposits, on four cores. `bench` reads only the eight benches that are stored with
@@ -83,6 +135,8 @@ the one you ask for.
 | 10 million cells, a noisy ore body | 215 MB | 1.8 MB | 2 s, 0.4 GB | 0.05 s |
 | 10 million cells of pure noise, so nothing merges | 230 MB | 38 MB | 8 s, 0.6 GB | 0.25 s |
 | 100 million cells, a noisy slope | 1,830 MB | 14 MB | 19 s, 3.8 GB | 0.2 s |
+| A block model of 10 million cells | 368 MB | 1.4 MB | 2 s, 0.6 GB | 0.02 s |
+| A block model of 100 million cells | 3,780 MB | 14 MB | 22 s, 5.8 GB | 0.03 s |
 
 So that every sum is exact, a cell holds at most 4,294,967,295 units, and the grid has at most 2^30
 places, air included, with 2^20 on a side. There can be 65,535 rock types.
@@ -101,11 +155,13 @@ guarantees the rules. If it fails, `pack` panics and saves nothing.
 **Proved of the file that's saved.** `pack` succeeds only by saving to `--out`, after checking that
 this isn't its input, and no other command writes a file. It saves only bytes that have passed the
 audit. Passing means that those bytes decode, and that all of this holds on every bench, for the
-cells that were read and the cutoff and tolerance that you gave (src/faithful.stet):
+cells, the cutoff and the tolerance that were read (src/faithful.stet). For a block
+model, read "grade" for "metal" in this list and the next.
 - Every cell is in exactly one box, and no box of rock covers air.
 - Each box has just its own cells' metal there, and the bench has its metal to the unit.
-- No box mixes rock types, or ore with waste.
-- Each cell unpacks to its own rock type and side of the cutoff, and within the tolerance.
+- No box mixes rock types, ore with waste, or estimated cells with unestimated ones.
+- Each cell unpacks to its own rock type and side of the cutoff, and within the tolerance. It's
+  unestimated just if it was before.
 
 **Proved of what's worked out from such a file:**
 - A bench's cells and metal are those of your cells: for ore, for waste, and for the ore and waste of
@@ -115,6 +171,17 @@ cells that were read and the cutoff and tolerance that you gave (src/faithful.st
   by comparing your cells with the unpacked ones (src/true_variation.stet).
 - Adding benches together, or ore to waste, keeps every one of those sums. The largest change of
   several benches is the largest of theirs.
+
+**Proved of a block model:**
+- The saved file has the position, cell size, decimals and densities that were read.
+- A bench's sums of density, and of density times grade, are exactly those of your cells, and of the
+  unpacked ones. That holds for ore, waste and unestimated cells, of each rock type and of all
+  together (src/true_weights.stet). Adding benches together, or ore to waste, keeps those sums.
+- Tonnes and metal are those sums times a cell's volume, and grade is their ratio, each rounded once
+  with halves going up (src/survey.stet).
+- A centroid is given a cell's number just if it's exactly that cell's. Numbering cells from another
+  corner moves none of them, and the floors and centroids that come from those numbers are exact.
+- The bench that `bench` totals holds the elevation that was read.
 
 **Proved of the grid that's made from the rows that were read** (src/batches.stet). It has as many
 cells as there were rows, and has at most 16,777,216 places or at most 1,000 for each row. It's only
@@ -128,7 +195,9 @@ The proofs are about calls that return, so they don't rule out a panic.
 
 **Only tested:**
 - Reading the command line, and the CSV into a grid, with one cell for each line. That includes
-  finding the lowest and highest x, y and z.
+  finding the lowest and highest x, y and z, reading decimals, and naming the first bad line.
+- That a block model's rows, boxes and figures are handed to the proved arithmetic with the right
+  axis, density and sums. So it's tested, end to end, that each cell unpacks at its own centroid.
 - That a good deposit always passes the audit.
 - That the cells of a box are within the tolerance of *each other*. The audit only compares each
   cell with what it unpacks to.
@@ -138,11 +207,11 @@ The proofs are about calls that return, so they don't rule out a panic.
 - Turning sums of squares into variances and percentages, and all printing, including coordinates,
   rock names and a box's whole metal.
 - The tables that `pack` prints, which come from its trials and not from the audited file.
-- That a damaged file is refused without a crash, and that a file of version 1 still gives the same
-  boxes and flattening.
+- That a damaged file is refused without a crash, and that files of versions 1 and 2 still give the
+  same boxes and flattening.
 
 That a grid of air is refused before its memory is taken was only measured by hand.
 
 The tests compare growth with a plain version, and the totals and variation that `pack`, `report` and
 `bench` print with a plain count of the cells. test/millions.py checks two million cells through the
-built program.
+built program, and test/block_models.py checks the answers for 201 block models in exact arithmetic.
