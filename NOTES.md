@@ -49,8 +49,7 @@ flattening.
   that is its input or its standard output, even with `--quiet`. Without `--cell`, it also refuses a
   fraction, even `5.0`, and negative metal (such as -99 for "not estimated"). It then leaves any
   earlier output as it was.
-- A bad line is reported before any fault of the whole grid. A repeated cell is one of those, and is
-  named by its coordinates.
+- A repeated cell is named by its coordinates and not by its line, and only if no line is bad.
 - A grid that's beyond the limits on its size is refused as too large, and not as nearly all air.
   One that's nearly all air is refused before its cells are checked for repeats, and every row
   counts as a cell given.
