@@ -1,21 +1,23 @@
 # Notes
 
 ## Open questions
-- Do your exports write exponents, such as `1.5E-03`, or `-1.0E+30` for unestimated? They're refused
-  for now, by their line.
-- Should a grade such as `-99.9999` be refused as finer than `--decimals`? For now, any number
-  that's -1 or lower means unestimated, however many digits it has.
+- Is it all right that a box of lumped waste still stops at a bench where it would hold a different
+  amount of metal? The ticket has it grow along z until it meets something else, and unpack evenly.
+  That would move metal from one bench to another, against rules 2 and 11, so those win for now.
+  Lumped waste is therefore mostly one bench tall. A taller box would need a total for each bench,
+  where SPEC.md gives it one.
 
 ## What must always hold
 A *block model* is an export that's packed with `--cell`. In one, a cell's grade, in units of its
 last decimal, takes the place of its metal in rules 2 to 6, and in the other rules for boxes and
-flattening.
+flattening. Waste is *lumped* if it's packed with `--lump-waste`.
 
 1. Every cell belongs to exactly one box, and no box covers a place that had no cell.
 2. Each bench's metal total is the same in the packed file as in my cells, to the unit.
 3. No box mixes rock types.
 4. No box mixes ore and waste, and no cell changes from one to the other when it's unpacked.
-5. No cell's metal changes by more than the tolerance.
+5. No cell's metal changes by more than the tolerance, unless it's lumped waste. So at a tolerance
+   of 0, each ore cell unpacks exactly as I gave it.
 6. The variation that's reported as flattened is what I'd find by comparing my cells with the
    unpacked ones.
 7. A damaged packed file is refused, and doesn't give me a wrong total.
@@ -27,18 +29,20 @@ flattening.
     ore, waste and unestimated cells of each rock type, both packed and unpacked.
 12. Every cell of a block model unpacks at its own centroid, with its own rock type and density. An
     unestimated cell stays unestimated, and shares a box only with others of its rock type. Any
-    other stays on its side of the cutoff, and within the tolerance.
-13. A file that's packed without `--cell` has the bytes and the answers that it had before there
-    were block models.
+    other stays on its side of the cutoff, and within the tolerance unless it's lumped waste.
+13. A file that's packed without `--lump-waste` has the bytes and the answers that it had before
+    there was such a flag. Without `--cell` too, it has those from before there were block models.
 
 ## Other rules
 - A box crosses benches only where it holds the same metal on each, so a bench's share is its total
-  divided by its height.
+  divided by its height. That goes for lumped waste too.
 - Without `--cell`, a cell's grade is the metal in it. A cell exactly at the cutoff is ore.
 - Cells are similar if they have one rock type, are on one side of the cutoff, and are within the
   tolerance of each other. Tests are enough for that last part, so the audit needn't check it.
+  Lumped waste cells of one rock type are all similar.
 - Flattening is measured against the unpacked cells, which hold whole units, and not against a box's
-  exact mean.
+  exact mean. It counts lumped waste, and so does the largest change.
+- The packed file remembers `--lump-waste`, even if it has no waste.
 - `pack` takes no expected count, so an export that was cut short can pack without a warning.
 - Column names may be in any case and order, and other columns are ignored. The whole file has to be
   UTF-8. Spaces around a value are dropped, and so are byte-order marks before it, but either is
@@ -68,7 +72,8 @@ flattening.
 
 ## Other rules for block models
 - A number may have a sign, and may leave out the digits on one side of its point, as `.5` does.
-  `-0` is 0.
+  `-0` is 0. An exponent is refused, by its line.
+- A grade of -1 or lower is unestimated, however many decimals it has.
 - The names in `--columns` match in any case, so `AU` and `au` aren't distinct. None may be blank.
 - An unestimated cell needs its rock type's density, like any other.
 - Every estimated cell counts alike in flattening, whatever it weighs.
