@@ -324,6 +324,19 @@ test "a file of version 2 still passes the audit against its cells" {
   expect merge.passes_audit(version2, deposit, Rules { cutoff: 400, tolerance: 100 })
 }
 
+test "pack still writes versions 1 and 2 byte for byte" with scenarios {
+  (cells, options, expected) = each(
+    (version1_cells, "--cutoff 400 --order yxz", version1),
+    (version2_cells, "--cutoff 0.4 --cell 10,10,5", version2),
+  )
+
+  with_tool(() => {
+    write_file("in", cells)
+    expect run_command("pack in -o out {options} --quiet") == CommandResult {}
+    expect read_file_bytes("out") == copy expected
+  })
+}
+
 // This was packed at a cutoff of 100, before its grid and its rock type of two lines were refused.
 const sparse: [u8] = embed "../test/golden/sparse.ore"
 
