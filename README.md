@@ -103,8 +103,8 @@ With `--cell`, `pack` reads a block model as it's exported, like examples/model.
   It's 3 unless you say. A finer number is refused, never rounded. Trailing zeros don't count.
 
 Grade takes the place of metal in the rules for ore, tolerance, boxes and flattening. A grade that's
-blank, or -1 or lower, is *unestimated*. Such a cell has tonnes but no metal, is neither ore nor
-waste, and merges only with unestimated cells of its rock type.
+blank, or -1 or lower with any number of decimals, is *unestimated*. Such a cell has tonnes but no
+metal, is neither ore nor waste, and merges only with unestimated cells of its rock type.
 
 Tonnes are volume times density, and metal is tonnes times grade, so grades in g/t give grams. A
 group's grade is its metal over its tonnes. Each is rounded once, from exact sums, with halves going
@@ -122,6 +122,7 @@ These are the limits:
   a grid of 5 m too, with air between them.
 - Centroids are within 100,000,000 m of zero. Sizes are above 0 and at most 1,000, and densities
   above 0 and at most 30. All of those have up to four decimals.
+- A number with an exponent, such as `1.5E-03` or `-1.0E+30`, is refused.
 - A grade is at most 4,294,967,295 units of its last decimal. The limits on a grid, below, apply too.
 - An orebox from before block models refuses their packed files, as version 2.
 

@@ -61,6 +61,8 @@ test "a bad row is named by its line and its fault, even if it's the first" {
     ("5,5,2.5,skarn,-0.0001,3", grade),
     ("5,5,2.5,skarn,4294967.296,3", grade),
     ("5,5,2.5,skarn,-,3", grade),
+    ("5,5,2.5,skarn,1.5E-03,3", grade),
+    ("5,5,2.5,skarn,-1.0E+30,3", grade),
     ("5,5,2.5,skarn,,", density),
     ("5,5,2.5,skarn,1,0", density),
     ("5,5,2.5,skarn,1,30.0001", density),
