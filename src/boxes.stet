@@ -1,8 +1,17 @@
 // What a box is, which cells may share one, and how its metal is dealt back out to its cells.
+import bytes { Bytes }
 import ./grid { Metal, Offset, Rock, Shape, Span }
 
-// The geologist's choices, both in units of metal per cell.
-pub data Rules { cutoff: Metal, tolerance: Metal }
+// The geologist's choices. The two amounts are in units of metal per cell.
+pub data Rules {
+  cutoff: Metal,
+  tolerance: Metal,
+  lumps_waste: Bool = false,  // Whether the tolerance applies only to ore.
+}
+
+// Lumping is stored by the kind of header, since even a false would change the bytes of versions 1
+// and 2.
+pub Rules is Bytes { skip lumps_waste }
 
 pub type Class = waste | ore | unestimated
 

@@ -260,7 +260,7 @@ const cut_short = "the packed file is cut short"
 fn complaint(at: Int, band_start: Int) -> Text {
   match at {
     0..=6 => not_packed
-    7 => "the packed file has version 129, and only 1 and 2 can be read"
+    7 => "the packed file has version 129, and only 1 to 3 can be read"
     8..=14 => cut_short
     else => if at < band_start {
       "the packed file's header is damaged"

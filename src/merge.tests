@@ -92,6 +92,7 @@ test "the audit notices another origin, other rules, and damage to any byte" {
   expect not passes_audit(file, Grid { ..deposit, origin: Position { x: 0, y: 0, z: 1 } }, rules)
   expect not passes_audit(file, deposit, Rules { ..rules, cutoff: 1001 })
   expect not passes_audit(file, deposit, Rules { ..rules, tolerance: 1 })
+  expect not passes_audit(file, deposit, Rules { ..rules, lumps_waste: true })
   for at in 0..file.size {
     var damaged = copy file
     damaged[at] ^= 1

@@ -3,7 +3,8 @@
 //   8 bytes   "OREBOX", a zero and the version
 //   8 bytes   the size of the header, lowest byte first
 //   4 bytes   the CRC-32 of the header
-//   a Header, which has the size and the CRC-32 of each band. In version 2, it's a SurveyedHeader
+//   a Header, which has the size and the CRC-32 of each band. In version 2, it's a SurveyedHeader,
+//     and in version 3 a LumpedHeader
 //   a StoredBand for each band, from the lowest up
 import bytes { Bytes }
 import crc
@@ -16,10 +17,11 @@ import ./totals { Flattening, Totals }
 
 const magic = "OREBOX\0"
 
-// Any change to how boxes are coded, or to `band_height`, needs a new version. Only block models
-// get version 2, so older programs can still read every other file.
+// Any change to how boxes are coded, or to `band_height`, needs a new version. Lumped waste gets
+// version 3, and other block models version 2, so older programs can still read every other file.
 const plain_version: u8 = 1
 const surveyed_version: u8 = 2
+const lumped_version: u8 = 3
 
 pub const prefix_size = 20
 
@@ -35,7 +37,7 @@ Unreadable is Shown {
   fn text(self) -> LogLine {
     match self {
       :not_packed => "this isn't a packed ore model"
-      :other_version(found) => "the packed file has version {found}, and only {plain_version} and {surveyed_version} can be read"
+      :other_version(found) => "the packed file has version {found}, and only {plain_version} to {lumped_version} can be read"
       :cut_short => "the packed file is cut short"
       :too_long => "the packed file has extra bytes at its end"
       :bad_header => "the packed file's header is damaged"
@@ -81,11 +83,15 @@ data Header { model: Model, bands: List<BandEntry> } where bands.size == model.s
 data SurveyedHeader { plain: Header, survey: Survey }
   where survey.densities.size == plain.model.rock_names.size
 
+data LumpedHeader { lumped: Header, survey: Survey? }
+  where survey is none or survey?.densities.size == lumped.model.rock_names.size
+
 data BandEntry { size: Size, checksum: u32 }
 data StoredBand { benches: List<Flattening>, boxes: List<u8> }
 
 Header is Bytes { is_saved = true }
 SurveyedHeader is Bytes { is_saved = true }
+LumpedHeader is Bytes { is_saved = true }
 StoredBand is Bytes { is_saved = true }
 
 // A band's boxes, and what they flattened on each of its benches.
@@ -115,15 +121,27 @@ pub fn assemble(model: Model, bands: [List<u8>]) -> List<u8> {
 
 // Returns the file's version too.
 fn encode_header(header: Header) -> (u8, List<u8>) {
+  if header.model.rules.lumps_waste {
+    stored = LumpedHeader { lumped: header, survey: header.model.survey }
+    return (lumped_version, bytes.encode(stored))
+  }
+
   known = header.model.survey else return (plain_version, bytes.encode(header))
   (surveyed_version, bytes.encode(SurveyedHeader { plain: header, survey: known }))
 }
 
-// The checksum doesn't cover the version, but neither kind of header decodes as the other.
+// The checksum doesn't cover the version, but each kind of header has its own field names, so none
+// decodes as another.
 fn decode_header(version: u8, stored: [u8]) -> Header? {
   if version == plain_version { return bytes.try_decode<Header>(stored) }
-  both = try bytes.try_decode<SurveyedHeader>(stored)
-  Header { ..both.plain, model: Model { ..both.plain.model, survey: both.survey } }
+  if version == surveyed_version {
+    both = try bytes.try_decode<SurveyedHeader>(stored)
+    return Header { ..both.plain, model: Model { ..both.plain.model, survey: both.survey } }
+  }
+
+  LumpedHeader { lumped, survey: known } = try bytes.try_decode<LumpedHeader>(stored)
+  rules = Rules { ..lumped.model.rules, lumps_waste: true }
+  Header { ..lumped, model: Model { ..lumped.model, rules, survey: known } }
 }
 
 // Returns where the header ends, given at least the file's prefix, or all of it if it's shorter.
@@ -131,7 +149,7 @@ pub fn header_end(start: [u8], file_size: Size) -> Size fails Unreadable {
   if not start.starts_with(magic) { fail :not_packed }
   if start.size < prefix_size { fail :cut_short }
   version = start[magic.size]
-  if version != plain_version and version != surveyed_version { fail :other_version(version) }
+  if version < plain_version or version > lumped_version { fail :other_version(version) }
   header_size = Size.of(start.load_le64(8)) else fail :bad_header
   if header_size > file_size - prefix_size { fail :cut_short }
   prefix_size + header_size

@@ -14,6 +14,13 @@ const block_model = Model {
   survey: Survey { ..samples.pit_survey, densities: [1, 300_000] },
 }
 
+fn each_model() -> Model {
+  Model {
+    ..each(model, block_model),
+    rules: Rules { ..model.rules, lumps_waste: each(false, true) },
+  }
+}
+
 const merged: List<MergedBand> = [
   MergedBand {
     boxes: [
@@ -44,14 +51,27 @@ fn read(file: [u8]) -> (Model, List<MergedBand>) {
 }
 
 test "a file reads back" {
-  about = each(model, block_model)
+  about = each_model()
   expect read(write(merged, about)) == (about, merged)
 }
 
-test "neither version passes for the other" {
-  var file = write(merged, each(model, block_model))
-  file[magic.size] = 3 - file[magic.size]
+test "no version passes for another" {
+  var file = write(merged, each_model())
+  version = u8(each(1..=3))
+  if version == file[magic.size] { return }
+  file[magic.size] = version
   expect read(file) fails :bad_header
+}
+
+// This is a LumpedHeader that may break its rule.
+data ForgedHeader is Bytes { lumped: Header, survey: Survey }
+
+test "a lumped block model needs a density for each rock type" {
+  header = Header { model, bands: List.filled(2, BandEntry { size: 0, checksum: 0 }) }
+  count = each(1, 2, 3)
+  known = Survey { ..samples.pit_survey, densities: List.filled(count, 1) }
+  stored = bytes.encode(ForgedHeader { lumped: header, survey: known })
+  expect (decode_header(lumped_version, stored) is not none) == (count == 2)
 }
 
 test "a block model's damaged benches are named by their floors" {
@@ -61,14 +81,14 @@ test "a block model's damaged benches are named by their floors" {
 }
 
 test "a file that's cut short anywhere is refused, and so is one that's too long" {
-  file = write(merged, each(model, block_model))
+  file = write(merged, each_model())
   for size in 0..magic.size { expect read(file[..size]) fails :not_packed }
   for size in magic.size..file.size { expect read(file[..size]) fails :cut_short }
   expect read(file + [0]) fails :too_long
 }
 
 test "every flipped bit is noticed" {
-  file = write(merged, each(model, block_model))
+  file = write(merged, each_model())
   for bit in 0..8 * file.size {
     var damaged = copy file
     damaged[bit / 8] ^= u8(1) << (bit % 8)
@@ -82,8 +102,10 @@ test "a refusal says what's wrong" {
   expect read(file) fails :bad_band("108", "108")
   file[prefix_size] ^= 1
   expect read(file) fails :bad_header
-  file[magic.size] = 3
-  expect read(file) fails :other_version(3)
+  for version in [u8(0), 4] {
+    file[magic.size] = version
+    expect read(file) fails :other_version(version)
+  }
 }
 
 test "impossible flattening is refused, even with a right checksum" {
@@ -98,7 +120,7 @@ test "impossible flattening is refused, even with a right checksum" {
 }
 
 test "a header that's forged with a right checksum can't cause a panic" {
-  file = write(merged, each(model, block_model))
+  file = write(merged, each_model())
   end = header_end(file, file.size)
   for at in prefix_size..end {
     for byte in [0, 1, 0x7f, 0x80, 0xff, file[at] +% 1, file[at] -% 1] {
