@@ -56,13 +56,15 @@ fn row_metal(band: Band, box: CellBox, rules: Rules, y: Int, z: Int) -> Int? {
   claim if result is some(total) { total == faithful.metal_in_row(band, box, y, z) }
 
   side = rules.side(box.grade())
+  is_lumped = rules.lumps_waste and side is :waste
   var metal = 0
   for x in box.x..box.x + box.width {
     cell = band.cell(x, y, z)
     if cell.rock != box.rock or rules.side(cell.metal) != side { return none }
     if cell.is_estimated != box.is_estimated { return none }
     share = box.share(box.rank(x, y))
-    if rules.side(share) != side or (share - cell.metal).abs() > rules.tolerance { return none }
+    if rules.side(share) != side { return none }
+    if (share - cell.metal).abs() > rules.tolerance and not is_lumped { return none }
     metal += cell.metal
   }
 

@@ -13,10 +13,10 @@ const pair = CellBox { x: 0, y: 0, z: 0, width: 2, rock: 1, metal_per_bench: 100
 const single = CellBox { x: 0, y: 0, z: 0, rock: 1, metal_per_bench: 50 }
 
 // Audits a band with two cells on each bench. Each cell is a rock type and its metal.
-fn passes(values: [(u16, u32)], found: [CellBox]) -> Bool {
+fn passes(values: [(u16, u32)], found: [CellBox], lumps_waste: Bool = false) -> Bool {
   cells = values.map(((rock, metal)) => Cell { rock, metal })
   shape = Shape { width: 2, depth: 1, height: cells.size / 2 }
-  is_faithful(Band { shape, cells }, found, Rules { cutoff: 45, tolerance: 10 })
+  is_faithful(Band { shape, cells }, found, Rules { cutoff: 45, tolerance: 10, lumps_waste })
 }
 
 test "a cell in no box or in two is caught, and so is a box that sticks out" {
@@ -47,6 +47,26 @@ test "a cell that would change by more than the tolerance is caught" {
   rich = CellBox { ..pair, metal_per_bench: 200 }
   expect passes([(1, 90), (1, 110)], [rich])
   expect not passes([(1, 89), (1, 111)], [rich])
+}
+
+test "only lumped waste may change by more than the tolerance" {
+  lumps_waste = each(true, false)
+  (poor, rich) = (CellBox { ..pair, metal_per_bench: 44 }, CellBox { ..pair, metal_per_bench: 112 })
+  expect passes([(1, 0), (1, 44)], [poor], lumps_waste) == lumps_waste
+  expect passes([(1, 46), (1, 66)], [rich], lumps_waste)
+  expect not passes([(1, 45), (1, 67)], [rich], lumps_waste)
+}
+
+test "lumped waste can't take in ore or another rock type, or move metal between benches" {
+  poor = CellBox { ..pair, metal_per_bench: 45 }
+  expect passes([(1, 1), (1, 44)], [poor], lumps_waste: true)
+  expect not passes([(1, 0), (1, 45)], [poor], lumps_waste: true)
+  expect not passes([(1, 1), (2, 44)], [poor], lumps_waste: true)
+  expect not passes(
+    [(1, 0), (1, 44), (1, 2), (1, 44)],
+    [CellBox { ..poor, height: 2 }],
+    lumps_waste: true,
+  )
 }
 
 test "the tolerance limits a cell's loss and its gain alike" {

@@ -22,6 +22,7 @@ pub fn Rules.side(self, metal: Int) -> Class {
 
 // Whether cells of one rock type may share a box, given the poorest and the richest of them.
 pub fn Rules.are_similar(self, poorest: Metal, richest: Metal) -> Bool {
+  if @lumps_waste and @side(richest) is :waste { return true }
   Int(richest) - poorest <= @tolerance and @side(poorest) == @side(richest)
 }
 
@@ -106,7 +107,7 @@ proof fn first_shares_add_up(box: CellBox, count: Int) {
 }
 
 // If a box's cells on one bench are similar, then unpacking leaves each of them on its side of the
-// cutoff, and within the tolerance of what it was.
+// cutoff, and within the tolerance of what it was unless it's lumped waste.
 pub proof fn unpacking_keeps_cells_close(
   box: CellBox,
   cells: [Metal],
@@ -118,7 +119,11 @@ pub proof fn unpacking_keeps_cells_close(
   require every metal in cells { poorest <= metal <= richest }
   require rules.are_similar(poorest, richest)
   claim every rank, metal in cells { (box.share(rank) >= rules.cutoff) == (metal >= rules.cutoff) }
-  claim every rank, metal in cells { (box.share(rank) - metal).abs() <= rules.tolerance }
+  claim every rank, metal in cells {
+    if metal >= rules.cutoff or not rules.lumps_waste {
+      (box.share(rank) - metal).abs() <= rules.tolerance
+    }
+  }
 
   prove poorest * cells.size <= cells.sum() <= richest * cells.size
 }

@@ -70,9 +70,10 @@ pub spec fn row_has_close_shares(band: Band, box: CellBox, rules: Rules, y: Int,
   }
 }
 
-// A cell stays ore or stays waste, and changes by no more than the tolerance.
+// A cell stays ore or stays waste, and only lumped waste changes by more than the tolerance.
 spec fn is_close(before: Int, after: Int, rules: Rules) -> Bool {
-  (before >= rules.cutoff) == (after >= rules.cutoff) and (after - before).abs() <= rules.tolerance
+  (before >= rules.cutoff) == (after >= rules.cutoff)
+    and ((after - before).abs() <= rules.tolerance or (rules.lumps_waste and before < rules.cutoff))
 }
 
 // Rule 6: each bench has the figures that you get by comparing its cells with their shares.
@@ -161,6 +162,10 @@ pub proof fn unpacked_cells_are_close(
   spec after = cell_at(unpacked, band.shape, x, y, z)
   claim after.rock == before.rock and is_close(before.metal, after.metal, rules)
   claim after.is_estimated == before.is_estimated
+
+  // Lumping never costs an exact ore grade, and nothing is lumped unless that was asked for.
+  claim if rules.tolerance == 0 and before.metal >= rules.cutoff { after == before }
+  claim if not rules.lumps_waste { (Int(after.metal) - before.metal).abs() <= rules.tolerance }
 
   prove found.count(box => holds(box, x, y, z)) == 1
   if found.first_where(box => holds(box, x, y, z)) is some(box) {

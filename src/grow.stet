@@ -96,7 +96,7 @@ inline fn Grower.add_face(self, edit growing: Growing, axis: Axis, face: Face) -
   var poorest = growing.poorest, richest = growing.richest
 
   // A new top has to hold what the benches below it do. A new side may hold any amount, as long as
-  // it's the same on each bench.
+  // it's the same on each bench. Lumped waste is no exception, or its metal would change benches.
   var wanted = growing.box.metal_per_bench
   for z in face.z..face.z + face.height {
     var metal = 0

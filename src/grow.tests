@@ -30,7 +30,8 @@ fn plain_box(band: Band, rules: Rules, taken: Set<(Int, Int, Int)>, block: Block
   metals = cells.map(cell => cell.metal)
   ore_count = metals.count(metal => metal >= rules.cutoff)
   if cells.any(cell => cell.rock != rock) or 0 < ore_count < cells.size { return none }
-  if (try metals.max()) - (try metals.min()) > rules.tolerance { return none }
+  has_tolerance = ore_count > 0 or not rules.lumps_waste
+  if has_tolerance and (try metals.max()) - (try metals.min()) > rules.tolerance { return none }
   if bench_totals.min() != bench_totals.max() { return none }
 
   [x, y, z] = block.corner
@@ -77,9 +78,14 @@ test "every order matches a plain version" (sample: Sample, order: Order) {
   expect cover(band, sample.rules(), order) == plain_cover(band, sample.rules(), order)
 }
 
-fn box_sizes(shape: Shape, metals: [u32], order: Order) -> List<(Int, Int, Int)> {
+fn box_sizes(
+  shape: Shape,
+  metals: [u32],
+  order: Order,
+  lumps_waste: Bool = false,
+) -> List<(Int, Int, Int)> {
   cells = metals.map(metal => Cell { rock: 1, metal })
-  cover(Band { shape, cells }, Rules { cutoff: 50, tolerance: 10 }, order)
+  cover(Band { shape, cells }, Rules { cutoff: 50, tolerance: 10, lumps_waste }, order)
     .map(box => (Int(box.width), Int(box.depth), Int(box.height)))
 }
 
@@ -100,4 +106,16 @@ test "a box crosses benches only if they hold the same metal" {
 test "cells one unit apart are kept apart by the cutoff" {
   shape = Shape { width: 4, depth: 1, height: 1 }
   expect box_sizes(shape, [48, 49, 50, 51], each(Order.all)) == [(2, 1, 1), (2, 1, 1)]
+}
+
+test "lumped waste grows until it meets ore" {
+  shape = Shape { width: 6, depth: 1, height: 1 }
+  expect box_sizes(shape, [0, 49, 20, 50, 60, 61], each(Order.all), lumps_waste: true)
+    == [(3, 1, 1), (2, 1, 1), (1, 1, 1)]
+}
+
+test "lumped waste crosses benches only if they hold the same metal" {
+  shape = Shape { width: 2, depth: 1, height: 2 }
+  expect box_sizes(shape, [0, 40, 39, 1], :xyz, lumps_waste: true) == [(2, 1, 2)]
+  expect box_sizes(shape, [0, 40, 39, 2], :xyz, lumps_waste: true) == [(2, 1, 1), (2, 1, 1)]
 }

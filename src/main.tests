@@ -493,6 +493,7 @@ test "the figures hold when the richest cells lie beside barren ones" with scena
     change_percent: 4,
     cutoff: 0,
     tolerance: 0,
+    lumps_waste: false,
     is_rich: true,
   })
 }

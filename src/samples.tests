@@ -12,6 +12,7 @@ pub data Sample {
   change_percent: Int where 0 <= it <= 100,
   cutoff: u32 where it <= 7,
   tolerance: u32 where it <= 7,
+  lumps_waste: Bool,
   is_rich: Bool,  // Whether the metal is at the top of its range, and not the bottom.
 }
 
@@ -20,7 +21,7 @@ fn Sample.least_metal(self) -> u32 {
 }
 
 pub fn Sample.rules(self) -> Rules {
-  Rules { cutoff: @least_metal() + @cutoff, tolerance: @tolerance }
+  Rules { cutoff: @least_metal() + @cutoff, tolerance: @tolerance, lumps_waste: @lumps_waste }
 }
 
 // Cells often copy a neighbor, and have few values, so boxes of every shape and ties are common.
