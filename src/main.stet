@@ -29,6 +29,7 @@ data PackOptions {
   out: cli.File,     // the packed file to write
   cutoff: Text,      // the least metal in a cell of ore, or with --cell the least grade
   tolerance: Text?,  // how far a box's cells may differ (default: a quarter of the cutoff)
+  lump_waste: Bool,  // apply the tolerance only to ore, and merge waste whatever its grade
   order: Order?,     // try only this growth order
   cell: Text?,       // read a block model whose cells have this size in meters
   columns: Text?,    // a block model's own names for x,y,z,rock,grade,density
@@ -49,13 +50,15 @@ PackOptions is cli.Cli {
 }
 
 // What the options say, once their numbers have been read.
-data Request { format: Format?, cutoff: Metal, tolerance: Metal? }
+data Request { format: Format?, cutoff: Metal, tolerance: Metal?, lumps_waste: Bool }
 
 fn read_request(options: PackOptions) -> Request {
+  claim if succeeds { result.lumps_waste == options.lump_waste }
+
   format = arguments.block_format(options.cell, options.columns, options.decimals)
   cutoff = arguments.amount("--cutoff", options.cutoff, format)
   tolerance = options.tolerance.map(text => arguments.amount("--tolerance", text, format))
-  Request { format, cutoff, tolerance }
+  Request { format, cutoff, tolerance, lumps_waste: options.lump_waste }
 }
 
 // Nothing is saved unless those very bytes have passed the audit.
@@ -63,8 +66,8 @@ claim before io.save(_, saved, _) { merge.passes_audit(file: saved) returned tru
 claim never uses files except [files.read, pack]
 
 fn pack(cells: Path, options: PackOptions) {
-  // What's saved keeps the rules for the cells that were read, at the cutoff and the tolerance that
-  // were asked for. Reading the options and the cells is only tested.
+  // What's saved keeps the rules for the cells that were read, with the cutoff, the tolerance and
+  // the lumping that were asked for. Reading the options and the cells is only tested.
   claim before io.save(_, saved, _) {
     any read_request(given) returned asked {
       identical(given, options) and any read_deposit(path, format) returned read {
@@ -92,7 +95,8 @@ fn pack(cells: Path, options: PackOptions) {
   }
 
   deposit = read_deposit(cells, request.format)
-  rules = Rules { cutoff: request.cutoff, tolerance: request.tolerance else (request.cutoff / 4) }
+  tolerance = request.tolerance else (request.cutoff / 4)
+  rules = Rules { cutoff: request.cutoff, tolerance, lumps_waste: request.lumps_waste }
   orders = Order.all.filter(order => options.order is none or options.order == order)
   trials = merge.compare(deposit, rules, orders)
   kept = merge.smallest(trials)
@@ -110,7 +114,8 @@ fn would_mix_with_tables(out: Path) -> Bool {
 }
 
 spec fn rules_asked_for(request: Request) -> Rules {
-  Rules { cutoff: request.cutoff, tolerance: request.tolerance else (request.cutoff / 4) }
+  tolerance = request.tolerance else (request.cutoff / 4)
+  Rules { cutoff: request.cutoff, tolerance, lumps_waste: request.lumps_waste }
 }
 
 // The text is freed as soon as it has been read, before the grid is made.

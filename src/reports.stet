@@ -1,5 +1,6 @@
 // The tables that people read.
 import unicode { Align }
+import ./boxes { Rules }
 import ./grid { Metal, Shape }
 import ./merge { Trial }
 import ./numerals
@@ -54,7 +55,9 @@ fn heading(model: Model) -> Text {
 }
 
 fn describe_rules(model: Model) -> Text {
-  "cutoff {per_cell(model, model.rules.cutoff)}, tolerance {per_cell(model, model.rules.tolerance)}"
+  Rules { cutoff, tolerance, lumps_waste } = model.rules
+  lumping = if lumps_waste { ", waste lumped" } else { "" }
+  "cutoff {per_cell(model, cutoff)}, tolerance {per_cell(model, tolerance)}{lumping}"
 }
 
 // A block model's grade, or else a cell's metal.
