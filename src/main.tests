@@ -324,6 +324,19 @@ test "a file of version 2 still passes the audit against its cells" {
   expect merge.passes_audit(version2, deposit, Rules { cutoff: 400, tolerance: 100 })
 }
 
+// These have the same cells with their waste lumped, so don't make them again either.
+const version3_plain: [u8] = embed "../test/golden/version3_plain.ore"
+const version3_surveyed: [u8] = embed "../test/golden/version3_surveyed.ore"
+
+test "files of version 3 still pass the audit against their cells" {
+  rules = Rules { cutoff: 400, tolerance: 0, lumps_waste: true }
+  format = arguments.block_format("10,10,5", none, none) else panic("--cell is given")
+  plain = batches.arrange(cell_csv.read(version1_cells))
+  surveyed = block_csv.read(version2_cells, format).arrange()
+  expect merge.passes_audit(version3_plain, plain, rules)
+  expect merge.passes_audit(version3_surveyed, surveyed, rules)
+}
+
 test "pack still writes versions 1 and 2 byte for byte" with scenarios {
   (cells, options, expected) = each(
     (version1_cells, "--cutoff 400 --order yxz", version1),
