@@ -21,7 +21,7 @@ HEADER = "x,y,z,rock,grade,density"
 
 # A grade counts units of the last decimal, and is None if the cell is unestimated.
 Cell = namedtuple("Cell", "x y z rock grade density")
-Model = namedtuple("Model", "sizes decimals cutoff tolerance cells")
+Model = namedtuple("Model", "sizes decimals cutoff tolerance cells lumps_waste", defaults=[False])
 
 
 def draw_length(rng, most):
@@ -140,6 +140,7 @@ def pack(model, lines):
         *("pack", "model.csv", "--out", "model.ore", "--decimals", model.decimals),
         *("--cell", ",".join(map(short, model.sizes))),
         *("--cutoff", fixed(model, model.cutoff), "--tolerance", fixed(model, model.tolerance)),
+        *(["--lump-waste"] if model.lumps_waste else []),
     )
 
 
@@ -157,7 +158,8 @@ def check_unpacked(model):
         if before.grade is not None:
             after = before._replace(grade=int(line.split(",")[4].replace(".", "")))
             assert (after.grade >= model.cutoff) == (before.grade >= model.cutoff), line
-            assert abs(after.grade - before.grade) <= model.tolerance, line
+            if before.grade >= model.cutoff or not model.lumps_waste:
+                assert abs(after.grade - before.grade) <= model.tolerance, line
         assert line == csv_line(model, after), line
         unpacked.append(after)
 
@@ -199,6 +201,7 @@ def check_tables(model, unpacked, packing, rng):
         above = rng.choice([0, height / 2, height - Decimal("1e-9")])
         output = run("bench", "model.ore", short(floor + above))
         assert output.startswith(f"Bench {short(floor)}, cutoff {fixed(model, model.cutoff)},")
+        assert output.splitlines()[0].endswith(", waste lumped") == model.lumps_waste
         rocks = sorted(grouped(before, lambda cell: cell.rock).items())
         expected = [[[rock, *amounts(model, cells)] for rock, cells in rocks], closing]
         assert tables(output) == expected, (output, expected)
@@ -233,6 +236,7 @@ def main():
         model = draw_model(rng, sizes, [rng.randint(1, most) for most in (6, 4, 11)])
         check(model, rng)
         check_packing_again(model)
+        check(model._replace(lumps_waste=True, tolerance=rng.choice([0, 1, 3])), rng)
 
     # This one is read in several pieces.
     rng = random.Random(1)

@@ -70,7 +70,7 @@ def rows_by_label(lines):
     return {row[0]: row[1:] for row in rows}
 
 
-def check_boxes(cells):
+def check_boxes(cells, tolerance, lumps_waste=False):
     unclaimed = {cell[:3]: cell[3:] for cell in cells}
     for line in run("boxes", "deposit.ore")[1:]:
         *numbers, rock, total = line.split(",")
@@ -83,7 +83,8 @@ def check_boxes(cells):
             assert sum(metal for _, metal in layer) * height == int(total), line
             metals += [metal for _, metal in layer]
         assert (min(metals) >= CUTOFF) == (max(metals) >= CUTOFF), line
-        assert max(metals) - min(metals) <= TOLERANCE, line
+        if max(metals) >= CUTOFF or not lumps_waste:
+            assert max(metals) - min(metals) <= tolerance, line
     assert not unclaimed
 
 
@@ -126,22 +127,38 @@ def check_variation(cells, report):
         assert report[label][2:] == expected, (label, expected)
 
 
+def check_lumped_waste(cells):
+    """With exact ore, lumping the waste saves over half of the file."""
+    packing = ("pack", "deposit.csv", "-o", "deposit.ore", "--cutoff", CUTOFF, "--tolerance", 0)
+    run(*packing)
+    exact_size = os.path.getsize("deposit.ore")
+    run(*packing, "--lump-waste")
+    assert os.path.getsize("deposit.ore") < exact_size / 2
+
+    report = rows_by_label(run("report", "deposit.ore"))
+    check_boxes(cells, tolerance=0, lumps_waste=True)
+    check_benches(cells, report)
+    check_variation(cells, report)
+
+
 def main():
     cells = list(make_deposit(220, 180, 60))
     assert len(cells) > 2_000_000
     write_csv("deposit.csv", cells)
     run("pack", "deposit.csv", "-o", "deposit.ore", "--cutoff", CUTOFF, "--tolerance", TOLERANCE)
     check_ditto_marks()
-    os.remove("deposit.csv")
 
     bits_per_cell = 8 * os.path.getsize("deposit.ore") / len(cells)
     print(f"{len(cells)} cells, at {bits_per_cell:.2f} bits each")
     assert bits_per_cell < 3
 
     report = rows_by_label(run("report", "deposit.ore"))
-    check_boxes(cells)
+    check_boxes(cells, TOLERANCE)
     check_benches(cells, report)
     check_variation(cells, report)
+
+    check_lumped_waste(cells)
+    os.remove("deposit.csv")
 
 
 if __name__ == "__main__":
