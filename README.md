@@ -38,6 +38,7 @@ so a ditto mark (`"`) is refused, and so is a note of two lines.
 - `--cutoff N`: a cell with at least this much metal is ore.
 - `--tolerance N`: how far the cells of one box may differ. It's a quarter of the cutoff unless you
   say, and 0 loses nothing.
+- `--lump-waste`: apply the tolerance only to ore. See [Lumping the waste](#lumping-the-waste).
 - `--order NAME`: try one growth order. Without it, all seven are tried and the smallest file is
   kept. `yxz` grows each box as far as it can along y, then x, then z. `even` steps along each in turn.
 - `--quiet`: print no heading or tables.
@@ -126,6 +127,38 @@ These are the limits:
 - A grade is at most 4,294,967,295 units of its last decimal. The limits on a grid, below, apply too.
 - An orebox from before block models refuses their packed files, as version 2.
 
+## Lumping the waste
+
+With `--lump-waste`, the tolerance applies only to ore, and waste cells of one rock type merge however
+far apart their grades or metal are. It works with or without `--cell`. With `--tolerance 0`, every
+ore cell then unpacks exactly as you gave it, and the waste takes little room.
+
+    $ tmp/orebox pack examples/pit.csv --out tmp/lumped.ore --cutoff 100 \
+        --tolerance 0 --lump-waste --quiet
+    $ tmp/orebox bench tmp/lumped.ore 3
+    Bench 3, cutoff 100, tolerance 0, waste lumped
+
+    rock    ore cells  ore metal  waste cells  waste metal  all metal
+    basalt          0          0            2           24         24
+    skarn           4        445            2          195        640
+
+           cells  metal  variance before  variance after  flattened
+    ore        4    445            54.69           54.69      0.00%
+    waste      4    219          1830.69         1827.69      0.16%
+    all        8    664          1740.75         1739.25      0.09%
+    Largest change to a cell: 2
+
+**Lumped waste can't be used to try a lower cutoff.** Each of its cells unpacks to its box's average,
+so one that was just under the cutoff looks like the barren ones beside it. To try another cutoff,
+pack your original export again.
+
+- Each bench still keeps its metal to the unit. So a box of waste, like any other, crosses benches
+  only where it holds the same metal on each, and most are one bench tall.
+- Flattening and the largest change still count waste, so the largest change can be above the
+  tolerance.
+- The packed file remembers the flag, and `pack`, `bench` and `report` say `waste lumped` on their
+  first line. An orebox from before this flag refuses the file, as version 3.
+
 ## Size and speed
 
 These are made-up deposits, on four cores. `bench` reads only the eight benches that are stored with
@@ -138,6 +171,9 @@ the one you ask for.
 | 100 million cells, a noisy slope | 1,830 MB | 14 MB | 19 s, 3.8 GB | 0.2 s |
 | A block model of 10 million cells | 368 MB | 1.4 MB | 2 s, 0.6 GB | 0.02 s |
 | A block model of 100 million cells | 3,780 MB | 14 MB | 22 s, 5.8 GB | 0.03 s |
+
+At `--tolerance 0`, a block model of 10 million cells, a fifth of them ore, packs to 8.5 MB, or to
+2.8 MB with `--lump-waste`.
 
 So that every sum is exact, a cell holds at most 4,294,967,295 units, and the grid has at most 2^30
 places, air included, with 2^20 on a side. There can be 65,535 rock types.
@@ -156,13 +192,15 @@ guarantees the rules. If it fails, `pack` panics and saves nothing.
 **Proved of the file that's saved.** `pack` succeeds only by saving to `--out`, after checking that
 this isn't its input, and no other command writes a file. It saves only bytes that have passed the
 audit. Passing means that those bytes decode, and that all of this holds on every bench, for the
-cells, the cutoff and the tolerance that were read (src/faithful.stet). For a block
-model, read "grade" for "metal" in this list and the next.
+cells, the cutoff and the tolerance that were read (src/faithful.stet). For a block model, read
+"grade" for "metal" in this list and the next.
 - Every cell is in exactly one box, and no box of rock covers air.
 - Each box has just its own cells' metal there, and the bench has its metal to the unit.
 - No box mixes rock types, ore with waste, or estimated cells with unestimated ones.
-- Each cell unpacks to its own rock type and side of the cutoff, and within the tolerance. It's
-  unestimated just if it was before.
+- Each cell unpacks to its own rock type and side of the cutoff. It's unestimated just if it was
+  before.
+- Each ore cell unpacks within the tolerance, and so exactly if that's 0. Without `--lump-waste`, so
+  does every other cell. The file says that its waste is lumped just if the flag was read.
 
 **Proved of what's worked out from such a file:**
 - A bench's cells and metal are those of your cells: for ore, for waste, and for the ore and waste of
@@ -200,15 +238,17 @@ The proofs are about calls that return, so they don't rule out a panic.
 - That a block model's rows, boxes and figures are handed to the proved arithmetic with the right
   axis, density and sums. So it's tested, end to end, that each cell unpacks at its own centroid.
 - That a good deposit always passes the audit.
-- That the cells of a box are within the tolerance of *each other*. The audit only compares each
-  cell with what it unpacks to.
+- That the cells of a box are within the tolerance of *each other*, unless they're lumped waste. The
+  audit only compares each cell with what it unpacks to.
+- That boxes grow as far as they can, lumped waste included.
+- That files packed without `--lump-waste` have the bytes that they had before.
 - That `pack`'s tables can't end up in the packed file.
 - Fetching a file's header and bands from disk, and that `report`, `boxes` and `unpack` go through
   every band and hand it to the proved code.
 - Turning sums of squares into variances and percentages, and all printing, including coordinates,
   rock names and a box's whole metal.
 - The tables that `pack` prints, which come from its trials and not from the audited file.
-- That a damaged file is refused without a crash, and that files of versions 1 and 2 still give the
+- That a damaged file is refused without a crash, and that files of versions 1 to 3 still give the
   same boxes and flattening.
 
 That a grid of air is refused before its memory is taken was only measured by hand.
@@ -216,3 +256,4 @@ That a grid of air is refused before its memory is taken was only measured by ha
 The tests compare growth with a plain version, and the totals and variation that `pack`, `report` and
 `bench` print with a plain count of the cells. test/millions.py checks two million cells through the
 built program, and test/block_models.py checks the answers for 201 block models in exact arithmetic.
+Both also pack with `--lump-waste`.
