@@ -41,7 +41,7 @@ flattening. Waste is *lumped* if it's packed with `--lump-waste`.
   tolerance of each other. Tests are enough for that last part, so the audit needn't check it.
   Lumped waste cells of one rock type are all similar.
 - Flattening is measured against the unpacked cells, which hold whole units, and not against a box's
-  exact mean. It counts lumped waste, and so does the largest change.
+  exact mean.
 - The packed file remembers `--lump-waste`, even if it has no waste.
 - `pack` takes no expected count, so an export that was cut short can pack without a warning.
 - Column names may be in any case and order, and other columns are ignored. The whole file has to be
@@ -72,8 +72,7 @@ flattening. Waste is *lumped* if it's packed with `--lump-waste`.
 
 ## Other rules for block models
 - A number may have a sign, and may leave out the digits on one side of its point, as `.5` does.
-  `-0` is 0. An exponent is refused, by its line.
-- A grade of -1 or lower is unestimated, however many decimals it has.
+  `-0` is 0.
 - The names in `--columns` match in any case, so `AU` and `au` aren't distinct. None may be blank.
 - An unestimated cell needs its rock type's density, like any other.
 - Every estimated cell counts alike in flattening, whatever it weighs.

@@ -129,24 +129,11 @@ These are the limits:
 
 ## Lumping the waste
 
-With `--lump-waste`, the tolerance applies only to ore, and waste cells of one rock type merge however
-far apart their grades or metal are. It works with or without `--cell`. With `--tolerance 0`, every
-ore cell then unpacks exactly as you gave it, and the waste takes little room.
+With `--lump-waste`, the tolerance applies only to ore, and waste cells of one rock type merge
+however far apart their grades or metal are. It works with or without `--cell`. With `--tolerance 0`,
+every ore cell then unpacks exactly as you gave it, and the waste takes little room.
 
-    $ tmp/orebox pack examples/pit.csv --out tmp/lumped.ore --cutoff 100 \
-        --tolerance 0 --lump-waste --quiet
-    $ tmp/orebox bench tmp/lumped.ore 3
-    Bench 3, cutoff 100, tolerance 0, waste lumped
-
-    rock    ore cells  ore metal  waste cells  waste metal  all metal
-    basalt          0          0            2           24         24
-    skarn           4        445            2          195        640
-
-           cells  metal  variance before  variance after  flattened
-    ore        4    445            54.69           54.69      0.00%
-    waste      4    219          1830.69         1827.69      0.16%
-    all        8    664          1740.75         1739.25      0.09%
-    Largest change to a cell: 2
+    tmp/orebox pack examples/pit.csv --out tmp/pit.ore --cutoff 100 --tolerance 0 --lump-waste
 
 **Lumped waste can't be used to try a lower cutoff.** Each of its cells unpacks to its box's average,
 so one that was just under the cutoff looks like the barren ones beside it. To try another cutoff,
