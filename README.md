@@ -179,15 +179,15 @@ guarantees the rules. If it fails, `pack` panics and saves nothing.
 **Proved of the file that's saved.** `pack` succeeds only by saving to `--out`, after checking that
 this isn't its input, and no other command writes a file. It saves only bytes that have passed the
 audit. Passing means that those bytes decode, and that all of this holds on every bench, for the
-cells, the cutoff and the tolerance that were read (src/faithful.stet). For a block model, read
-"grade" for "metal" in this list and the next.
+cells, the cutoff and the tolerance that were read (src/faithful.stet). For a block model, "metal"
+in this list and the next means a cell's grade, or the sum of several cells' grades.
 - Every cell is in exactly one box, and no box of rock covers air.
-- Each box has just its own cells' metal there, and the bench has its metal to the unit.
+- Each box has just its own cells' metal on that bench, and the bench has its metal to the unit.
 - No box mixes rock types, ore with waste, or estimated cells with unestimated ones.
-- Each cell unpacks to its own rock type and side of the cutoff. It's unestimated just if it was
-  before.
+- Each cell unpacks to its own rock type and side of the cutoff. An estimated cell stays estimated,
+  and an unestimated one stays unestimated.
 - Each ore cell unpacks within the tolerance, and so exactly if that's 0. Without `--lump-waste`, so
-  does every other cell. The file says that its waste is lumped just if the flag was read.
+  does every other cell. The file records whether that flag was read.
 
 **Proved of what's worked out from such a file:**
 - A bench's cells and metal are those of your cells: for ore, for waste, and for the ore and waste of
@@ -205,26 +205,29 @@ cells, the cutoff and the tolerance that were read (src/faithful.stet). For a bl
   together (src/true_weights.stet). Adding benches together, or ore to waste, keeps those sums.
 - Tonnes and metal are those sums times a cell's volume, and grade is their ratio, each rounded once
   with halves going up (src/survey.stet).
-- A centroid is given a cell's number just if it's exactly that cell's. Numbering cells from another
-  corner moves none of them, and the floors and centroids that come from those numbers are exact.
+- Converting between meters and cells is exact. A centroid is never rounded onto the grid, and no
+  bench's floor or box's centroid is rounded.
 - The bench that `bench` totals holds the elevation that was read.
 
 **Proved of the grid that's made from the rows that were read** (src/batches.stet). It has as many
-cells as there were rows, and has at most 16,777,216 places or at most 1,000 for each row. It's only
-refused as nearly all air if the lowest and highest x, y and z in the refusal span more than both.
+cells as there were rows. A grid that's nearly all air, by the limits above, is never accepted, and
+when one is refused for that, the x, y and z in the message do span too many places.
 
 **Proved of any file.** A header or a band is decoded only if it matches its CRC-32, and a file is
-refused unless its last band ends where it does. A CRC-32 misses about one in four billion random
-changes, and doesn't stop someone who forges a file on purpose.
+refused unless it ends exactly at the end of its last band. A band is up to eight benches, and `bench`
+reads only one band, so use `report` to check a whole file. A CRC-32 misses about one in four billion
+random changes, and doesn't stop someone who forges a file on purpose.
 
-The proofs are about calls that return, so they don't rule out a panic.
+The proofs are about the answers that are given, so they don't rule out a panic.
 
 **Only tested:**
-- Reading the command line, and the CSV into a grid, with one cell for each line. That includes
-  finding the lowest and highest x, y and z, reading decimals, and naming the first bad line.
+- Reading the command line, and the CSV into a grid, so that each line becomes one cell with that
+  line's place, rock type and metal. That includes finding the lowest and highest x, y and z, reading
+  decimals, and naming the first bad line.
 - That a block model's rows, boxes and figures are handed to the proved arithmetic with the right
   axis, density and sums. So it's tested, end to end, that each cell unpacks at its own centroid.
-- That a good deposit always passes the audit.
+- That good input isn't refused: a good deposit passes the audit, and `bench` answers for each of
+  its benches.
 - That the cells of a box are within the tolerance of *each other*, unless they're lumped waste. The
   audit only compares each cell with what it unpacks to.
 - That boxes grow as far as they can, lumped waste included.
