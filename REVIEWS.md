@@ -40,3 +40,57 @@ None of these breaks a rule, and README.md or NOTES.md names all but the last. E
 Each sentence was read against its claims, and none was false. The wording now says three things
 that the claims leave out: that each cell of the grid has its row's place, rock type and metal, that
 good input isn't refused, and that `bench` checks only its own band for damage.
+
+## 2027-01-09, at 74c1e32 (a second look, where the review above didn't go)
+**One small bug was found, and no lost cell or metal.** All of this went through the built program:
+- 900 random deposits with odd rock names, against the build from before `--lump-waste`, and 600 of
+  them against those from before block models and before ditto marks were refused. The bytes and
+  all five commands' answers were the same. Each also unpacked, and packed again at tolerance 0 to
+  the same cells. Older builds refuse newer files by their version.
+- Five signals at 25 moments of `pack` and 8 of `unpack`, pipes that stall for five minutes or don't
+  block, closed streams, one to four cores, and a CSV that's rewritten while it's read. Each run gave
+  a whole answer, or failed. No packed file was left half written.
+- About 50 odd command lines and paths, including elevations at and below zero.
+- A CSV of 5 GB, from a file and from a pipe; a grid of exactly 2^30 places (30 s); a band of 297 MB;
+  one box of 25 million cells of up to 32 bits; and grids one cell wide and 2^20 long. Cells and
+  metal matched the source.
+- 18 million rows with CR line endings, semicolons, UTF-16, a stray quote or an id for a rock type.
+  Each was refused within 6 s.
+
+### Bug: a byte-order mark after a space makes a second rock type
+This is minor, since few exports will have one there.
+
+    printf 'x,y,z,rock,metal\n1,1,1,skarn,120\n2,1,1, \357\273\277skarn,130\n' > t.csv
+    tmp/main pack t.csv --out t.ore --cutoff 100 --quiet
+    tmp/main bench t.ore 1
+
+- **The right answer** is one line for `skarn`, with 2 ore cells and 250 of metal. NOTES.md says that
+  spaces around a value are dropped, and so are byte-order marks before it. With the mark before the
+  space, that's the answer given.
+- **The program** exits with 0, and prints two lines that both read `skarn`, with 120 and 130. Packing
+  its own `unpack` again gives one rock type.
+- In a block model, the two can have different densities (3.1 and 2.2), which should be refused.
+  `pack` accepts them, and then refuses what `unpack` prints. It does the same with a rock type that's
+  just a space and a mark, which should be refused as blank.
+
+### For the owner to decide
+The six above are still open. None of these breaks a rule either.
+1. **A sub-blocked export can pass, with too few tonnes.** README.md says that there are no
+   sub-blocks, but not that they may go unnoticed. Take one 15 m block at 7.5,7.5,7.5, and the next
+   one along x split into 27 of 5 m, all of density 3. `--cell 15,15,15` is refused as off the grid,
+   so one tries `--cell 5,5,5`. That exits with 0, and gives 10,500 tonnes where there are 20,250.
+2. **A positive mark for "not estimated" becomes rich ore.** Cells of 1,550 tonnes with grades of 0.2
+   and 9999 give 15,498,760 of metal, and not 310. No table shows the highest grade, so in a large
+   deposit a few of these could pass for real. Should `pack` print it?
+3. **Adding up `boxes` can be far off when cells are small.** README.md warns of rounding, but cells
+   of one size and density all round the same way. 2,000 cells of 1 m with density 2.5 and noisy
+   grades, at tolerance 0, are 5,000 tonnes in `pack`'s table and 5,999 in the sum of `boxes`. At 2.5 m
+   the gap is 0.2%. Should `boxes` print decimals?
+4. **A `--cell` that's too large passes along an axis that has just one cell.** An export of one 5 m
+   bench, with `--cell 10,10,10`, has twice its tonnes and metal. README.md warns only of a size that's
+   too small, and no heading shows the size that was given.
+5. **`skarn` with a no-break space after it is another rock type,** and `bench` shows two lines that
+   look the same. Text that's pasted into a spreadsheet often has one. Should it count as a space?
+6. **README.md's "Packing" says that a tolerance of 0 loses nothing, and that 1 always shows 0.00%.**
+   Neither holds with `--lump-waste`, which only the later section explains. examples/pit.csv with
+   `--cutoff 100 --tolerance 1 --lump-waste` shows 0.07% for waste.
