@@ -1,12 +1,5 @@
 # Notes
 
-## Open questions
-- Is it all right that a box of lumped waste still stops at a bench where it would hold a different
-  amount of metal? The ticket has it grow along z until it meets something else, and unpack evenly.
-  That would move metal from one bench to another, against rules 2 and 11, so those win for now.
-  Lumped waste is therefore mostly one bench tall. A taller box would need a total for each bench,
-  where SPEC.md gives it one.
-
 ## What must always hold
 A *block model* is an export that's packed with `--cell`. In one, a cell's grade, in units of its
 last decimal, takes the place of its metal in rules 2 to 6, and in the other rules for boxes and
