@@ -660,6 +660,38 @@ test "pack refuses a block model's first bad row, and leaves the output alone" w
   })
 }
 
+test "pack refuses a --cell that's too small, and leaves the output alone" with scenarios {
+  marked = """
+    x,y,z,rock,grade,density
+    5,5,347.5,skarn,0.2,3.1
+    15,5,347.5,skarn,-99,3.1
+    5,25,347.5,skarn,9999,3.1
+    15,25,347.5,skarn,9998.9,3.1
+    5,55,347.5,oxide,0.6,2.2
+    """
+  stacked = """
+    x,y,z,rock,grade,density
+    5,5,347.5,skarn,1,3
+    15,5,347.5,skarn,1,3
+    5,5,362.5,skarn,1,3
+    5,5,355,skarn,1,3
+    """
+
+  (cells, options, spacing) = each(
+    (block_model, "--cell 5,5,5 --columns XC,YC,ZC,LITH,AU,SG", "every 10 m along x"),
+    (marked, "--cell 10,5,5 --quiet", "every 10 m along y"),
+    (stacked, "--cell 10,10,2.5", "every 7.5 m along z"),
+  )
+
+  with_tool(() => {
+    write_file("model.csv", cells)
+    write_file("pit.ore", "earlier")
+    expect run_command("{pack_model} --cutoff 0.5 {options}")
+      == refused("--cell looks too small: the cells lie only {spacing}")
+    expect read_file("pit.ore") == "earlier"
+  })
+}
+
 fn misused(message: Str) -> CommandResult {
   CommandResult { exit_code: 2, stderr: "orebox: {message} (see --help)\n" }
 }
