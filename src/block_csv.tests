@@ -1,3 +1,4 @@
+import arrays
 import ./grid { Shape }
 
 const header = "x,y,z,rock,grade,density\n"
@@ -125,4 +126,55 @@ test "faults of the whole grid are given in meters" {
   expect complaint(far, Format { ..usual, cell_sizes: [1, 1, 1] })
     == "line 3: "
       + "the cells span too many places, from x 5 to 10485765, and the limit is 1048576 on a side"
+}
+
+// A size of 6 m can be cut into as many as six parts.
+type Parts = Int where 1 <= it <= 6
+type CellNumber = Int where -3 <= it <= 3
+type Place = [CellNumber; 3]
+type FewPlaces = List<Place> where 1 <= it.size <= 6
+
+// Reads an export whose cells are 6 m cubes, with a --cell that's one part of that along each axis.
+fn complaint_about_cubes(places: [Place], parts: [Parts; 3], piece_size: Size) -> Text {
+  rows = Set.of(places.map(at => "{6 * at[0] + 1},{6 * at[1] - 2},{6 * at[2]},skarn,1,3\n"))
+  format = Format { ..usual, cell_sizes: arrays.map(parts, count => CellSize(60_000 / count)) }
+  complaint(rows.keys().join(""), format, piece_size)
+}
+
+test "a --cell that divides the true size passes only along an axis with one place" (
+  places: FewPlaces,
+  parts: [Parts; 3],
+) {
+  for axis, count in parts {
+    if count > 1 and places.any(place => place[axis] != places[0][axis]) {
+      expect complaint_about_cubes(places, parts, 1000).starts_with("--cell looks too small")
+    }
+  }
+}
+
+// The ticket's rule, by trying every step on every pair of cells.
+fn plain_complaint(places: [Place], parts: [Parts; 3]) -> Text {
+  for axis, name in ["x", "y", "z"] {
+    numbers = places.map(place => place[axis] * parts[axis])
+    distances = numbers.flat_map(from => numbers.map(to => to - from))
+    for step in reverse 2..=(distances.max() else 0) {
+      if distances.all(distance => distance % step == 0) {
+        spacing = 6 * step / parts[axis]
+        return "--cell looks too small: the cells lie only every {spacing} m along {name}"
+      }
+    }
+  }
+
+  "none"
+}
+
+test "the first axis whose cells share a step is named with its largest, and others pass" (
+  places: FewPlaces,
+  drawn: [Parts; 3],
+) {
+  for parts in [[1, 1, 1], [1, 1, drawn[2]], [1, drawn[1], drawn[2]], drawn] {
+    for piece_size in [1, 50, 1000] {
+      expect complaint_about_cubes(places, parts, piece_size) == plain_complaint(places, parts)
+    }
+  }
 }
