@@ -25,6 +25,8 @@ flattening. Waste is *lumped* if it's packed with `--lump-waste`.
     other stays on its side of the cutoff, and within the tolerance unless it's lumped waste.
 13. A file that's packed without `--lump-waste` has the bytes and the answers that it had before
     there was such a flag. Without `--cell` too, it has those from before there were block models.
+14. `pack` never accepts a block model whose cells, along some axis, lie in more than one place with
+    all their distances multiples of one step of two or more cells.
 
 ## Other rules
 - A box crosses benches only where it holds the same metal on each, so a bench's share is its total
@@ -73,3 +75,5 @@ flattening. Waste is *lumped* if it's packed with `--lump-waste`.
   cell's centroid. `bench` takes an elevation with any number of decimals.
 - A row whose distance from the first, in cells, doesn't fit in 32 bits is refused by its line, as
   spanning too many places.
+- A `--cell` that looks too small is reported only if no line is bad, there aren't too many rock
+  types, and the grid is neither too large nor nearly all air. It's reported ahead of a repeated cell.

@@ -117,10 +117,18 @@ The packed file remembers all this, so the other commands take no options:
 - `unpack` prints the six default columns. To pack them again, give the same `--cell` and
   `--decimals`.
 
+A `--cell` that's too small would lose tonnes, since cells of 10 m are all on a grid of 5 m too, with
+air between them. So `pack` refuses an export if, along some axis, its cells lie in more than one
+place and all their distances are multiples of one step of two or more cells. Places 0, 2 and 6 are
+refused, even if your model really has such gaps, and 0, 2 and 5 aren't. The message names the first
+such axis and its largest step, as `every 10 m along x`.
+
 These are the limits:
-- There are no sub-blocks and no rotated grids, and each rock type has one density.
-- **A `--cell` that divides the true size passes, but understates tonnes.** Cells of 10 m are all on
-  a grid of 5 m too, with air between them.
+- **A wrong `--cell` passes along an axis that has just one place,** as z does in an export of one
+  bench. Tonnes and metal are then too high or too low.
+- **Sub-blocks aren't supported, but can pass at their own size, with too few tonnes.** Each whole
+  block then counts as one sub-block.
+- There are no rotated grids, and each rock type has one density.
 - Centroids are within 100,000,000 m of zero. Sizes are above 0 and at most 1,000, and densities
   above 0 and at most 30. All of those have up to four decimals.
 - A number with an exponent, such as `1.5E-03` or `-1.0E+30`, is refused.
@@ -212,6 +220,8 @@ in this list and the next means a cell's grade, or the sum of several cells' gra
 **Proved of the grid that's made from the rows that were read** (src/batches.stet). It has as many
 cells as there were rows. A grid that's nearly all air, by the limits above, is never accepted, and
 when one is refused for that, the x, y and z in the message do span too many places.
+Given a block model's axes, rows that share a step of two or more cells along one are never accepted,
+and no others are told that `--cell` looks too small. Which axis and step it names is only tested.
 
 **Proved of any file.** A header or a band is decoded only if it matches its CRC-32, and a file is
 refused unless it ends exactly at the end of its last band. A band is up to eight benches, and `bench`

@@ -1,6 +1,7 @@
 // Collects cells that come in any order, and arranges them into a grid.
 import ./grid { Cell, Grid, Metal, Position, Rock, Shape, air, max_places, max_span }
-import ./survey { Axes, meters }
+import ./numerals
+import ./survey { Axes, CellSize, meters }
 
 // Air takes as much memory as rock, so a grid that's over both of these is refused.
 const max_sparse_places = 1 << 24
@@ -12,6 +13,9 @@ pub type BadDeposit =
   | too_many_rock_types
   | too_large(width: Int, depth: Int, height: Int)
   | nearly_all_air(cell_count: Int, low: Position, high: Position)
+  | cell_too_small(direction: Direction, spacing: Int)  // The spacing is a length, like a CellSize.
+
+pub type Direction = x | y | z
 
 BadDeposit is Shown {
   fn text(self) -> LogLine { @message(none) }
@@ -40,6 +44,10 @@ pub fn BadDeposit.message(self, axes: Axes?) -> LogLine {
       line.add("x {from.0} to {to.0}, y {from.1} to {to.1} and z {from.2} to {to.2} ")
       line.add(if axes is none { in_cells } else { in_meters })
       line
+    }
+    :cell_too_small(direction, spacing) => {
+      length = numerals.short(spacing, survey.places)
+      "--cell looks too small: the cells lie only every {length} m along {direction.name}"
     }
   }
 }
@@ -104,8 +112,9 @@ fn Bounds.shape(self, cell_count: Int) -> Shape fails BadDeposit {
 }
 
 // Returns the smallest grid that holds the cells, with air in its other places. Rock types are
-// numbered in the order of their names, so the order of the cells makes no difference.
-pub fn arrange(batches: [Batch]) -> Grid fails BadDeposit {
+// numbered in the order of their names, so the order of the cells makes no difference. A block
+// model has `axes`, whose cell sizes are checked.
+pub fn arrange(batches: [Batch], axes: Axes? = none) -> Grid fails BadDeposit {
   // No row is lost under another, and no cell is made up.
   claim if succeeds {
     result.cells.count(cell => cell.rock != air) == cells_given(batches)
@@ -117,6 +126,17 @@ pub fn arrange(batches: [Batch]) -> Grid fails BadDeposit {
     not is_in_proportion(places_between(low, high), cells_given(batches))
   }
 
+  // A block model whose cells share a step is never accepted, and no other is blamed on --cell.
+  claim if succeeds and axes is not none {
+    every direction: Direction {
+      every step: Int { not is_spaced_out(batches, direction, step) }
+    }
+  }
+
+  claim if fails :cell_too_small(direction, _) {
+    any step: Int { is_spaced_out(batches, direction, step) }
+  }
+
   var bounds = Bounds {}, names = Set<Text>()
   for batch in batches {
     bounds.widen(batch.bounds)
@@ -126,6 +146,11 @@ pub fn arrange(batches: [Batch]) -> Grid fails BadDeposit {
   if names.size > Rock.max_value() { fail :too_many_rock_types }
   rock_names = names.keys().sorted()
   (origin, shape) = (bounds.low, bounds.shape(batches.sum(batch => batch.rows.size)))
+  if axes is some(known) {
+    check_cell_size(batches, :x, known.x.cell_size)
+    check_cell_size(batches, :y, known.y.cell_size)
+    check_cell_size(batches, :z, known.z.cell_size)
+  }
 
   var cells = List.filled(shape.volume(), Cell {})
   for b, batch in batches {
@@ -145,6 +170,82 @@ pub fn arrange(batches: [Batch]) -> Grid fails BadDeposit {
   Grid { origin, shape, rock_names, cells }
 }
 
+// Cells of 10 m are all on a grid of 5 m too, where they'd weigh half as much, with air between.
+fn check_cell_size(batches: [Batch], direction: Direction, size: CellSize) fails BadDeposit {
+  claim if succeeds {
+    every step: Int { not is_spaced_out(batches, direction, step) }
+  }
+
+  claim if fails :cell_too_small(named, _) {
+    named == direction and any step: Int { is_spaced_out(batches, direction, step) }
+  }
+
+  start =
+    batches.first_where(batch => not batch.rows.is_empty())?.rows[0].along(direction) else return
+  largest = common_step(batches, direction, start)
+  if largest > 1 {
+    prove every_distance(batches, direction, distance => distance % largest == 0) by {
+      shares_step(batches, direction, start, largest)
+    }
+
+    prove is_spaced_out(batches, direction, largest)
+    fail :cell_too_small(direction, largest * size)
+  }
+
+  prove every step: Int {
+    if step >= 2 and every_distance(batches, direction, distance => distance % step == 0) {
+      is_on_steps(batches, direction, start, step)
+    }
+  }
+}
+
+// The largest number that divides each cell's distance from `start`, or 0 if they're all there.
+fn common_step(batches: [Batch], direction: Direction, start: i32) -> Int {
+  claim result >= 0
+  claim (result == 0) == every batch in batches {
+    every row in batch.rows { row.along(direction) == start }
+  }
+
+  claim every d: Int {
+    if d > 0 {
+      is_on_steps(batches, direction, start, d) == (result % d == 0)
+    }
+  }
+
+  var step = 0
+  for b, batch in batches {
+    invariant every d: Int {
+      if d > 0 {
+        is_on_steps(batches[..b], direction, start, d) == (step % d == 0)
+      }
+    }
+
+    for r, row in batch.rows {
+      invariant every d: Int {
+        if d > 0 {
+          (is_on_steps(batches[..b], direction, start, d)
+              and every done in batch.rows[..r] { (done.along(direction) - start) % d == 0 })
+            == (step % d == 0)
+        }
+      }
+
+      proof divisors_of_gcd(step, row.along(direction) - start)
+      step = step.gcd(Int(row.along(direction)) - start)
+      if step == 1 { return 1 }
+    }
+  }
+
+  step
+}
+
+fn Row.along(self, direction: Direction) -> i32 {
+  match direction {
+    :x => @position.x
+    :y => @position.y
+    :z => @position.z
+  }
+}
+
 fn number_in(sorted_names: [Text], name: Str) -> Rock {
   Rock(1 + sorted_names.partition_point(other => other < name))
 }
@@ -157,4 +258,54 @@ spec fn places_between(low: Position, high: Position) -> Int {
 
 spec fn is_in_proportion(places: Int, cells: Int) -> Bool {
   places <= 16_777_216 or places <= 1000 * cells
+}
+
+// The cells lie in more than one place, and all their distances are multiples of this step.
+spec fn is_spaced_out(batches: [Batch], direction: Direction, step: Int) -> Bool {
+  step >= 2
+    and not every_distance(batches, direction, distance => distance == 0)
+    and every_distance(batches, direction, distance => distance % step == 0)
+}
+
+spec fn every_distance(batches: [Batch], direction: Direction, holds: fn(Int) -> Bool) -> Bool {
+  every one in batches {
+    every from in one.rows {
+      every other in batches {
+        every to in other.rows { holds(to.along(direction) - from.along(direction)) }
+      }
+    }
+  }
+}
+
+spec fn is_on_steps(batches: [Batch], direction: Direction, start: Int, step: Int) -> Bool {
+  every batch in batches {
+    every row in batch.rows { (row.along(direction) - start) % step == 0 }
+  }
+}
+
+proof fn shares_step(batches: [Batch], direction: Direction, start: Int, step: Int) {
+  require step > 0, is_on_steps(batches, direction, start, step)
+  claim every_distance(batches, direction, distance => distance % step == 0)
+
+  prove every one in batches {
+    every from in one.rows {
+      every other in batches {
+        every to in other.rows { (to.along(direction) - from.along(direction)) % step == 0 }
+      }
+    }
+  } by {
+    difference_is_multiple(to.along(direction) - start, from.along(direction) - start, step)
+  }
+}
+
+proof fn difference_is_multiple(a: Int, b: Int, step: Int) {
+  require step > 0, a % step == 0, b % step == 0
+  claim (a - b) % step == 0
+}
+
+proof fn divisors_of_gcd(a: Int, b: Int) {
+  require a > Int.min_value(), b > Int.min_value()
+  claim every d: Int {
+    if d > 0 { (a.gcd(b) % d == 0) == (a % d == 0 and b % d == 0) }
+  }
 }

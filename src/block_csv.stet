@@ -49,7 +49,10 @@ pub fn read(input: [u8], format: Format, piece_size: Size = 1 << 20) -> Blocks {
 
 // Cells are numbered from the grid's low corner, so it doesn't matter which row came first.
 pub fn Blocks.arrange(self) -> Grid {
-  var deposit = batches.arrange(@batches) catch fault { fail BadBlocks { fault, axes: @axes } }
+  var deposit = batches.arrange(@batches, @axes) catch fault {
+    fail BadBlocks { fault, axes: @axes }
+  }
+
   corner = replace(edit deposit.origin, Position { x: 0, y: 0, z: 0 })
   deposit.survey = Survey {
     axes: Axes {

@@ -178,3 +178,11 @@ test "the first axis whose cells share a step is named with its largest, and oth
     }
   }
 }
+
+test "places 0, 2 and 6 are refused, even for a repeat, but not ahead of a bad line" {
+  rows = "0,0,0,skarn,1,3\n20,0,0,skarn,,3\n"
+  expect complaint("{rows}50,0,0,skarn,1,3") == "none"
+  expect complaint("{rows}60,0,0,skarn,1,3\n{each("", rows)}")
+    == "--cell looks too small: the cells lie only every 20 m along x"
+  expect complaint("{rows}60,0,0,,1,3") == "line 4: the rock type is blank"
+}

@@ -125,7 +125,8 @@ def closing_rows(model, before, after):
 
 
 def run(*arguments):
-    return subprocess.check_output([os.environ["PROGRAM"], *map(str, arguments)], text=True)
+    command = [os.environ["PROGRAM"], *map(str, arguments)]
+    return subprocess.check_output(command, text=True, stderr=subprocess.PIPE)
 
 
 def tables(output):
@@ -228,12 +229,32 @@ def check_packing_again(model):
     assert run("unpack", "model.ore") == unpacked
 
 
+def check_and_fill_gaps(model):
+    """Cells that share a step are refused. Returns the model with a cell that breaks each step."""
+    for axis, size in enumerate(model.sizes):
+        lowest, name = min(model.cells, key=lambda cell: cell[axis]), "xyz"[axis]
+        step = math.gcd(*(int((cell[axis] - lowest[axis]) / size) for cell in model.cells))
+        if step < 2:
+            continue
+        try:
+            pack(model, [csv_line(model, cell) for cell in model.cells])
+        except subprocess.CalledProcessError as refusal:
+            assert (refusal.returncode, refusal.stdout) == (1, "")
+            assert refusal.stderr.endswith(f" every {short(step * size)} m along {name}\n")
+        else:
+            raise AssertionError(f"a step of {step} along {name} was accepted")
+        cells = [*model.cells, lowest._replace(**{name: lowest[axis] + size})]
+        model = model._replace(cells=sorted(cells, key=lambda cell: (cell.z, cell.y, cell.x)))
+    return model
+
+
 def main():
     for seed in range(200):
         print(f"seed {seed}")
         rng = random.Random(seed)
         sizes = [draw_length(rng, 1000) if seed % 10 else Decimal(1000) for _ in range(3)]
         model = draw_model(rng, sizes, [rng.randint(1, most) for most in (6, 4, 11)])
+        model = check_and_fill_gaps(model)
         check(model, rng)
         check_packing_again(model)
         check(model._replace(lumps_waste=True, tolerance=rng.choice([0, 1, 3])), rng)
