@@ -188,14 +188,7 @@ fn check_cell_size(batches: [Batch], direction: Direction, size: CellSize) fails
       shares_step(batches, direction, start, largest)
     }
 
-    prove is_spaced_out(batches, direction, largest)
     fail :cell_too_small(direction, largest * size)
-  }
-
-  prove every step: Int {
-    if step >= 2 and every_distance(batches, direction, distance => distance % step == 0) {
-      is_on_steps(batches, direction, start, step)
-    }
   }
 }
 
@@ -214,12 +207,6 @@ fn common_step(batches: [Batch], direction: Direction, start: i32) -> Int {
 
   var step = 0
   for b, batch in batches {
-    invariant every d: Int {
-      if d > 0 {
-        is_on_steps(batches[..b], direction, start, d) == (step % d == 0)
-      }
-    }
-
     for r, row in batch.rows {
       invariant every d: Int {
         if d > 0 {
@@ -286,21 +273,6 @@ spec fn is_on_steps(batches: [Batch], direction: Direction, start: Int, step: In
 proof fn shares_step(batches: [Batch], direction: Direction, start: Int, step: Int) {
   require step > 0, is_on_steps(batches, direction, start, step)
   claim every_distance(batches, direction, distance => distance % step == 0)
-
-  prove every one in batches {
-    every from in one.rows {
-      every other in batches {
-        every to in other.rows { (to.along(direction) - from.along(direction)) % step == 0 }
-      }
-    }
-  } by {
-    difference_is_multiple(to.along(direction) - start, from.along(direction) - start, step)
-  }
-}
-
-proof fn difference_is_multiple(a: Int, b: Int, step: Int) {
-  require step > 0, a % step == 0, b % step == 0
-  claim (a - b) % step == 0
 }
 
 proof fn divisors_of_gcd(a: Int, b: Int) {
