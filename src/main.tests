@@ -660,15 +660,58 @@ test "pack refuses a block model's first bad row, and leaves the output alone" w
   })
 }
 
+// Its 9999 means "not estimated".
+const marked_model = """
+  x,y,z,rock,grade,density
+  5,5,347.5,skarn,0.2,3.1
+  15,5,347.5,skarn,-99,3.1
+  5,25,347.5,skarn,9999,3.1
+  15,25,347.5,skarn,9998.9,3.1
+  5,55,347.5,oxide,0.6,2.2
+  """
+
+test "pack ends with the highest grade before flattening, so a positive mark shows" with scenarios {
+  with_tool(() => {
+    write_file("model.csv", marked_model)
+    expect run_command("{pack_model} --cell 10,10,5 --cutoff 0.5 --order xyz") == printed("""
+      Grid 2 x 6 x 1, cutoff 0.500, tolerance 0.125, order xyz
+
+      order  boxes  bytes  flattened
+      xyz        4    202     <0.01%  kept
+
+                   cells  tonnes     grade       metal  flattened
+      ore              3   4,200  7380.335  30,997,405     <0.01%
+      waste            1   1,550     0.200         310      0.00%
+      estimated        4   5,750  5390.907  30,997,715     <0.01%
+      unestimated      1   1,550         -           -          -
+      Largest change to a grade: 0.050
+      Highest grade: 9999.000
+      """)
+  })
+}
+
+test "a block model with no estimates has no highest grade" with scenarios {
+  rows = "5,5,347.5,skarn,-99,3.1\n15,5,347.5,skarn,,3.1\n"
+  with_tool(() => {
+    write_file("model.csv", "x,y,z,rock,grade,density\n{rows}")
+    expect run_command("{pack_model} --cell 10,10,5 --cutoff 0.5 --order xyz") == printed("""
+      Grid 2 x 1 x 1, cutoff 0.500, tolerance 0.125, order xyz
+
+      order  boxes  bytes  flattened
+      xyz        1    174          -  kept
+
+                   cells  tonnes  grade  metal  flattened
+      ore              0       0      -      0          -
+      waste            0       0      -      0          -
+      estimated        0       0      -      0          -
+      unestimated      2   3,100      -      -          -
+      Largest change to a grade: 0.000
+      Highest grade: -
+      """)
+  })
+}
+
 test "pack refuses a --cell that's too small, and leaves the output alone" with scenarios {
-  marked = """
-    x,y,z,rock,grade,density
-    5,5,347.5,skarn,0.2,3.1
-    15,5,347.5,skarn,-99,3.1
-    5,25,347.5,skarn,9999,3.1
-    15,25,347.5,skarn,9998.9,3.1
-    5,55,347.5,oxide,0.6,2.2
-    """
   stacked = """
     x,y,z,rock,grade,density
     5,5,347.5,skarn,1,3
@@ -679,7 +722,7 @@ test "pack refuses a --cell that's too small, and leaves the output alone" with 
 
   (cells, options, spacing) = each(
     (block_model, "--cell 5,5,5 --columns XC,YC,ZC,LITH,AU,SG", "every 10 m along x"),
-    (marked, "--cell 10,5,5 --quiet", "every 10 m along y"),
+    (marked_model, "--cell 10,5,5 --quiet", "every 10 m along y"),
     (stacked, "--cell 10,10,2.5", "every 7.5 m along z"),
   )
 
