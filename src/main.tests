@@ -711,6 +711,33 @@ test "a block model with no estimates has no highest grade" with scenarios {
   })
 }
 
+// With only a few digits, a grade is often merged with others. A digit of -1 is unestimated.
+type Digit = Int where -1 <= it <= 3
+type FewDigits = List<Digit> where 1 <= it.size <= 6
+
+test "no cell's grade is above the highest that pack prints, and one has it" (
+  digits: FewDigits,
+  is_rich: Bool,
+  lumps_waste: Bool,
+) with scenarios {
+  grades = digits.filter(digit => digit >= 0)
+  stem = if is_rich { "42949672.9" } else { "0.0" }
+
+  // The cells go in pairs, with air around them.
+  var cells = "x,y,z,rock,grade,density\n"
+  for i, digit in digits {
+    grade = if digit < 0 { "-99" } else { "{stem}{digit}" }
+    cells.add("{i},{i / 2},{i / 4},skarn,{grade},3\n")
+  }
+
+  options = "--cell 1,1,1 --decimals 2 --cutoff 1{if lumps_waste { " --lump-waste" } else { "" }}"
+  with_tool(() => {
+    write_file("model.csv", cells)
+    highest = grades.max().map(digit => "{stem}{digit}") else "-"
+    expect run_command("{pack_model} {options}").stdout.lines().last() == "Highest grade: {highest}"
+  })
+}
+
 test "pack refuses a --cell that's too small, and leaves the output alone" with scenarios {
   stacked = """
     x,y,z,rock,grade,density
