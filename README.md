@@ -41,7 +41,7 @@ so a ditto mark (`"`) is refused, and so is a note of two lines.
 - `--lump-waste`: apply the tolerance only to ore. See [Lumping the waste](#lumping-the-waste).
 - `--order NAME`: try one growth order. Without it, all seven are tried and the smallest file is
   kept. `yxz` grows each box as far as it can along y, then x, then z. `even` steps along each in turn.
-- `--quiet`: print no heading or tables.
+- `--quiet`: print nothing but refusals.
 
 `pack` can't tell that an export was cut short, since a missing row is air. So compare the cells and
 metal that it prints on the `all` line with those in your source.
@@ -106,6 +106,10 @@ With `--cell`, `pack` reads a block model as it's exported, like examples/model.
 Grade takes the place of metal in the rules for ore, tolerance, boxes and flattening. A grade that's
 blank, or -1 or lower with any number of decimals, is *unestimated*. Such a cell has tonnes but no
 metal, is neither ore nor waste, and merges only with unestimated cells of its rock type.
+
+**Check the last line that `pack` prints,** such as `Highest grade: 9999.000`, since a positive mark
+for "not estimated" is taken as a grade. That's your export's highest estimated grade before
+flattening, or `-` if there's none. `--quiet` hides it, and no other command prints it.
 
 Tonnes are volume times density, and metal is tonnes times grade, so grades in g/t give grams. A
 group's grade is its metal over its tonnes. Each is rounded once, from exact sums, with halves going
@@ -216,6 +220,7 @@ in this list and the next means a cell's grade, or the sum of several cells' gra
 - Converting between meters and cells is exact. A centroid is never rounded onto the grid, and no
   bench's floor or box's centroid is rounded.
 - The bench that `bench` totals holds the elevation that was read.
+- The highest grade that's found is an estimated cell's, and no cell has a higher one.
 
 **Proved of the grid that's made from the rows that were read** (src/batches.stet). It has as many
 cells as there were rows. A grid that's nearly all air, by the limits above, is never accepted, and
@@ -247,7 +252,8 @@ The proofs are about the answers that are given, so they don't rule out a panic.
   every band and hand it to the proved code.
 - Turning sums of squares into variances and percentages, and all printing, including coordinates,
   rock names and a box's whole metal.
-- The tables that `pack` prints, which come from its trials and not from the audited file.
+- The tables that `pack` prints, which come from its trials and not from the audited file, and that
+  its last line has the highest grade that was found.
 - That a damaged file is refused without a crash, and that files of versions 1 to 3 still give the
   same boxes and flattening.
 

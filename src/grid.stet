@@ -53,6 +53,26 @@ pub data Grid {
   survey: Survey? = none,  // Only a block model has one.
 } where cells.size == shape.volume()
 
+// Returns none if no cell is estimated.
+pub fn Grid.highest_grade(self) -> Metal? {
+  claim every cell in @cells {
+    if cell.rock != air and cell.is_estimated { result is some(grade) and cell.metal <= grade }
+  }
+
+  claim if result is some(grade) {
+    any cell in @cells {
+      cell.rock != air and cell.is_estimated and cell.metal == grade
+    }
+  }
+
+  var highest: Metal? = none
+  for cell in @cells {
+    if cell.rock != air and cell.is_estimated { highest = max(highest else 0, cell.metal) }
+  }
+
+  highest
+}
+
 // Some benches of a grid, with z counted from the lowest of them.
 pub data Band { shape: Shape, cells: [Cell] } where cells.size == shape.volume()
 

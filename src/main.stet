@@ -105,7 +105,7 @@ fn pack(cells: Path, options: PackOptions) {
   }
 
   io.save(out, kept.file)
-  if not options.quiet { print(reports.of_packing(trials, kept)) }
+  if not options.quiet { print(reports.of_packing(deposit, trials, kept)) }
 }
 
 // A terminal or /dev/null keeps no file, so there's nothing for the tables to spoil.

@@ -595,7 +595,7 @@ test "a block model's orders come between its report's heading and closing table
     size = read_file_bytes("pit.ore")?.size else panic("it was just saved")
     orders = "order  boxes  bytes  flattened\nxyz        7    {size}      0.68%  kept"
     expect run_command("{pack_model} {model_options}").stdout
-      == "{parts[0]}\n\n{orders}\n\n{parts[2]}"
+      == "{parts[0]}\n\n{orders}\n\n{parts[2]}Highest grade: 1.301\n"
   })
 }
 

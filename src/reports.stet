@@ -1,14 +1,14 @@
 // The tables that people read.
 import unicode { Align }
 import ./boxes { Rules }
-import ./grid { Metal, Shape }
+import ./grid { Grid, Metal, Shape }
 import ./merge { Trial }
 import ./numerals
 import ./packed { Model }
 import ./survey { Survey }
 import ./totals { Tally, Totals }
 
-pub fn of_packing(trials: [Trial], kept: Trial) -> Text {
+pub fn of_packing(deposit: Grid, trials: [Trial], kept: Trial) -> Text {
   var rows: List<List<Text>> = [["order", "boxes", "bytes", "flattened"]]
   for trial in trials {
     var row: List<Text> = [
@@ -22,7 +22,15 @@ pub fn of_packing(trials: [Trial], kept: Trial) -> Text {
     rows.push(row)
   }
 
-  [heading(kept.model), format_rows(rows), closing_table(kept.model, kept.totals)].join("\n")
+  ending = closing_table(kept.model, kept.totals) + highest_grade_line(deposit)
+  [heading(kept.model), format_rows(rows), ending].join("\n")
+}
+
+// This is where a positive mark for "not estimated", such as 9999, shows.
+fn highest_grade_line(deposit: Grid) -> Text {
+  known = deposit.survey else return ""
+  highest = deposit.highest_grade().map(units => numerals.fixed(units, known.decimals)) else "-"
+  "Highest grade: {highest}\n"
 }
 
 // `rocks` has the bench's totals for each of the model's rock types.

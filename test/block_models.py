@@ -209,7 +209,9 @@ def check_tables(model, unpacked, packing, rng):
 
     closing = closing_rows(model, model.cells, unpacked)
     assert tables(run("report", "model.ore")) == [rows, closing]
-    assert tables(packing)[1] == closing
+    grades = [cell.grade for cell in model.cells if cell.grade is not None]
+    highest = fixed(model, max(grades)) if grades else "-"
+    assert tables(packing)[1] == [*closing, [f"Highest grade: {highest}"]]
 
 
 def check(model, rng):
