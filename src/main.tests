@@ -603,14 +603,57 @@ test "a block model's boxes are in meters, tonnes and grade" with scenarios {
   with_packed_model(() => {
     expect run_command("boxes pit.ore") == printed("""
       x,y,z,x_size,y_size,z_size,rock,tonnes,grade,metal
-      451205,7012410,347.5,10,20,5,skarn,3100,0.425,1318
-      451220,7012405,347.5,20,10,5,skarn,3100,1.251,3877
+      451205,7012410,347.5,10,20,5,skarn,3100,0.425,1317.5
+      451220,7012405,347.5,20,10,5,skarn,3100,1.251,3876.55
       451235,7012410,350,10,20,10,skarn,6200,,
       451215,7012415,347.5,10,10,5,oxide,1100,0.500,550
       451225,7012415,347.5,10,10,5,skarn,1550,0.000,0
       451210,7012405,352.5,20,10,5,oxide,2200,0.585,1287
-      451225,7012405,352.5,10,10,5,oxide,1100,0.499,549
+      451225,7012405,352.5,10,10,5,oxide,1100,0.499,548.9
       """)
+  })
+}
+
+test "the boxes of 2,000 cells of 1 m add up to their 5,000 tonnes" with scenarios {
+  rows = List.filled_by(2000, i => "{i % 50},{i / 50},0,skarn,{i},2.5\n").join("")
+  options = "--cell 1,1,1 --cutoff 1 --tolerance 0 --order xyz"
+  with_tool(() => {
+    write_file("model.csv", "x,y,z,rock,grade,density\n{rows}")
+    expect run_command("{pack_model} {options}").exit_code == 0
+    listing = run_command("boxes pit.ore").stdout
+    expect listing.count(",skarn,") == 2000 and listing.count(",skarn,2.5,") == 2000
+  })
+}
+
+test "a box's tonnes and metal are exact at the limits of size and grade" with scenarios {
+  (size, decimals, grade, density, tonnes, metal) = each(
+    ("0.0001", 6, "0.000001", "0.0001", "0.0000000000000001", "0.0000000000000000000001"),
+    ("1000", 0, "4294967295", "30", "30000000000", "128849018850000000000"),
+    (
+      "999.9999",
+      0,
+      "4294967295",
+      "29.9999",
+      "29999891000.0308999969700001",
+      "128848550698697559476.4017495256467295",
+    ),
+    (
+      "999.9999",
+      6,
+      "4294.967295",
+      "29.9999",
+      "29999891000.0308999969700001",
+      "128848550698697.5594764017495256467295",
+    ),
+  )
+
+  sizes = "{size},{size},{size}"
+  options = "--cell {sizes} --decimals {decimals} --cutoff 1"
+  with_tool(() => {
+    write_file("model.csv", "x,y,z,rock,grade,density\n0,0,0,skarn,{grade},{density}\n")
+    expect run_command("{pack_model} {options}").exit_code == 0
+    expect run_command("boxes pit.ore").stdout.lines()[1..]
+      == ["0,0,0,{sizes},skarn,{tonnes},{grade},{metal}"]
   })
 }
 
@@ -827,9 +870,9 @@ test "a block model's waste is lumped, and its ore unpacks exactly" with scenari
   with_lumped_model(() => {
     expect run_command("boxes pit.ore") == printed("""
       x,y,z,x_size,y_size,z_size,rock,tonnes,grade,metal
-      10,10,347.5,20,20,5,skarn,6200,0.205,1269
+      10,10,347.5,20,20,5,skarn,6200,0.205,1269.45
       25,5,347.5,10,10,5,skarn,1550,0.500,775
-      35,5,347.5,10,10,5,skarn,1550,0.501,777
+      35,5,347.5,10,10,5,skarn,1550,0.501,776.55
       25,15,347.5,10,10,5,skarn,1550,0.400,620
       35,15,347.5,10,10,5,skarn,1550,,
       10,5,352.5,20,10,5,oxide,2200,0.275,605
