@@ -78,6 +78,11 @@ def figures(model, cells):
     return [f"{half_up(tonnes):,}", grade, f"{half_up(metal, 10**model.decimals):,}"]
 
 
+def exact_figures(model, cells):
+    tonnes, metal = weigh(model, cells)
+    return [tonnes, metal.scaleb(-model.decimals)]
+
+
 def classes(model, cells):
     estimated = [cell for cell in cells if cell.grade is not None]
     return {
@@ -172,8 +177,12 @@ def check_unpacked(model):
 
 
 def check_boxes(model):
+    lines = run("boxes", "model.ore").splitlines()[1:]
+    totals = [sum(Decimal(line.split(",")[column] or 0) for line in lines) for column in (7, 9)]
+    assert totals == exact_figures(model, model.cells), totals
+
     unclaimed = {cell[:3]: cell for cell in model.cells}
-    for line in run("boxes", "model.ore").splitlines()[1:]:
+    for line in lines:
         *lengths, rock, tonnes, grade, metal = line.split(",")
         numbers = [Decimal(length) for length in lengths]
         assert [short(number) for number in numbers] == lengths, line
@@ -184,7 +193,8 @@ def check_boxes(model):
         cells = [unclaimed.pop(centroid) for centroid in itertools.product(*axes)]
         assert all(cell.rock == rock for cell in cells), line
         assert all((cell.grade is None) == (grade == "") for cell in cells), line
-        expected = [figure.replace(",", "") for figure in figures(model, cells)]
+        exact_tonnes, exact_metal = map(short, exact_figures(model, cells))
+        expected = [exact_tonnes, figures(model, cells)[1], exact_metal]
         assert [tonnes, grade, metal] == (expected if grade else [expected[0], "", ""]), line
     assert not unclaimed
 
