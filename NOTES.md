@@ -16,6 +16,7 @@ flattening. Waste is *lumped* if it's packed with `--lump-waste`.
 7. A damaged packed file is refused, and doesn't give me a wrong total.
 8. When `pack` succeeds, every line after the header that isn't blank has become exactly one cell.
 9. A file that's already packed opens and answers as it did, even if its cells would now be refused.
+   The one exception is that `boxes` no longer rounds a block model's tonnes and metal.
 10. Refusing open quotes and grids of air changes neither the packed bytes nor the tables of any
     other CSV.
 11. Before rounding, each bench of a block model has exactly my export's tonnes and metal, for the
@@ -27,6 +28,7 @@ flattening. Waste is *lumped* if it's packed with `--lump-waste`.
     there was such a flag. Without `--cell` too, it has those from before there were block models.
 14. `pack` never accepts a block model whose cells, along some axis, lie in more than one place with
     all their distances multiples of one step of two or more cells.
+15. A block model's tonnes and metal in `boxes` add up to exactly those of my export.
 
 ## Other rules
 - A box crosses benches only where it holds the same metal on each, so a bench's share is its total

@@ -113,11 +113,13 @@ flattening, or `-` if there's none. `--quiet` hides it, and no other command pri
 
 Tonnes are volume times density, and metal is tonnes times grade, so grades in g/t give grams. A
 group's grade is its metal over its tonnes. Each is rounded once, from exact sums, with halves going
-up, so a total can differ from the sum of its printed parts.
+up, so a total can differ from the sum of its printed parts. Only `boxes` doesn't round tonnes and
+metal.
 
 The packed file remembers all this, so the other commands take no options:
 - A bench is named by its floor, and `bench` takes any elevation from there to just below its top.
-- `boxes` gives each box's centroid, size in meters, rock type, tonnes, grade and metal.
+- `boxes` gives each box's centroid, size in meters, rock type, tonnes, grade and metal. Its tonnes
+  and metal have as many decimals as they need, so they add up to exactly those of your export.
 - `unpack` prints the six default columns. To pack them again, give the same `--cell` and
   `--decimals`.
 
@@ -216,7 +218,8 @@ in this list and the next means a cell's grade, or the sum of several cells' gra
   unpacked ones. That holds for ore, waste and unestimated cells, of each rock type and of all
   together (src/true_weights.stet). Adding benches together, or ore to waste, keeps those sums.
 - Tonnes and metal are those sums times a cell's volume, and grade is their ratio, each rounded once
-  with halves going up (src/survey.stet).
+  with halves going up (src/survey.stet). The tonnes and metal that are worked out for `boxes` are
+  those products exactly.
 - Converting between meters and cells is exact. A centroid is never rounded onto the grid, and no
   bench's floor or box's centroid is rounded.
 - The bench that `bench` totals holds the elevation that was read.
@@ -240,7 +243,8 @@ The proofs are about the answers that are given, so they don't rule out a panic.
   line's place, rock type and metal. That includes finding the lowest and highest x, y and z, reading
   decimals, and naming the first bad line.
 - That a block model's rows, boxes and figures are handed to the proved arithmetic with the right
-  axis, density and sums. So it's tested, end to end, that each cell unpacks at its own centroid.
+  axis, density and sums. So it's tested, end to end, that each cell unpacks at its own centroid, and
+  that the tonnes and metal in `boxes` add up to those of the export.
 - That good input isn't refused: a good deposit passes the audit, and `bench` answers for each of
   its benches.
 - That the cells of a box are within the tolerance of *each other*, unless they're lumped waste. The

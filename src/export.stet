@@ -92,14 +92,18 @@ fn RowFormatter.format_surveyed_box(
   for (axis, first, count) in runs { @add_length(axis.middle(first, count), fine_places) }
   for (axis, _, count) in runs { @add_length(axis.cell_size * count, survey.places) }
   @line.extend(@quoted_names[box.rock - 1])
-  @line.extend(",{known.tonnes(weight)},")
+  @line.push(',')
+  numerals.write_amount(edit @line, known.exact_tonnes(weight))
+  @line.push(',')
   if box.is_estimated {
     numerals.write_fixed(edit @line, weight.grade() else panic("a box has cells"), known.decimals)
-    @line.extend(",{known.metal(weight)}\n")
+    @line.push(',')
+    numerals.write_amount(edit @line, known.exact_metal(weight))
   } else {
-    @line.extend(",\n")
+    @line.push(',')
   }
 
+  @line.push('\n')
   @line[..]
 }
 

@@ -1,6 +1,6 @@
 // What a block model has beyond its grid: where its cells are in meters, what they weigh, and the
 // unit of its grades. In a grid that has a survey, a cell's `metal` is its grade.
-import ./numerals { Places }
+import ./numerals { Amount, Places }
 
 // Lengths and densities count units of this decimal place.
 pub const places = 4
@@ -84,6 +84,8 @@ pub spec fn density_given(known: Survey?, rock: Int) -> Int {
 // A weight is three lengths times a density.
 const units_in_tonne = 10_000 * 10_000 * 10_000 * 10_000
 
+fn Survey.units_in_metal(self) -> i128 { i128(units_in_tonne) * numerals.units_in_one(@decimals) }
+
 fn Survey.cell_volume(self) -> i128 {
   i128(@axes.x.cell_size) * @axes.y.cell_size * @axes.z.cell_size
 }
@@ -119,9 +121,36 @@ pub fn Survey.tonnes(self, weight: Weight) -> i128 {
 pub fn Survey.metal(self, weight: Weight) -> i128 {
   claim is_rounded(result, weight.metal * volume(@axes), 10_000_000_000_000_000 * 10.pow(@decimals))
 
-  units_in_one = i128(units_in_tonne) * numerals.units_in_one(@decimals)
-  weight.metal.mul_div(@cell_volume(), units_in_one, :half_up)
+  weight.metal.mul_div(@cell_volume(), @units_in_metal(), :half_up)
     else panic("the largest grid's metal fits in 97 bits")
+}
+
+pub fn Survey.exact_tonnes(self, weight: Weight) -> Amount {
+  claim is_exactly(result, weight.rock * volume(@axes), 10_000_000_000_000_000)
+
+  @times_cell_volume(weight.rock, units_in_tonne)
+}
+
+pub fn Survey.exact_metal(self, weight: Weight) -> Amount {
+  claim is_exactly(result, weight.metal * volume(@axes), 10_000_000_000_000_000 * 10.pow(@decimals))
+
+  @times_cell_volume(weight.metal, @units_in_metal())
+}
+
+// Returns `sum` times a cell's volume, over `one`. That product can need 150 bits, so the whole
+// part is set aside once the height has gone in.
+fn Survey.times_cell_volume(self, sum: i128, one: i128) -> Amount {
+  require sum >= 0, one >= 1
+  claim is_exactly(result, sum * volume(@axes), one)
+
+  area = @axes.x.cell_size * @axes.y.cell_size
+  column = sum * @axes.z.cell_size
+  rest = column % one * area
+  Amount { whole: column / one * area + rest / one, fraction: rest % one, one }
+}
+
+spec fn is_exactly(amount: Amount, numerator: Int, denominator: Int) -> Bool {
+  amount.one == denominator and amount.whole * denominator + amount.fraction == numerator
 }
 
 spec fn volume(axes: Axes) -> Int { axes.x.cell_size * axes.y.cell_size * axes.z.cell_size }

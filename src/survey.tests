@@ -41,3 +41,16 @@ test "the largest, heaviest and richest deposit is weighed exactly" {
   expect largest.tonnes(weight) == i128(30_000_000_000) * cells
   expect largest.metal(weight) == i128(30_000_000_000) * (cells * u32.max_value() - 1)
 }
+
+fn written(amount: Amount) -> Text {
+  var out = List<u8>()
+  numerals.write_amount(edit out, amount)
+  out.utf8_lossy()
+}
+
+test "the largest box keeps every decimal of its tonnes and metal" {
+  (largest, cells) = (cubes(9_999_999, 6), 1 << 30)
+  weight = Weight(299_999, cells, cells * u32.max_value() - 1)
+  expect written(largest.exact_tonnes(weight)) == "32212137682174362619.1081623806541824"
+  expect written(largest.exact_metal(weight)) == "138350077846975991906540.2084924281541159946079"
+}
