@@ -993,3 +993,63 @@ test "pack says that waste is lumped, and the file remembers even with no waste"
     expect run_command("bench pit.ore 3").stdout.lines()[0] == "Bench 3, {rules}"
   })
 }
+
+test "a skarn with unseen padding is the same skarn" with scenarios {
+  name = each(" \u{feff}skarn", "skarn\u{a0}")
+  with_tool(() => {
+    write_file("pit.csv", "x,y,z,rock,metal\n1,1,1,skarn,120\n2,1,1,{name},130\n")
+    expect run_command(pack_pit).exit_code == 0
+    expect run_command("bench pit.ore 1").stdout.lines()[3..5]
+      == ["skarn          2        250            0            0        250", ""]
+  })
+}
+
+test "padding doesn't hide a second density, or make a rock type by itself" with scenarios {
+  (options, cells, message) = each(
+    (
+      "--cell 10,10,5 --cutoff 0.5",
+      "x,y,z,rock,grade,density\n5,5,2.5,skarn,1,3.1\n15,5,2.5, \u{feff}skarn,1,2.2\n",
+      "line 3: the density is 2.2, but the first row of skarn has 3.1",
+    ),
+    (
+      "--cutoff 100",
+      "x,y,z,rock,metal\n1,1,1,skarn,120\n2,1,1,skarn,130\n3,1,1, \u{feff}\u{a0},140\n",
+      "line 4: the rock type is blank",
+    ),
+  )
+
+  with_tool(() => {
+    write_file("model.csv", cells)
+    expect run_command("{pack_model} {options}") == refused(message)
+  })
+}
+
+test "a padded block model of 1 m cells has two rock types, and exact boxes" with scenarios {
+  cells = """
+    x,y,z,rock,grade,density
+    0.5,0.5,0.5,skarn,0.137,2.5
+    1.5,0.5,0.5, \u{feff}skarn,0.009,2.5
+    2.5,0.5,0.5,skarn\u{a0},0.6,2.5
+    3.5,0.5,0.5,"\u{a0}\u{feff} skarn\u{feff}",0.601,\u{a0}2.5
+    0.5,1.5,0.5,skarn,0,2.5
+    1.5,1.5,0.5,oxide,-99,2.2125
+    2.5,1.5,0.5,oxide,4,2.2125
+    3.5,1.5,0.5,skarn,400,2.5
+    """
+
+  with_tool(() => {
+    write_file("model.csv", cells)
+    expect run_command("{pack_model} --cell 1,1,1 --cutoff 0.5 --order xyz --quiet")
+      == CommandResult {}
+    expect run_command("boxes pit.ore") == printed("""
+      x,y,z,x_size,y_size,z_size,rock,tonnes,grade,metal
+      0.5,0.5,0.5,1,1,1,skarn,2.5,0.137,0.3425
+      1.5,0.5,0.5,1,1,1,skarn,2.5,0.009,0.0225
+      3,0.5,0.5,2,1,1,skarn,5,0.601,3.0025
+      0.5,1.5,0.5,1,1,1,skarn,2.5,0.000,0
+      1.5,1.5,0.5,1,1,1,oxide,2.2125,,
+      2.5,1.5,0.5,1,1,1,oxide,2.2125,4.000,8.85
+      3.5,1.5,0.5,1,1,1,skarn,2.5,400.000,1000
+      """)
+  })
+}
