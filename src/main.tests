@@ -1053,3 +1053,48 @@ test "a padded block model of 1 m cells has two rock types, and exact boxes" wit
       """)
   })
 }
+
+table Pad        | text: Str {
+  space          | " "
+  tab            | "\t"
+  no_break_space | "\u{a0}"
+  mark           | "\u{feff}"
+}
+
+type Pads = List<Pad> where it.size <= 4
+data Padding { before: Pads, after: Pads, is_quoted: Bool }
+
+fn Padding.around(self, value: Str) -> Text {
+  padded = @before.map(pad => pad.text).join("") + value + @after.map(pad => pad.text).join("")
+  if @is_quoted { "\"{padded}\"" } else { padded }
+}
+
+// The first two rows have one rock type, and the last has a blank value.
+const bare_cells = "x,y,z,rock,metal,note\n1,1,1,red clay,120,a\n2,1,1,red clay,130,b\n3,1,1,à,9,"
+const bare_blocks = "x,y,z,rock,grade,density\n1,1,1,red clay,2,3\n2,1,1,red clay,-9,3\n3,1,1,à,,2"
+
+// Neighboring values and rows get different padding.
+fn padded(cells: Str, paddings: [Padding; 5]) -> Text {
+  var lines = List<Text>()
+  for row, line in cells.lines() {
+    values = line.split(',').list()
+    lines.push(List.filled_by(6, i => paddings[(row + i) % 5].around(values[i])).join(","))
+  }
+
+  lines.join("\n")
+}
+
+test "no padding of any value or title changes the packed file" (paddings: [Padding; 5])
+    with scenarios {
+  (cells, options) = each((bare_cells, ""), (bare_blocks, " --cell 1,1,1"))
+  with_tool(() => {
+    write_file("bare.csv", cells)
+    write_file("padded.csv", padded(cells, paddings))
+    for name in ["bare", "padded"] {
+      expect run_command("pack {name}.csv -o {name}.ore --cutoff 1 --order xyz --quiet{options}")
+        == CommandResult {}
+    }
+
+    expect read_file_bytes("padded.ore") == read_file_bytes("bare.ore")
+  })
+}
