@@ -1,5 +1,10 @@
 # Notes
 
+## Open questions
+- Should a form feed, or a CR inside quotes, be kept at the end of a value? The ticket drops four
+  characters and keeps the others, but these two were already dropped. Keeping them would split rock
+  types, and change or refuse CSVs that packed before, against rule 13. So they're still dropped.
+
 ## What must always hold
 A *block model* is an export that's packed with `--cell`. In one, a cell's grade, in units of its
 last decimal, takes the place of its metal in rules 2 to 6, and in the other rules for boxes and
@@ -26,9 +31,13 @@ flattening. Waste is *lumped* if it's packed with `--lump-waste`.
     other stays on its side of the cutoff, and within the tolerance unless it's lumped waste.
 13. A file that's packed without `--lump-waste` has the bytes and the answers that it had before
     there was such a flag. Without `--cell` too, it has those from before there were block models.
+    The only exceptions are rules 14 to 16, the same trimming of other values and titles, and
+    `pack`'s line for the highest grade.
 14. `pack` never accepts a block model whose cells, along some axis, lie in more than one place with
     all their distances multiples of one step of two or more cells.
 15. A block model's tonnes and metal in `boxes` add up to exactly those of my export.
+16. Rock names that differ only by spaces, tabs, no-break spaces and byte-order marks at their ends
+    are packed as one rock type. A file that's already packed keeps its names.
 
 ## Other rules
 - A box crosses benches only where it holds the same metal on each, so a bench's share is its total
@@ -42,8 +51,8 @@ flattening. Waste is *lumped* if it's packed with `--lump-waste`.
 - The packed file remembers `--lump-waste`, even if it has no waste.
 - `pack` takes no expected count, so an export that was cut short can pack without a warning.
 - Column names may be in any case and order, and other columns are ignored. The whole file has to be
-  UTF-8. Spaces around a value are dropped, and so are byte-order marks before it, but either is
-  refused outside a value's quotes. `Skarn` and `skarn` are different rock types.
+  UTF-8. What's dropped from the ends of a value is refused outside its quotes. `Skarn` and `skarn`
+  are different rock types.
 - A line ends with LF or CR LF. It's blank only if it's empty, so a line of spaces is refused. A
   quote in the middle of an unquoted value, as in `6" core`, is refused too.
 - `pack` refuses a cell that's given twice, a blank rock type, a file with no cells, and an output
@@ -70,7 +79,8 @@ flattening. Waste is *lumped* if it's packed with `--lump-waste`.
 ## Other rules for block models
 - A number may have a sign, and may leave out the digits on one side of its point, as `.5` does.
   `-0` is 0.
-- The names in `--columns` match in any case, so `AU` and `au` aren't distinct. None may be blank.
+- The names in `--columns` match in any case, so `AU` and `au` aren't distinct. They're trimmed as
+  titles are, and none may be blank.
 - An unestimated cell needs its rock type's density, like any other.
 - Every estimated cell counts alike in flattening, whatever it weighs.
 - A bench's floor or a box's centroid can have a fifth decimal, since it can be half a cell from a

@@ -17,6 +17,10 @@ A row is one line. A quoted value can hold commas and doubled quotes, but is ref
 number, if it isn't closed on the line where it opens. That goes for every column and for the header,
 so a ditto mark (`"`) is refused, and so is a note of two lines.
 
+Spaces, tabs, no-break spaces and byte-order marks are dropped from both ends of every value and
+column title, and a value with nothing else is blank. Other characters are kept, so **an unseen one,
+such as a zero-width space, makes another rock type** that looks the same in `bench`.
+
     $ tmp/orebox pack examples/pit.csv --out tmp/pit.ore --cutoff 100
     Grid 4 x 2 x 4, cutoff 100, tolerance 25, order xyz
 
@@ -241,7 +245,7 @@ The proofs are about the answers that are given, so they don't rule out a panic.
 **Only tested:**
 - Reading the command line, and the CSV into a grid, so that each line becomes one cell with that
   line's place, rock type and metal. That includes finding the lowest and highest x, y and z, reading
-  decimals, and naming the first bad line.
+  decimals, dropping spaces and marks, and naming the first bad line.
 - That a block model's rows, boxes and figures are handed to the proved arithmetic with the right
   axis, density and sums. So it's tested, end to end, that each cell unpacks at its own centroid, and
   that the tonnes and metal in `boxes` add up to those of the export.

@@ -1,6 +1,7 @@
 // Reads the arguments whose meaning depends on whether the deposit is a block model.
 import cli
 import ./block_csv { Field, Format }
+import ./csv_rows
 import ./grid { Metal }
 import ./numerals { Numeral, Places }
 import ./survey { CellSize, Survey, fine_places }
@@ -45,7 +46,7 @@ fn parse_cell_sizes(text: Str) -> [CellSize; 3]? {
 fn parse_cell_size(text: Str) -> CellSize? { CellSize.of(try numerals.parse(text, survey.places)) }
 
 fn parse_names(text: Str) -> List<Text>? {
-  names = text.split(',').map(name => "{name.trim()}")
+  names = text.split(',').map(name => "{csv_rows.unpadded(name)}")
   if names.size != Field.all.size or names.any(name => name.is_empty()) { return none }
   if Set.of(names.map(name => name.lower_ascii())).size < names.size { return none }
   names

@@ -192,3 +192,27 @@ test "whatever ends its lines, a file that's accepted has a cell for each that i
     }
   }
 }
+
+fn rock_names(value: Str) -> List<Text> {
+  batches.arrange(read("{header}0,0,0,{value},5\n")).rock_names
+}
+
+test "other characters are kept, and so is padding inside a name" {
+  name = each("\u{200b}skarn", "skarn\u{2003}", "skarn\u{b}", "red\u{a0}\u{feff}\t clay")
+  expect rock_names("\u{a0}{name}\u{feff} ") == [name]
+}
+
+test "a form feed or a quoted CR at the end of a name is dropped too" {
+  expect rock_names(each("\u{c}skarn", "\"skarn\r\"", "skarn\u{a0}\u{c}")) == ["skarn"]
+}
+
+test "padding is refused outside a value's quotes, and doesn't make a line blank" {
+  pad = each(" ", "\t", "\u{a0}", "\u{feff}")
+  (row, message) = each(
+    ("0,0,0,{pad}\"skarn\",5", "an unquoted cell contains a quote"),
+    ("0,0,0,\"skarn\"{pad},5", "there's text after a cell's closing quote"),
+    ("{pad}", "expected 5 columns, but found 1"),
+  )
+
+  expect complaint("{header}{row}\n", each(1, 1000)) == "line 2: {message}"
+}

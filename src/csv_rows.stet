@@ -30,6 +30,7 @@ fn Problem.message(self) -> LogLine {
 }
 
 const byte_order_mark = "\u{feff}"
+const no_break_space = "\u{a0}"
 const line_endings = ascii_set("\r\n")
 
 // Some whole rows of the input. Pieces can be read side by side.
@@ -70,9 +71,9 @@ pub fn read_header(first: Piece, names: [Text]) -> Header {
   _ = lines.advance()  // An empty file lacks every column.
   reader = lines.reader
   for name in names {
-    column = reader.row.find_where(title => title.trim().equals_no_case_ascii(name))
+    column = reader.row.find_where(title => unpadded(title).equals_no_case_ascii(name))
       else fail BadLine { line: reader.line, problem: :missing_column(name) }
-    if reader.row[column + 1..].any(title => title.trim().equals_no_case_ascii(name)) {
+    if reader.row[column + 1..].any(title => unpadded(title).equals_no_case_ascii(name)) {
       fail BadLine { line: reader.line, problem: :repeated_column(name) }
     }
 
@@ -99,17 +100,25 @@ pub fn Rows.advance(edit self) -> Bool {
   true
 }
 
-pub fn Rows.value(self, column: Int) -> Str { without_marks(@lines.reader.row[column]).trim() }
+pub fn Rows.value(self, column: Int) -> Str { unpadded(@lines.reader.row[column]) }
 
 pub fn Rows.refusal(self, problem: Problem) -> BadLine {
   BadLine { line: @lines.reader.line, problem }
 }
 
-// Where exports have been joined, a row starts with the mark of each one that begins there.
-fn without_marks(cell: Str) -> Str {
-  var rest = cell
-  while rest.strip_prefix(byte_order_mark) is some(after) { rest = after }
+// Drops any mix of ASCII white space, no-break spaces and byte-order marks from both ends. Joined
+// exports and pasted text have them, and they can't be seen.
+pub fn unpadded(text: Str) -> Str {
+  var rest = text.trim()
+  while without_one_pad(rest) is some(inner) { rest = inner.trim() }
   rest
+}
+
+fn without_one_pad(text: Str) -> Str? {
+  text.strip_prefix(byte_order_mark)
+    else text.strip_suffix(byte_order_mark)
+    else text.strip_prefix(no_break_space)
+    else text.strip_suffix(no_break_space)
 }
 
 // The reader's text stops before any line that isn't UTF-8, so that an earlier fault comes first.

@@ -1098,3 +1098,23 @@ test "no padding of any value or title changes the packed file" (paddings: [Padd
     expect read_file_bytes("padded.ore") == read_file_bytes("bare.ore")
   })
 }
+
+test "a padded title can be pasted into --columns" with scenarios {
+  with_packed_model(() => {
+    write_file("padded.csv", block_model.replace("LITH", "LITH\u{a0}"))
+    options = model_options.replace("LITH", "LITH\u{a0}")
+    expect run_command("pack padded.csv -o padded.ore {options} --quiet") == CommandResult {}
+    expect read_file_bytes("padded.ore") == read_file_bytes("pit.ore")
+  })
+}
+
+// This was packed from a skarn of 120 and a padded one of 130, when those were two rock types.
+const split_skarn: [u8] = embed "../test/golden/split_skarn.ore"
+
+test "a file that's already packed keeps its padded names" with scenarios {
+  with_tool(() => {
+    write_file("old.ore", split_skarn)
+    expect run_command("unpack old.ore")
+      == printed("x,y,z,rock,metal\n1,1,1,skarn,120\n2,1,1,skarn\u{a0},130")
+  })
+}
