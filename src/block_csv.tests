@@ -1,4 +1,3 @@
-import arrays
 import ./grid { Shape }
 
 const header = "x,y,z,rock,grade,density\n"
@@ -137,7 +136,7 @@ type FewPlaces = List<Place> where 1 <= it.size <= 6
 // Reads an export whose cells are 6 m cubes, with a --cell that's one part of that along each axis.
 fn complaint_about_cubes(places: [Place], parts: [Parts; 3], piece_size: Size) -> Text {
   rows = Set.of(places.map(at => "{6 * at[0] + 1},{6 * at[1] - 2},{6 * at[2]},skarn,1,3\n"))
-  format = Format { ..usual, cell_sizes: arrays.map(parts, count => CellSize(60_000 / count)) }
+  format = Format { ..usual, cell_sizes: [60_000 / parts[0], 60_000 / parts[1], 60_000 / parts[2]] }
   complaint(rows.keys().join(""), format, piece_size)
 }
 
