@@ -18,8 +18,9 @@ number, if it isn't closed on the line where it opens. That goes for every colum
 so a ditto mark (`"`) is refused, and so is a note of two lines.
 
 Spaces, tabs, no-break spaces and byte-order marks are dropped from both ends of every value and
-column title, and a value with nothing else is blank. Other characters are kept, so **an unseen one,
-such as a zero-width space, makes another rock type** that looks the same in `bench`.
+column title, and a value with nothing else is blank. Form feeds and quoted CRs are dropped there
+too. Other characters are kept, so **an unseen one, such as a zero-width space, makes another rock
+type** that looks the same in `bench`.
 
     $ tmp/orebox pack examples/pit.csv --out tmp/pit.ore --cutoff 100
     Grid 4 x 2 x 4, cutoff 100, tolerance 25, order xyz
@@ -232,8 +233,9 @@ in this list and the next means a cell's grade, or the sum of several cells' gra
 **Proved of the grid that's made from the rows that were read** (src/batches.stet). It has as many
 cells as there were rows. A grid that's nearly all air, by the limits above, is never accepted, and
 when one is refused for that, the x, y and z in the message do span too many places.
-Given a block model's axes, rows that share a step of two or more cells along one are never accepted,
-and no others are told that `--cell` looks too small. Which axis and step it names is only tested.
+When `--cell` is checked, rows that share a step of two or more cells along an axis are never
+accepted, and no others are told that it looks too small. That every block model gets this check,
+and that the message has the first such axis and its largest step, is only tested.
 
 **Proved of any file.** A header or a band is decoded only if it matches its CRC-32, and a file is
 refused unless it ends exactly at the end of its last band. A band is up to eight benches, and `bench`

@@ -226,6 +226,9 @@ fn common_step(batches: [Batch], direction: Direction, start: i32) -> Int {
 }
 
 fn Row.along(self, direction: Direction) -> i32 {
+  // The claims about steps use this too, so it mustn't skip an axis unnoticed.
+  claim result == [@position.x, @position.y, @position.z][Int(direction)]
+
   match direction {
     :x => @position.x
     :y => @position.y
