@@ -5,7 +5,8 @@ import ./grid { Band, Cell, Shape, air, cell_at, is_inside }
 import ./totals { Flattening, Group, is_counted }
 import ./unpacking { is_from, is_unpacking }
 
-// Rules 1 to 5.
+// Rules 1 to 5, as far as they're about a band's places, rock types and grades. true_weights.stet
+// goes on from here to a block model's densities.
 pub spec fn keeps_rules(band: Band, found: [CellBox], rules: Rules) -> Bool {
   (every z in 0..band.shape.height { has_each_cell_once(band.shape, found, z) })
     and (every z in 0..band.shape.height { keeps_bench_total(band, found, z) })

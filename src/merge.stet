@@ -95,7 +95,7 @@ pub spec fn is_faithful_file(file: [u8], deposit: Grid, rules: Rules) -> Bool {
     }
 }
 
-// The band's bytes decode to boxes and figures that keep rules 1 to 6 for its part of the deposit.
+// The band's bytes decode to boxes and figures that are faithful to its part of the deposit.
 spec fn has_faithful_band(file: [u8], index: Index, deposit: Grid, number: Int) -> Bool {
   rules = index.model.rules
   index.bands.get(number) is some(extent)

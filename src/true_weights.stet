@@ -1,5 +1,5 @@
-// Proves rule 11: a bench's totals weigh just what the export's cells do, and so do the unpacked
-// cells. Nothing here is compiled.
+// Proves the sums behind a block model's tonnes and metal in rule 2 of NOTES.md: a bench's totals
+// weigh just what the export's cells do, and so do the unpacked cells. Nothing here is compiled.
 import ./box_sums { over_box, two_amounts_add_up }
 import ./boxes { CellBox, Class }
 import ./faithful { metal_at }
