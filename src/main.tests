@@ -8,6 +8,13 @@ import ./samples { Sample }
 const pit: Str = embed "../examples/pit.csv"
 const pack_pit = "pack pit.csv --out pit.ore --cutoff 100"
 
+const block_model: Str = embed "../examples/model.csv"
+const pack_model = "pack model.csv --out model.ore"
+const model_options = "--cell 10,10,5 --columns XC,YC,ZC,LITH,AU,SG --cutoff 0.5 --order xyz"
+
+// This is for input of either kind.
+const pack_cells = "pack cells.csv --out cells.ore"
+
 fn with_tool(scene: fn()) {
   scenarios.run(main, autostart: false, files: [("pit.csv", pit)], scene)
 }
@@ -19,10 +26,43 @@ fn with_packed_pit(scene: fn()) {
   })
 }
 
+fn with_packed_model(scene: fn()) {
+  with_tool(() => {
+    write_file("model.csv", block_model)
+    expect run_command("{pack_model} {model_options} --quiet") == CommandResult {}
+    scene()
+  })
+}
+
 fn printed(lines: Str) -> CommandResult { CommandResult { stdout: "{lines}\n" } }
 
 fn refused(message: Str) -> CommandResult {
   CommandResult { exit_code: 1, stderr: "orebox: {message}\n" }
+}
+
+fn misused(message: Str) -> CommandResult {
+  CommandResult { exit_code: 2, stderr: "orebox: {message} (see --help)\n" }
+}
+
+// Expects `pack` to refuse these cells, and to leave an earlier output as it was.
+fn expect_pack_refuses(cells: Str, options: Str, message: Str) {
+  with_tool(() => {
+    write_file("cells.csv", cells)
+    write_file("cells.ore", "earlier")
+    expect run_command("{pack_cells} {options}") == refused(message)
+    expect read_file("cells.ore") == "earlier"
+  })
+}
+
+// The figures in the rows of some tables that have this label.
+fn figures(tables: Str, label: Str) -> List<Text> {
+  var found = List<Text>()
+  for line in tables.replace(",", "").lines() {
+    rest = line.strip_prefix("{label} ") else continue
+    for word in rest.words() { found.push(word) }
+  }
+
+  found
 }
 
 // By hand, the ore's squares fall by 218 + 50 over 7 cells, and the waste's by 8 + 4 over 22.
@@ -78,12 +118,7 @@ test "pack refuses bad cells, and leaves the output alone" with scenarios {
     ),
   )
 
-  with_tool(() => {
-    write_file("pit.csv", "x,y,z,rock,metal\n{rows}")
-    write_file("pit.ore", "earlier")
-    expect run_command(pack_pit) == refused(message)
-    expect read_file("pit.ore") == "earlier"
-  })
+  expect_pack_refuses("x,y,z,rock,metal\n{rows}", "--cutoff 100", message)
 }
 
 test "pack refuses ditto marks, and leaves the output alone" with scenarios {
@@ -106,12 +141,7 @@ test "pack refuses ditto marks, and leaves the output alone" with scenarios {
     """
 
   (cells, line) = each((in_notes, 3), (in_rocks.replace("\n", "\r\n"), 5))
-  with_tool(() => {
-    write_file("pit.csv", cells)
-    write_file("pit.ore", "earlier")
-    expect run_command(pack_pit) == refused("line {line}: a quote isn't closed")
-    expect read_file("pit.ore") == "earlier"
-  })
+  expect_pack_refuses(cells, "--cutoff 100", "line {line}: a quote isn't closed")
 }
 
 test "a quoted value can hold commas and doubled quotes" with scenarios {
@@ -410,17 +440,6 @@ test "packing and unpacking keeps every rule" (sample: Sample) with scenarios {
 // A cell as it was given, and the metal that `unpack` printed for it.
 data Change { given: Line, after: Int }
 
-// The figures in the rows of some tables that have this label.
-fn figures(tables: Str, label: Str) -> List<Text> {
-  var found = List<Text>()
-  for line in tables.replace(",", "").lines() {
-    rest = line.strip_prefix("{label} ") else continue
-    for word in rest.words() { found.push(word) }
-  }
-
-  found
-}
-
 fn plain_amounts(cells: [Change], cutoff: Int) -> List<Text> {
   metals = cells.map(cell => cell.given.metal)
   (ore, waste) = (metals.filter(metal => metal >= cutoff), metals.filter(metal => metal < cutoff))
@@ -517,22 +536,10 @@ test "the figures hold when the richest cells lie beside barren ones" with scena
   })
 }
 
-const block_model: Str = embed "../examples/model.csv"
-const pack_model = "pack model.csv --out pit.ore"
-const model_options = "--cell 10,10,5 --columns XC,YC,ZC,LITH,AU,SG --cutoff 0.5 --order xyz"
-
-fn with_packed_model(scene: fn()) {
-  with_tool(() => {
-    write_file("model.csv", block_model)
-    expect run_command("{pack_model} {model_options} --quiet") == CommandResult {}
-    scene()
-  })
-}
-
 test "a block model's bench is found by any elevation in it" with scenarios {
   elevation = each("345", "347.5", "349.9", "349.9999999999999999999999")
   with_packed_model(() => {
-    expect run_command("bench pit.ore {elevation}") == printed("""
+    expect run_command("bench model.ore {elevation}") == printed("""
       Bench 345, cutoff 0.500, tolerance 0.125
 
       rock   ore tonnes  ore grade  ore metal  waste tonnes  unestimated tonnes  all metal
@@ -551,9 +558,9 @@ test "a block model's bench is found by any elevation in it" with scenarios {
 
 test "an elevation outside a block model is refused, with its benches" with scenarios {
   with_packed_model(() => {
-    expect run_command("bench pit.ore 350.00").stdout.starts_with("Bench 350, ")
+    expect run_command("bench model.ore 350.00").stdout.starts_with("Bench 350, ")
     for elevation in ["355", "344.999999", "0", "-99999999999999999999999"] {
-      expect run_command("bench pit.ore {elevation}")
+      expect run_command("bench model.ore {elevation}")
         == refused("there's no bench {elevation}: the benches are 345 to 350")
     }
   })
@@ -571,7 +578,7 @@ test "only a block model's benches have elevations" with scenarios {
 
 test "a block model's report is in tonnes and grade" with scenarios {
   with_packed_model(() => {
-    expect run_command("report pit.ore") == printed("""
+    expect run_command("report model.ore") == printed("""
       Grid 4 x 2 x 2, cutoff 0.500, tolerance 0.125, order xyz
 
       bench  ore tonnes  ore grade  ore metal  waste tonnes  unestimated tonnes  all metal  flattened
@@ -590,9 +597,9 @@ test "a block model's report is in tonnes and grade" with scenarios {
 
 test "a block model's orders come between its report's heading and closing table" with scenarios {
   with_packed_model(() => {
-    report = run_command("report pit.ore").stdout
+    report = run_command("report model.ore").stdout
     parts = report.split_text("\n\n").list()
-    size = read_file_bytes("pit.ore")?.size else panic("it was just saved")
+    size = read_file_bytes("model.ore")?.size else panic("it was just saved")
     orders = "order  boxes  bytes  flattened\nxyz        7    {size}      0.68%  kept"
     expect run_command("{pack_model} {model_options}").stdout
       == "{parts[0]}\n\n{orders}\n\n{parts[2]}Highest grade: 1.301\n"
@@ -601,7 +608,7 @@ test "a block model's orders come between its report's heading and closing table
 
 test "a block model's boxes are in meters, tonnes and grade" with scenarios {
   with_packed_model(() => {
-    expect run_command("boxes pit.ore") == printed("""
+    expect run_command("boxes model.ore") == printed("""
       x,y,z,x_size,y_size,z_size,rock,tonnes,grade,metal
       451205,7012410,347.5,10,20,5,skarn,3100,0.425,1317.5
       451220,7012405,347.5,20,10,5,skarn,3100,1.251,3876.55
@@ -620,7 +627,7 @@ test "the boxes of 2,000 cells of 1 m add up to their 5,000 tonnes" with scenari
   with_tool(() => {
     write_file("model.csv", "x,y,z,rock,grade,density\n{rows}")
     expect run_command("{pack_model} {options}").exit_code == 0
-    listing = run_command("boxes pit.ore").stdout
+    listing = run_command("boxes model.ore").stdout
     expect listing.count(",skarn,") == 2000 and listing.count(",skarn,2.5,") == 2000
   })
 }
@@ -652,14 +659,14 @@ test "a box's tonnes and metal are exact at the limits of size and grade" with s
   with_tool(() => {
     write_file("model.csv", "x,y,z,rock,grade,density\n0,0,0,skarn,{grade},{density}\n")
     expect run_command("{pack_model} {options}").exit_code == 0
-    expect run_command("boxes pit.ore").stdout.lines()[1..]
+    expect run_command("boxes model.ore").stdout.lines()[1..]
       == ["0,0,0,{sizes},skarn,{tonnes},{grade},{metal}"]
   })
 }
 
 test "a block model unpacks to centroids, grades and densities" with scenarios {
   with_packed_model(() => {
-    expect run_command("unpack pit.ore") == printed("""
+    expect run_command("unpack model.ore") == printed("""
       x,y,z,rock,grade,density
       451205,7012405,347.5,skarn,0.425,3.1
       451215,7012405,347.5,skarn,1.251,3.1
@@ -695,12 +702,7 @@ test "pack refuses a block model's first bad row, and leaves the output alone" w
     ),
   )
 
-  with_tool(() => {
-    write_file("model.csv", "x,y,z,rock,grade,density\n{rows}")
-    write_file("pit.ore", "earlier")
-    expect run_command("{pack_model} {options}") == refused(message)
-    expect read_file("pit.ore") == "earlier"
-  })
+  expect_pack_refuses("x,y,z,rock,grade,density\n{rows}", options, message)
 }
 
 // Its 9999 means "not estimated".
@@ -796,17 +798,8 @@ test "pack refuses a --cell that's too small, and leaves the output alone" with 
     (stacked, "--cell 10,10,2.5", "every 7.5 m along z"),
   )
 
-  with_tool(() => {
-    write_file("model.csv", cells)
-    write_file("pit.ore", "earlier")
-    expect run_command("{pack_model} --cutoff 0.5 {options}")
-      == refused("--cell looks too small: the cells lie only {spacing}")
-    expect read_file("pit.ore") == "earlier"
-  })
-}
-
-fn misused(message: Str) -> CommandResult {
-  CommandResult { exit_code: 2, stderr: "orebox: {message} (see --help)\n" }
+  message = "--cell looks too small: the cells lie only {spacing}"
+  expect_pack_refuses(cells, "--cutoff 0.5 {options}", message)
 }
 
 test "pack refuses bad options before it looks for its input" with scenarios {
@@ -815,11 +808,11 @@ test "pack refuses bad options before it looks for its input" with scenarios {
   bad_grade = "has to be a number from 0 to 4294967.295, with up to 3 decimals"
   with_tool(() => {
     for cell in ["10,10", "1,1,1,1", "1,1,1,", "0,1,1", "1,-1,1", "1,1,1000.0001", "1,1,1.00001"] {
-      expect run_command("{pack_model} --cutoff 1 --cell {cell}") == misused(bad_cell)
+      expect run_command("{pack_cells} --cutoff 1 --cell {cell}") == misused(bad_cell)
     }
 
     for names in ["a,b,c,d,e", "a,b,c,d,e,f,g", "a,b,c,d,e,A", "a,b,,d,e,f"] {
-      expect run_command("{pack_model} --cutoff 1 --cell 1,1,1 --columns {names}")
+      expect run_command("{pack_cells} --cutoff 1 --cell 1,1,1 --columns {names}")
         == misused(bad_columns)
     }
 
@@ -835,7 +828,7 @@ test "pack refuses bad options before it looks for its input" with scenarios {
     ]
 
     for (options, message) in cases {
-      expect run_command("{pack_model} {options}") == misused(message)
+      expect run_command("{pack_cells} {options}") == misused(message)
     }
   })
 }
@@ -868,7 +861,7 @@ fn with_lumped_model(scene: fn()) {
 
 test "a block model's waste is lumped, and its ore unpacks exactly" with scenarios {
   with_lumped_model(() => {
-    expect run_command("boxes pit.ore") == printed("""
+    expect run_command("boxes model.ore") == printed("""
       x,y,z,x_size,y_size,z_size,rock,tonnes,grade,metal
       10,10,347.5,20,20,5,skarn,6200,0.205,1269.45
       25,5,347.5,10,10,5,skarn,1550,0.500,775
@@ -879,7 +872,7 @@ test "a block model's waste is lumped, and its ore unpacks exactly" with scenari
       25,5,352.5,10,10,5,skarn,1550,0.200,310
       35,10,352.5,10,20,5,skarn,3100,1.200,3720
       """)
-    expect run_command("unpack pit.ore") == printed("""
+    expect run_command("unpack model.ore") == printed("""
       x,y,z,rock,grade,density
       5,5,347.5,skarn,0.205,3.1
       15,5,347.5,skarn,0.205,3.1
@@ -900,7 +893,7 @@ test "a block model's waste is lumped, and its ore unpacks exactly" with scenari
 
 test "bench and report say that waste is lumped, and count what that flattened" with scenarios {
   with_lumped_model(() => {
-    expect run_command("bench pit.ore 345") == printed("""
+    expect run_command("bench model.ore 345") == printed("""
       Bench 345, cutoff 0.500, tolerance 0.000, waste lumped
 
       rock   ore tonnes  ore grade  ore metal  waste tonnes  unestimated tonnes  all metal
@@ -913,7 +906,7 @@ test "bench and report say that waste is lumped, and count what that flattened" 
       unestimated      1   1,550      -      -          -
       Largest change to a grade: 0.294
       """)
-    expect run_command("report pit.ore") == printed("""
+    expect run_command("report model.ore") == printed("""
       Grid 4 x 2 x 2, cutoff 0.500, tolerance 0.000, waste lumped, order xyz
 
       bench  ore tonnes  ore grade  ore metal  waste tonnes  unestimated tonnes  all metal  flattened
@@ -1018,10 +1011,7 @@ test "padding doesn't hide a second density, or make a rock type by itself" with
     ),
   )
 
-  with_tool(() => {
-    write_file("model.csv", cells)
-    expect run_command("{pack_model} {options}") == refused(message)
-  })
+  expect_pack_refuses(cells, options, message)
 }
 
 test "a padded block model of 1 m cells has two rock types, and exact boxes" with scenarios {
@@ -1041,7 +1031,7 @@ test "a padded block model of 1 m cells has two rock types, and exact boxes" wit
     write_file("model.csv", cells)
     expect run_command("{pack_model} --cell 1,1,1 --cutoff 0.5 --order xyz --quiet")
       == CommandResult {}
-    expect run_command("boxes pit.ore") == printed("""
+    expect run_command("boxes model.ore") == printed("""
       x,y,z,x_size,y_size,z_size,rock,tonnes,grade,metal
       0.5,0.5,0.5,1,1,1,skarn,2.5,0.137,0.3425
       1.5,0.5,0.5,1,1,1,skarn,2.5,0.009,0.0225
@@ -1104,7 +1094,7 @@ test "a padded title can be pasted into --columns" with scenarios {
     write_file("padded.csv", block_model.replace("LITH", "LITH\u{a0}"))
     options = model_options.replace("LITH", "LITH\u{a0}")
     expect run_command("pack padded.csv -o padded.ore {options} --quiet") == CommandResult {}
-    expect read_file_bytes("padded.ore") == read_file_bytes("pit.ore")
+    expect read_file_bytes("padded.ore") == read_file_bytes("model.ore")
   })
 }
 
