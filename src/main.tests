@@ -6,7 +6,7 @@ import server/scenarios {
 import ./samples { Sample }
 
 const pit: Str = embed "../examples/pit.csv"
-const pack_pit = "pack pit.csv --out pit.ore --cutoff 100"
+pub const pack_pit = "pack pit.csv --out pit.ore --cutoff 100"
 
 const block_model: Str = embed "../examples/model.csv"
 const pack_model = "pack model.csv --out model.ore"
@@ -15,11 +15,11 @@ const model_options = "--cell 10,10,5 --columns XC,YC,ZC,LITH,AU,SG --cutoff 0.5
 // This is for input of either kind.
 const pack_cells = "pack cells.csv --out cells.ore"
 
-fn with_tool(scene: fn()) {
+pub fn with_tool(scene: fn()) {
   scenarios.run(main, autostart: false, files: [("pit.csv", pit)], scene)
 }
 
-fn with_packed_pit(scene: fn()) {
+pub fn with_packed_pit(scene: fn()) {
   with_tool(() => {
     expect run_command(pack_pit).exit_code == 0
     scene()
@@ -34,9 +34,9 @@ fn with_packed_model(scene: fn()) {
   })
 }
 
-fn printed(lines: Str) -> CommandResult { CommandResult { stdout: "{lines}\n" } }
+pub fn printed(lines: Str) -> CommandResult { CommandResult { stdout: "{lines}\n" } }
 
-fn refused(message: Str) -> CommandResult {
+pub fn refused(message: Str) -> CommandResult {
   CommandResult { exit_code: 1, stderr: "orebox: {message}\n" }
 }
 
@@ -55,7 +55,7 @@ fn expect_pack_refuses(cells: Str, options: Str, message: Str) {
 }
 
 // The figures in the rows of some tables that have this label.
-fn figures(tables: Str, label: Str) -> List<Text> {
+pub fn figures(tables: Str, label: Str) -> List<Text> {
   var found = List<Text>()
   for line in tables.replace(",", "").lines() {
     rest = line.strip_prefix("{label} ") else continue
@@ -239,67 +239,6 @@ test "report totals every bench" with scenarios {
   })
 }
 
-test "a bench needs only its own band, and may be empty or below zero" with scenarios {
-  with_tool(() => {
-    write_file("pit.csv", "x,y,z,rock,metal\n0,0,-3,skarn,777\n0,0,6,skarn,888\n")
-    expect run_command(pack_pit).exit_code == 0
-    expect run_command("bench pit.ore 6").stdout.contains("all        1    888")
-
-    var file = read_file_bytes("pit.ore") else panic("it was just saved")
-    file[file.size - 1] ^= 1
-    write_file("pit.ore", file)
-    damaged = refused("the packed file is damaged in benches 5 to 6")
-    expect run_command("bench pit.ore 6") == damaged
-    expect run_command("report pit.ore") == damaged
-    expect run_command("bench pit.ore -3").stdout.contains("all        1    777")
-    expect run_command("bench pit.ore 4").stdout.contains("all        0      0")
-  })
-}
-
-test "no command answers from a file that's changed at any byte, or cut anywhere" with scenarios {
-  (command, heading) = each(
-    ("bench bad.ore 3", ""),
-    ("report bad.ore", ""),
-    ("boxes bad.ore", "x,y,z,x_cells,y_cells,z_cells,rock,metal\n"),
-    ("unpack bad.ore", "x,y,z,rock,metal\n"),
-  )
-
-  with_packed_pit(() => {
-    file = read_file_bytes("pit.ore") else panic("it was just saved")
-    band_start = 20 + Int(file.load_le64(8))
-    for at in 0..file.size {
-      write_file("bad.ore", file[..at])
-      expect run_command(command) == refused(if at < 7 { not_packed } else { cut_short })
-
-      var changed = copy file
-      changed[at] ^= 0x80
-      write_file("bad.ore", changed)
-      stdout = if at >= band_start { heading } else { "" }
-      expect run_command(command) == CommandResult { ..refused(complaint(at, band_start)), stdout }
-    }
-
-    write_file("bad.ore", file + [0])
-    expect run_command(command) == refused("the packed file has extra bytes at its end")
-  })
-}
-
-const not_packed = "this isn't a packed ore model"
-const cut_short = "the packed file is cut short"
-
-// What's said when the top bit of this byte of pit.ore is flipped.
-fn complaint(at: Int, band_start: Int) -> Text {
-  match at {
-    0..=6 => not_packed
-    7 => "the packed file has version 129, and only 1 to 3 can be read"
-    8..=14 => cut_short
-    else => if at < band_start {
-      "the packed file's header is damaged"
-    } else {
-      "the packed file is damaged in benches 1 to 4"
-    }
-  }
-}
-
 test "boxes lists each box with its one total" with scenarios {
   with_packed_pit(() => {
     expect run_command("boxes pit.ore") == printed("""
@@ -320,79 +259,6 @@ test "a tolerance of 0 unpacks to the very same cells" with scenarios {
     write_file("pit.csv", cells)
     expect run_command("{pack_pit} --tolerance 0").exit_code == 0
     expect run_command("unpack pit.ore") == CommandResult { stdout: cells }
-  })
-}
-
-// The cells are those that the file was packed from: `make_deposit(12, 10, 10)` in
-// test/millions.py. Don't make the file again when the code changes, since it stands for the ones
-// on tablets.
-const version1: [u8] = embed "../test/golden/version1.ore"
-const version1_cells: Str = embed "../test/golden/version1_cells.csv"
-const version1_boxes: Str = embed "../test/golden/version1_boxes.csv"
-
-test "a file of version 1 still lists each box's place, size, rock and metal" with scenarios {
-  with_tool(() => {
-    write_file("old.ore", version1)
-    expect run_command("boxes old.ore") == CommandResult { stdout: version1_boxes }
-    expect run_command("report old.ore").stdout.lines()[0]
-      == "Grid 12 x 10 x 10, cutoff 400, tolerance 100, order yxz"
-  })
-}
-
-test "a file of version 1 still passes the audit against its cells" {
-  deposit = batches.arrange(cell_csv.read(version1_cells))
-  expect merge.passes_audit(version1, deposit, Rules { cutoff: 400, tolerance: 100 })
-}
-
-// This one stands for the block models on tablets, so don't make it again either.
-const version2: [u8] = embed "../test/golden/version2.ore"
-const version2_cells: Str = embed "../test/golden/version2_cells.csv"
-
-test "a file of version 2 still passes the audit against its cells" {
-  format = arguments.block_format("10,10,5", none, none) else panic("--cell is given")
-  deposit = block_csv.read(version2_cells, format).arrange()
-  expect merge.passes_audit(version2, deposit, Rules { cutoff: 400, tolerance: 100 })
-}
-
-// These have the same cells with their waste lumped, so don't make them again either.
-const version3_plain: [u8] = embed "../test/golden/version3_plain.ore"
-const version3_surveyed: [u8] = embed "../test/golden/version3_surveyed.ore"
-
-test "files of version 3 still pass the audit against their cells" {
-  rules = Rules { cutoff: 400, tolerance: 0, lumps_waste: true }
-  format = arguments.block_format("10,10,5", none, none) else panic("--cell is given")
-  plain = batches.arrange(cell_csv.read(version1_cells))
-  surveyed = block_csv.read(version2_cells, format).arrange()
-  expect merge.passes_audit(version3_plain, plain, rules)
-  expect merge.passes_audit(version3_surveyed, surveyed, rules)
-}
-
-test "pack still writes versions 1 and 2 byte for byte" with scenarios {
-  (cells, options, expected) = each(
-    (version1_cells, "--cutoff 400 --order yxz", version1),
-    (version2_cells, "--cutoff 0.4 --cell 10,10,5", version2),
-  )
-
-  with_tool(() => {
-    write_file("in", cells)
-    expect run_command("pack in -o out {options} --quiet") == CommandResult {}
-    expect read_file_bytes("out") == copy expected
-  })
-}
-
-// This was packed at a cutoff of 100, before its grid and its rock type of two lines were refused.
-const sparse: [u8] = embed "../test/golden/sparse.ore"
-
-test "a file that couldn't be packed today still answers" with scenarios {
-  with_tool(() => {
-    write_file("old.ore", sparse)
-    expect run_command("boxes old.ore") == printed("""
-      x,y,z,x_cells,y_cells,z_cells,rock,metal
-      1,1,1,1,1,1,"red
-      clay",120
-      257,256,256,1,1,1,basalt,10
-      """)
-    expect figures(run_command("bench old.ore 256").stdout, "basalt") == ["0", "0", "1", "10", "10"]
   })
 }
 
@@ -1095,16 +961,5 @@ test "a padded title can be pasted into --columns" with scenarios {
     options = model_options.replace("LITH", "LITH\u{a0}")
     expect run_command("pack padded.csv -o padded.ore {options} --quiet") == CommandResult {}
     expect read_file_bytes("padded.ore") == read_file_bytes("model.ore")
-  })
-}
-
-// This was packed from a skarn of 120 and a padded one of 130, when those were two rock types.
-const split_skarn: [u8] = embed "../test/golden/split_skarn.ore"
-
-test "a file that's already packed keeps its padded names" with scenarios {
-  with_tool(() => {
-    write_file("old.ore", split_skarn)
-    expect run_command("unpack old.ore")
-      == printed("x,y,z,rock,metal\n1,1,1,skarn,120\n2,1,1,skarn\u{a0},130")
   })
 }
