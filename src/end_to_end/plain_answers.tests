@@ -1,0 +1,67 @@
+// What `bench`, `report`, `boxes` and `unpack` print for cells that were packed without --cell.
+import server/scenarios { CommandResult, run_command, write_file }
+import ../main { pack_pit, pit, printed, refused, with_packed_pit, with_tool }
+
+test "bench totals one bench" with scenarios {
+  with_packed_pit(() => {
+    expect run_command("bench pit.ore 3") == printed("""
+      Bench 3, cutoff 100, tolerance 25
+
+      rock    ore cells  ore metal  waste cells  waste metal  all metal
+      basalt          0          0            2           24         24
+      skarn           4        445            2          195        640
+
+             cells  metal  variance before  variance after  flattened
+      ore        4    445            54.69            0.19     99.66%
+      waste      4    219          1830.69         1827.69      0.16%
+      all        8    664          1740.75         1712.00      1.65%
+      Largest change to a cell: 12
+      """)
+    expect run_command("bench pit.ore 0") == refused("there's no bench 0: the benches are 1 to 4")
+    expect run_command("bench pit.ore 5") == refused("there's no bench 5: the benches are 1 to 4")
+    expect run_command("bench pit.csv 3") == refused("this isn't a packed ore model")
+  })
+}
+
+test "report totals every bench" with scenarios {
+  with_packed_pit(() => {
+    expect run_command("report pit.ore") == printed("""
+      Grid 4 x 2 x 4, cutoff 100, tolerance 25, order xyz
+
+      bench  ore cells  ore metal  waste cells  waste metal  all metal  flattened
+      1              0          0            8            0          0      0.00%
+      2              0          0            8            0          0      0.00%
+      3              4        445            4          219        664      1.65%
+      4              3        670            2           24        694      0.08%
+
+             cells  metal  variance before  variance after  flattened
+      ore        7  1,115          4374.49         4336.20      0.88%
+      waste     22    243           768.95          768.41      0.07%
+      all       29  1,358          5663.25         5653.59      0.17%
+      Largest change to a cell: 12
+      """)
+  })
+}
+
+test "boxes lists each box with its one total" with scenarios {
+  with_packed_pit(() => {
+    expect run_command("boxes pit.ore") == printed("""
+      x,y,z,x_cells,y_cells,z_cells,rock,metal
+      1,1,1,4,2,2,basalt,0
+      1,1,3,1,2,2,basalt,48
+      2,1,3,1,2,1,skarn,195
+      3,1,3,2,2,1,skarn,445
+      2,1,4,1,2,1,skarn,370
+      3,1,4,1,1,1,skarn,300
+      """)
+  })
+}
+
+test "a tolerance of 0 unpacks to the very same cells" with scenarios {
+  cells = each(pit, "x,y,z,rock,metal\n2147483647,-2147483648,2147483647,\"grès, \"\"B\"\"\",9\n")
+  with_tool(() => {
+    write_file("pit.csv", cells)
+    expect run_command("{pack_pit} --tolerance 0").exit_code == 0
+    expect run_command("unpack pit.ore") == CommandResult { stdout: cells }
+  })
+}
