@@ -1,9 +1,6 @@
 // Helpers that run the real main on a simulated machine. The tests that use them are in
 // end_to_end/, with a file for each subject.
-import server/scenarios {
-  CommandResult, check_all_or_nothing, check_concurrent, read_file, read_file_bytes, run_command,
-  write_file,
-}
+import server/scenarios { CommandResult, read_file, run_command, write_file }
 
 pub const pit: Str = embed "../examples/pit.csv"
 pub const pack_pit = "pack pit.csv --out pit.ore --cutoff 100"

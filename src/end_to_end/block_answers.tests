@@ -1,5 +1,5 @@
 // What `bench`, `report`, `boxes` and `unpack` print for a block model.
-import server/scenarios { run_command, write_file }
+import server/scenarios { CommandResult, run_command, write_file }
 import ../main { pack_model, printed, refused, with_packed_model, with_tool }
 
 test "a block model's bench is found by any elevation in it" with scenarios {
@@ -126,6 +126,46 @@ test "a block model unpacks to centroids, grades and densities" with scenarios {
       451225,7012405,352.5,oxide,0.499,2.2
       451235,7012405,352.5,skarn,,3.1
       451235,7012415,352.5,skarn,,3.1
+      """)
+  })
+}
+
+test "a block model can lie below zero, and have grades with no decimals" with scenarios {
+  cells = """
+    x,y,z,rock,grade,density
+    -3.125,3.125,-3.75,"skarn, B",1200,3.05
+    3.125,3.125,-3.75,"skarn, B",1301,3.05
+    9.375,3.125,-3.75,oxide,40,2.2
+    -3.125,9.375,-3.75,oxide,500,2.2
+    -3.125,3.125,-1.25,oxide,-1,2.2
+    3.125,3.125,-1.25,oxide,499,2.2
+    """
+
+  options = "--cell 6.25,6.25,2.5 --decimals 0 --cutoff 500 --order xyz --quiet"
+  with_tool(() => {
+    write_file("model.csv", cells)
+    expect run_command("{pack_model} {options}") == CommandResult {}
+    expect run_command("bench model.ore -2.5001") == printed("""
+      Bench -5, cutoff 500, tolerance 125
+
+      rock      ore tonnes  ore grade  ore metal  waste tonnes  unestimated tonnes  all metal
+      oxide            215        500    107,422           215                   0    116,016
+      skarn, B         596       1251    744,927             0                   0    744,927
+
+                   cells  tonnes  grade    metal  flattened
+      ore              3     811   1052  852,349      1.34%
+      waste            1     215     40    8,594      0.00%
+      estimated        4   1,025    840  860,942      0.48%
+      unestimated      0       0      -        -          -
+      Largest change to a grade: 51
+      """)
+    expect run_command("boxes model.ore") == printed("""
+      x,y,z,x_size,y_size,z_size,rock,tonnes,grade,metal
+      0,3.125,-3.75,12.5,6.25,2.5,"skarn, B",595.703125,1251,744926.7578125
+      9.375,3.125,-3.75,6.25,6.25,2.5,oxide,214.84375,40,8593.75
+      -3.125,9.375,-3.75,6.25,6.25,2.5,oxide,214.84375,500,107421.875
+      -3.125,3.125,-1.25,6.25,6.25,2.5,oxide,214.84375,,
+      3.125,3.125,-1.25,6.25,6.25,2.5,oxide,214.84375,499,107207.03125
       """)
   })
 }

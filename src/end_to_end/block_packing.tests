@@ -132,3 +132,15 @@ test "pack refuses a --cell that's too small, and leaves the output alone" with 
   message = "--cell looks too small: the cells lie only {spacing}"
   expect_pack_refuses(cells, "--cutoff 0.5 {options}", message)
 }
+
+test "a centroid that's given twice is refused, however it's spelled" with scenarios {
+  cells = """
+    x,y,z,rock,grade,density
+    5,5,-2.5,skarn,0.6,3.1
+    15,5,-2.5,skarn,0.7,3.1
+    15.0,5,-2.50,skarn,-99,3.1
+    """
+
+  message = "the cell at x 15, y 5, z -2.5 is given twice"
+  expect_pack_refuses(cells, "--cell 10,10,5 --cutoff 0.5", message)
+}

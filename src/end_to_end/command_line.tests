@@ -30,6 +30,7 @@ test "pack refuses bad options before it looks for its input" with scenarios {
     cases: List<(Str, Text)> = [
       ("--cutoff 1 --columns a,b,c,d,e,f", "--columns needs --cell"),
       ("--cutoff 1 --decimals 3", "--decimals needs --cell"),
+      ("--decimals 2 --cutoff 1", "--decimals needs --cell"),
       ("--cutoff 0.5", "--cutoff has to be an integer"),
       ("--cutoff 1 --tolerance 4294967296", "--tolerance must be from 0 to 4294967295"),
       ("--cell 1,1,1 --cutoff 1 --decimals 7", "--decimals must be from 0 to 6"),

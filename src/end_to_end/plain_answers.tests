@@ -65,3 +65,96 @@ test "a tolerance of 0 unpacks to the very same cells" with scenarios {
     expect run_command("unpack pit.ore") == CommandResult { stdout: cells }
   })
 }
+
+// Its benches run from below zero into a second band, two of them are air, and one of its skarns
+// ends with a form feed.
+const deep_pit = """
+  x,y,z,rock,metal
+  1,1,-2,skarn,1000
+  1,2,-2,skarn\u{c},1010
+  1,3,-2,skarn,1020
+  1,4,-2,skarn,1005
+  2,1,-2,basalt,10
+  2,2,-2,basalt,12
+  2,3,-2,basalt,14
+  2,4,-2,basalt,30
+  3,1,-2,skarn,400
+  3,2,-2,skarn,410
+  3,3,-2,skarn,395
+  3,4,-2,skarn,405
+  4,1,-2,skarn,90
+  4,2,-2,skarn,95
+  4,3,-2,skarn,100
+  4,4,-2,skarn,105
+  1,1,-1,skarn,1520
+  2,1,-1,skarn,1540
+  1,2,-1,skarn,1500
+  2,2,-1,skarn,1560
+  1,1,0,skarn,720
+  2,1,0,skarn,740
+  1,2,0,skarn,700
+  2,2,0,skarn,760
+  1,1,1,skarn,320
+  2,1,1,skarn,340
+  1,2,1,skarn,300
+  2,2,1,skarn,360
+  1,1,2,skarn,920
+  2,1,2,skarn,940
+  1,2,2,skarn,900
+  2,2,2,skarn,960
+  1,1,5,oxide,40
+  1,1,6,oxide,40
+  """
+
+test "pack keeps a later order if it's smaller, and report lists benches of air" with scenarios {
+  with_tool(() => {
+    write_file("pit.csv", deep_pit)
+    expect run_command(pack_pit) == printed("""
+      Grid 4 x 4 x 9, cutoff 100, tolerance 25, order yxz
+
+      order  boxes  bytes  flattened
+      xyz       19    252      0.02%
+      xzy       19    252      0.02%
+      yxz       15    244      0.03%  kept
+      yzx       15    244      0.03%
+      zxy       19    252      0.02%
+      zyx       15    244      0.03%
+      even      19    252      0.02%
+
+             cells   metal  variance before  variance after  flattened
+      ore       26  19,930        186961.09       186885.94      0.04%
+      waste      8     331           996.23          963.48      3.29%
+      all       34  20,261        237823.43       237758.26      0.03%
+      Largest change to a cell: 14
+      """)
+    expect run_command("report pit.ore") == printed("""
+      Grid 4 x 4 x 9, cutoff 100, tolerance 25, order yxz
+
+      bench  ore cells  ore metal  waste cells  waste metal  all metal  flattened
+      -2            10      5,850            6          251      6,101      0.03%
+      -1             4      6,120            0            0      6,120     20.00%
+      0              4      2,920            0            0      2,920     20.00%
+      1              4      1,320            0            0      1,320     20.00%
+      2              4      3,720            0            0      3,720     20.00%
+      3              0          0            0            0          0          -
+      4              0          0            0            0          0          -
+      5              0          0            1           40         40      0.00%
+      6              0          0            1           40         40      0.00%
+
+             cells   metal  variance before  variance after  flattened
+      ore       26  19,930        186961.09       186885.94      0.04%
+      waste      8     331           996.23          963.48      3.29%
+      all       34  20,261        237823.43       237758.26      0.03%
+      Largest change to a cell: 14
+      """)
+  })
+}
+
+test "a missing bench is named by its number, however that was typed" with scenarios {
+  with_tool(() => {
+    write_file("pit.csv", deep_pit)
+    expect run_command(pack_pit).exit_code == 0
+    expect run_command("bench pit.ore 007")
+      == refused("there's no bench 7: the benches are -2 to 6")
+  })
+}
