@@ -2,7 +2,7 @@
 import cli
 import ./block_csv { Field, Format }
 import ./csv_rows
-import ./grid { Metal }
+import ./grid { Grade }
 import ./numerals { Numeral, Places }
 import ./survey { CellSize, Survey, fine_places }
 
@@ -54,10 +54,10 @@ fn parse_names(text: Str) -> List<Text>? {
 
 fn parse_places(text: Str) -> Places? { Places.of(try numerals.parse(text, 0)) }
 
-// Reads a cutoff or a tolerance, which is a grade for a block model, and otherwise metal.
-pub fn amount(option: LogLine, text: Str, format: Format?) -> Metal {
-  decimals = format?.decimals else return Metal(integer(option, text, 0, Metal.max_value()))
-  if numerals.parse(text, decimals) is some(units) and Metal.of(units) is some(grade) {
+// Reads a cutoff or a tolerance, which only a block model may give with decimals.
+pub fn amount(option: LogLine, text: Str, format: Format?) -> Grade {
+  decimals = format?.decimals else return Grade(integer(option, text, 0, Grade.max_value()))
+  if numerals.parse(text, decimals) is some(units) and Grade.of(units) is some(grade) {
     return grade
   }
 

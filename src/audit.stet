@@ -5,7 +5,7 @@ import ./faithful {
   has_close_shares, has_each_cell_once, is_bench_flattening, is_row_unmixed, is_unmixed,
   row_has_close_shares,
 }
-import ./grid { Band, Cell, Metal, Shape, air }
+import ./grid { Band, Cell, Grade, Shape, air }
 import ./totals { Flattening }
 
 pub fn is_faithful(band: Band, found: [CellBox], rules: Rules) -> Bool {
@@ -17,7 +17,7 @@ pub fn is_faithful(band: Band, found: [CellBox], rules: Rules) -> Bool {
 
   for z in 0..band.shape.height {
     if not covers_bench(band.shape, found, z) { return false }
-    if found.sum(box => box.metal_on(z)) != band.bench(z).sum(cell => Int(cell.metal)) {
+    if found.sum(box => box.grade_sum_on(z)) != band.bench(z).sum(cell => Int(cell.grade)) {
       return false
     }
   }
@@ -30,45 +30,48 @@ fn matches_its_cells(band: Band, box: CellBox, rules: Rules) -> Bool {
     is_unmixed(band, box, rules) and has_close_shares(band, box, rules)
   }
 
-  claim if result { faithful.has_its_cells_metal(band, box) }
+  claim if result { faithful.has_its_cells_grade_sum(band, box) }
 
   if not box.fits(band.shape) { return false }
   for z in box.z..box.z + box.height {
-    invariant every level in box.z..z { box.metal_per_bench == faithful.metal_in(band, box, level) }
-
-    var metal = 0
-    for y in box.y..box.y + box.depth {
-      invariant metal == range_list(box.y, y).sum(row => faithful.metal_in_row(band, box, row, z))
-
-      metal += row_metal(band, box, rules, y, z) else return false
+    invariant every level in box.z..z {
+      box.grade_sum_per_bench == faithful.grade_sum_in(band, box, level)
     }
 
-    if metal != box.metal_per_bench { return false }
+    var grade_sum = 0
+    for y in box.y..box.y + box.depth {
+      invariant grade_sum
+        == range_list(box.y, y).sum(row => faithful.grade_sum_in_row(band, box, row, z))
+
+      grade_sum += row_grade_sum(band, box, rules, y, z) else return false
+    }
+
+    if grade_sum != box.grade_sum_per_bench { return false }
   }
 
   true
 }
 
-// Returns the metal in one row of a box's cells, or none if one of them doesn't belong in it.
-fn row_metal(band: Band, box: CellBox, rules: Rules, y: Int, z: Int) -> Int? {
+// Adds up the grades in one row of a box's cells, or returns none if one doesn't belong in it.
+fn row_grade_sum(band: Band, box: CellBox, rules: Rules, y: Int, z: Int) -> Int? {
   claim if result is not none { is_row_unmixed(band, box, rules, y, z) }
   claim if result is not none { row_has_close_shares(band, box, rules, y, z) }
-  claim if result is some(total) { total == faithful.metal_in_row(band, box, y, z) }
+  claim if result is some(total) { total == faithful.grade_sum_in_row(band, box, y, z) }
 
   side = rules.side(box.grade())
   is_lumped = rules.lumps_waste and side is :waste
-  var metal = 0
+  var grade_sum = 0
   for x in box.x..box.x + box.width {
     cell = band.cell(x, y, z)
-    if cell.rock != box.rock or rules.side(cell.metal) != side { return none }
+    if cell.rock != box.rock or rules.side(cell.grade) != side { return none }
     if cell.is_estimated != box.is_estimated { return none }
     share = box.share(box.rank(x, y))
     if rules.side(share) != side { return none }
-    if (share - cell.metal).abs() > rules.tolerance and not is_lumped { return none }
-    metal += cell.metal
+    if (share - cell.grade).abs() > rules.tolerance and not is_lumped { return none }
+    grade_sum += cell.grade
   }
 
-  metal
+  grade_sum
 }
 
 fn covers_bench(shape: Shape, found: [CellBox], z: Int) -> Bool {
@@ -143,12 +146,12 @@ pub fn is_flattening_right(
 }
 
 // Returns the squares that a box's cells lose on one bench, and the largest change to any of them.
-fn compare_with_shares(band: Band, box: CellBox, z: Int) -> (i128, Metal) {
+fn compare_with_shares(band: Band, box: CellBox, z: Int) -> (i128, Grade) {
   claim result.0 == faithful.squares_lost_in(band, box, z)
   claim faithful.changes_at_most(band, box, z, result.1)
   claim result.1 == 0 or not faithful.changes_at_most(band, box, z, result.1 - 1)
 
-  var lost_squares = i128(0), largest_change = Metal(0)
+  var lost_squares = i128(0), largest_change = Grade(0)
   for y in box.y..box.y + box.depth {
     (lost_in_row, largest_in_row) = compare_row(band, box, y, z)
     lost_squares += lost_in_row
@@ -158,17 +161,17 @@ fn compare_with_shares(band: Band, box: CellBox, z: Int) -> (i128, Metal) {
   (lost_squares, largest_change)
 }
 
-fn compare_row(band: Band, box: CellBox, y: Int, z: Int) -> (i128, Metal) {
+fn compare_row(band: Band, box: CellBox, y: Int, z: Int) -> (i128, Grade) {
   claim result.0 == faithful.squares_lost_in_row(band, box, y, z)
   claim faithful.row_changes_at_most(band, box, y, z, result.1)
   claim result.1 == 0 or not faithful.row_changes_at_most(band, box, y, z, result.1 - 1)
 
   var lost_squares = i128(0), largest_change = 0
   for x in box.x..box.x + box.width {
-    (before, after) = (Int(band.cell(x, y, z).metal), box.share(box.rank(x, y)))
+    (before, after) = (Int(band.cell(x, y, z).grade), box.share(box.rank(x, y)))
     lost_squares += i128(before) * before - i128(after) * after
     largest_change = max(largest_change, (after - before).abs())
   }
 
-  (lost_squares, Metal(largest_change))
+  (lost_squares, Grade(largest_change))
 }

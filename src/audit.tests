@@ -9,12 +9,12 @@ test "the boxes of every order pass" (sample: Sample, order: Order) {
   }
 }
 
-const pair = CellBox { x: 0, y: 0, z: 0, width: 2, rock: 1, metal_per_bench: 100 }
-const single = CellBox { x: 0, y: 0, z: 0, rock: 1, metal_per_bench: 50 }
+const pair = CellBox { x: 0, y: 0, z: 0, width: 2, rock: 1, grade_sum_per_bench: 100 }
+const single = CellBox { x: 0, y: 0, z: 0, rock: 1, grade_sum_per_bench: 50 }
 
-// Audits a band with two cells on each bench. Each cell is a rock type and its metal.
+// Audits a band with two cells on each bench. Each cell is a rock type and its grade.
 fn passes(values: [(u16, u32)], found: [CellBox], lumps_waste: Bool = false) -> Bool {
-  cells = values.map(((rock, metal)) => Cell { rock, metal })
+  cells = values.map(((rock, grade)) => Cell { rock, grade })
   shape = Shape { width: 2, depth: 1, height: cells.size / 2 }
   is_faithful(Band { shape, cells }, found, Rules { cutoff: 45, tolerance: 10, lumps_waste })
 }
@@ -38,27 +38,28 @@ test "an unestimated cell that's taken for barren waste is caught, and so is the
   (first, second, is_estimated) = (each(true, false), each(true, false), each(true, false))
   cells = [first, second].map(flag => Cell { rock: 1, is_estimated: flag })
   band = Band { shape: Shape { width: 2, depth: 1, height: 1 }, cells }
-  found = [CellBox { ..pair, is_estimated, metal_per_bench: 0 }]
+  found = [CellBox { ..pair, is_estimated, grade_sum_per_bench: 0 }]
   expect is_faithful(band, found, Rules { cutoff: 45, tolerance: 10 })
     == (first == is_estimated and second == is_estimated)
 }
 
 test "a cell that would change by more than the tolerance is caught" {
-  rich = CellBox { ..pair, metal_per_bench: 200 }
+  rich = CellBox { ..pair, grade_sum_per_bench: 200 }
   expect passes([(1, 90), (1, 110)], [rich])
   expect not passes([(1, 89), (1, 111)], [rich])
 }
 
 test "only lumped waste may change by more than the tolerance" {
   lumps_waste = each(true, false)
-  (poor, rich) = (CellBox { ..pair, metal_per_bench: 44 }, CellBox { ..pair, metal_per_bench: 112 })
+  (poor, rich) =
+    (CellBox { ..pair, grade_sum_per_bench: 44 }, CellBox { ..pair, grade_sum_per_bench: 112 })
   expect passes([(1, 0), (1, 44)], [poor], lumps_waste) == lumps_waste
   expect passes([(1, 46), (1, 66)], [rich], lumps_waste)
   expect not passes([(1, 45), (1, 67)], [rich], lumps_waste)
 }
 
 test "lumped waste can't take in ore or another rock type, or move metal between benches" {
-  poor = CellBox { ..pair, metal_per_bench: 45 }
+  poor = CellBox { ..pair, grade_sum_per_bench: 45 }
   expect passes([(1, 1), (1, 44)], [poor], lumps_waste: true)
   expect not passes([(1, 0), (1, 45)], [poor], lumps_waste: true)
   expect not passes([(1, 1), (2, 44)], [poor], lumps_waste: true)
@@ -70,16 +71,16 @@ test "lumped waste can't take in ore or another rock type, or move metal between
 }
 
 test "the tolerance limits a cell's loss and its gain alike" {
-  (metals, is_allowed) = each(
+  (grades, is_allowed) = each(
     ([110, 95, 95], true),
     ([90, 105, 105], true),
     ([111, 95, 94], false),
     ([89, 105, 106], false),
   )
 
-  cells = metals.map(metal => Cell { rock: 1, metal: u32(metal) })
+  cells = grades.map(grade => Cell { rock: 1, grade: u32(grade) })
   band = Band { shape: Shape { width: 3, depth: 1, height: 1 }, cells }
-  found = [CellBox { ..pair, width: 3, metal_per_bench: 300 }]
+  found = [CellBox { ..pair, width: 3, grade_sum_per_bench: 300 }]
   expect is_faithful(band, found, Rules { cutoff: 45, tolerance: 10 }) == is_allowed
 }
 
@@ -92,8 +93,8 @@ test "one unit that moves to another bench or another box is caught" {
 
 test "flattening that's put on the wrong side or the wrong bench is caught" {
   // 48 and 52 become 50 and 50, which loses 2304 + 2704 - 5000.
-  metals: List<u32> = [48, 52, 50, 50]
-  cells = metals.map(metal => Cell { rock: 1, metal })
+  grades: List<u32> = [48, 52, 50, 50]
+  cells = grades.map(grade => Cell { rock: 1, grade })
   band = Band { shape: Shape { width: 2, depth: 1, height: 2 }, cells }
   (found, rules) = ([CellBox { ..pair, height: 2 }], Rules { cutoff: 45, tolerance: 10 })
   as_ore = Flattening { lost_ore_squares: 8, largest_change: 2 }

@@ -1,5 +1,5 @@
 // Collects cells that come in any order, and arranges them into a grid.
-import ./grid { Cell, Grid, Metal, Position, Rock, Shape, air, max_places, max_span }
+import ./grid { Cell, Grid, Grade, Position, Rock, Shape, air, max_places, max_span }
 import ./numerals
 import ./survey { Axes, CellSize, meters }
 

@@ -4,7 +4,7 @@ import ./samples { Sample }
 fn batch_at(places: [(i32, i32, i32)]) -> Batch {
   var batch = Batch()
   for (x, y, z) in places {
-    batch.add(Position { x, y, z }, Cell { rock: batch.rock_number("skarn"), metal: 5 })
+    batch.add(Position { x, y, z }, Cell { rock: batch.rock_number("skarn"), grade: 5 })
   }
 
   batch

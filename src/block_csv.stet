@@ -2,7 +2,7 @@
 import parallel
 import ./batches { BadDeposit, Batch }
 import ./csv_rows { BadLine, Header, Piece, Problem, Rows }
-import ./grid { Cell, Grid, Metal, Position, max_span }
+import ./grid { Cell, Grid, Grade, Position, max_span }
 import ./numerals { Numeral, Places }
 import ./survey { Axes, Axis, CellSize, Coordinate, Density, Survey }
 
@@ -122,8 +122,8 @@ fn read_piece(piece: Piece, layout: Layout, axes: Axes, earlier: Densities) -> P
     first = part.densities[rock - 1].1
     if density != first { fail rows.refusal(other_density(name, density, first)) }
 
-    cell = if grade is some(metal) {
-      Cell { rock, metal }
+    cell = if grade is some(estimate) {
+      Cell { rock, grade: estimate }
     } else {
       Cell { rock, is_estimated: false }
     }
@@ -153,12 +153,12 @@ fn Layout.cell_number(self, rows: Rows, field: Field, axis: Axis) -> i32 {
 }
 
 // Returns none if the cell is unestimated.
-fn Layout.grade(self, rows: Rows) -> Metal? {
+fn Layout.grade(self, rows: Rows) -> Grade? {
   text = rows.value(@column(:grade))
   if text.is_empty() { return none }
   if Numeral.read(text) is some(number) {
     if number.is_minus_one_or_lower() { return none }
-    if number.units(@format.decimals) is some(units) and Metal.of(units) is some(grade) {
+    if number.units(@format.decimals) is some(units) and Grade.of(units) is some(grade) {
       return grade
     }
   }
@@ -186,7 +186,7 @@ fn bad_grade(decimals: Places) -> Problem {
 }
 
 pub fn grade_range(decimals: Places) -> LogLine {
-  "a number from 0 to {numerals.fixed(Metal.max_value(), decimals)}, with up to {decimals} decimals"
+  "a number from 0 to {numerals.fixed(Grade.max_value(), decimals)}, with up to {decimals} decimals"
 }
 
 fn off_the_grid(name: Str, given: Coordinate, axis: Axis) -> Problem {

@@ -22,7 +22,7 @@ test "the same blocks can be written in many ways, and any row can come first" {
     shape: Shape { width: 4, depth: 1, height: 1 },
     rock_names: ["oxide", "skarn"],
     cells: [
-      Cell { rock: 2, metal: 450 },
+      Cell { rock: 2, grade: 450 },
       Cell { rock: 2, is_estimated: false },
       Cell {},
       Cell { rock: 1 },

@@ -6,7 +6,7 @@
 // also stores whether each box is estimated, and no grade for one that isn't.
 import leb128
 import ./boxes { CellBox }
-import ./grid { Metal, Offset, Rock, Shape, Span, air }
+import ./grid { Grade, Offset, Rock, Shape, Span, air }
 import ./range_coder { Chance, Decoder, Encoder, Malformed, NumberModel }
 
 // The kinds of box that a deposit can have.
@@ -28,7 +28,7 @@ pub fn encode(found: [CellBox], shape: Shape, kinds: Kinds) -> List<u8> {
       encoder.put_number(edit models.like(guess).miss, Int(leb128.zigzag(box.grade() - guess)))
     }
 
-    edit alike = models.like(Metal(box.grade()))
+    edit alike = models.like(Grade(box.grade()))
     encoder.put_number(edit alike.width, box.width - 1)
     encoder.put_number(edit alike.depth, box.depth - 1)
     encoder.put_number(edit alike.height, box.height - 1)
@@ -71,7 +71,7 @@ fn read_box(
   kinds: Kinds,
 ) -> CellBox {
   rock = read_rock(edit decoder, edit models, near, kinds.last_rock)
-  var is_estimated = true, grade: Metal = 0
+  var is_estimated = true, grade: Grade = 0
   if kinds.allows_unestimated and rock != air {
     is_estimated = decoder.bit(edit models.is_estimated[near.estimated_count()])
   }
@@ -80,7 +80,7 @@ fn read_box(
   if has_grade {
     guess = near.guess_grade(rock)
     miss = leb128.from_zigzag(u64(decoder.number(edit models.like(guess).miss)))
-    grade = Metal.of(miss + guess) else fail Malformed {}
+    grade = Grade.of(miss + guess) else fail Malformed {}
   }
 
   edit alike = models.like(grade)
@@ -88,13 +88,13 @@ fn read_box(
   depth = read_span(edit decoder, edit alike.depth, shape.depth)
   height = read_span(edit decoder, edit alike.height, shape.height)
   area = width * depth
-  var metal_per_bench = area * grade
+  var grade_sum_per_bench = area * grade
   if has_grade and area > 1 and decoder.bit(edit alike.has_spare_units) {
-    if grade == Metal.max_value() { fail Malformed {} }  // No cell could hold a spare unit.
-    metal_per_bench += 1 + decoder.choice(area - 1)
+    if grade == Grade.max_value() { fail Malformed {} }  // No cell could hold a spare unit.
+    grade_sum_per_bench += 1 + decoder.choice(area - 1)
   }
 
-  CellBox { x: 0, y: 0, z: 0, width, depth, height, rock, is_estimated, metal_per_bench }
+  CellBox { x: 0, y: 0, z: 0, width, depth, height, rock, is_estimated, grade_sum_per_bench }
 }
 
 fn read_span(edit decoder: Decoder, edit model: NumberModel, most: Span) -> Span {
@@ -153,12 +153,12 @@ fn Models.new() -> Models {
   }
 }
 
-fn Models.like(self, grade: Metal) -> edit GradeModels { @by_grade[u64(grade).bit_width()] }
+fn Models.like(self, grade: Grade) -> edit GradeModels { @by_grade[u64(grade).bit_width()] }
 
 // The boxes so far, as seen from above. Each column of the band has the number of its cells that
 // are covered, and the rock type and grade of its top box.
 type Surface { shape: Shape, columns: List<Column> } where columns.size == shape.area()
-type Column { covered: u8 = 0, is_estimated: Bool = true, rock: Rock = air, grade: Metal = 0 }
+type Column { covered: u8 = 0, is_estimated: Bool = true, rock: Rock = air, grade: Grade = 0 }
 
 fn Surface.new(shape: Shape) -> Surface {
   Surface { shape, columns: List.filled(shape.area(), Column {}) }
@@ -172,7 +172,7 @@ fn Surface.place(edit self, box: CellBox) -> Bool {
     covered: u8(box.z + box.height),
     is_estimated: box.is_estimated,
     rock: box.rock,
-    grade: Metal(box.grade()),
+    grade: Grade(box.grade()),
   }
 
   for y in box.y..box.y + box.depth {
@@ -207,8 +207,8 @@ fn Neighbors.estimated_count(self) -> Int { @columns.count(column => column.is_e
 fn Column.has_grade_for(self, rock: Rock) -> Bool { @rock == rock and @is_estimated }
 
 // The mean grade of those that have a grade for this rock type, or 0 if none does.
-fn Neighbors.guess_grade(self, rock: Rock) -> Metal {
+fn Neighbors.guess_grade(self, rock: Rock) -> Grade {
   count = @columns.count(column => column.has_grade_for(rock))
   total = @columns.sum(column => if column.has_grade_for(rock) { Int(column.grade) } else { 0 })
-  if count == 0 { 0 } else { Metal(total / count) }
+  if count == 0 { 0 } else { Grade(total / count) }
 }

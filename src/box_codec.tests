@@ -15,20 +15,20 @@ test "decoding undoes encoding" (sample: Sample, order: Order) {
 
 test "the largest swings in grade and the last rock type read back" {
   shape = Shape { width: 6, depth: 1, height: 1 }
-  most = Int(Metal.max_value())
+  most = Int(Grade.max_value())
   rock = Rock.max_value()
   found: List<CellBox> = [
-    CellBox { x: 0, y: 0, z: 0, rock, metal_per_bench: most },
-    CellBox { x: 1, y: 0, z: 0, rock, metal_per_bench: 0 },
-    CellBox { x: 2, y: 0, z: 0, width: 4, rock, metal_per_bench: 4 * most - 1 },
+    CellBox { x: 0, y: 0, z: 0, rock, grade_sum_per_bench: most },
+    CellBox { x: 1, y: 0, z: 0, rock, grade_sum_per_bench: 0 },
+    CellBox { x: 2, y: 0, z: 0, width: 4, rock, grade_sum_per_bench: 4 * most - 1 },
   ]
   expect decode(encode(found, shape, plain(rock)), shape, plain(rock)) == found
 }
 
 test "a box that would stick out of the band is refused" {
   found: List<CellBox> = [
-    CellBox { x: 0, y: 0, z: 0, rock: air, metal_per_bench: 0 },
-    CellBox { x: 1, y: 0, z: 0, width: 2, rock: air, metal_per_bench: 0 },
+    CellBox { x: 0, y: 0, z: 0, rock: air, grade_sum_per_bench: 0 },
+    CellBox { x: 1, y: 0, z: 0, width: 2, rock: air, grade_sum_per_bench: 0 },
   ]
   encoded = encode(found, Shape { width: 3, depth: 1, height: 1 }, plain(1))
   expect decode(encoded, Shape { width: 2, depth: 1, height: 1 }, plain(1)) fails Malformed {}
@@ -36,8 +36,8 @@ test "a box that would stick out of the band is refused" {
 
 test "a box can't be placed over another" {
   var surface = Surface(Shape { width: 2, depth: 2, height: 1 })
-  expect surface.place(CellBox { x: 1, y: 0, z: 0, depth: 2, rock: 1, metal_per_bench: 0 })
-  expect not surface.place(CellBox { x: 0, y: 1, z: 0, width: 2, rock: 1, metal_per_bench: 0 })
+  expect surface.place(CellBox { x: 1, y: 0, z: 0, depth: 2, rock: 1, grade_sum_per_bench: 0 })
+  expect not surface.place(CellBox { x: 0, y: 1, z: 0, width: 2, rock: 1, grade_sum_per_bench: 0 })
 }
 
 test "a changed byte is refused, or still gives boxes that fill the band" (sample: Sample) {

@@ -18,7 +18,17 @@ test "lumped waste is all similar, but ore still has its tolerance" {
 }
 
 test "the first cells get the spare units" {
-  box = CellBox { x: 0, y: 0, z: 0, width: 2, depth: 2, height: 3, rock: 1, metal_per_bench: 30 }
+  box = CellBox {
+    x: 0,
+    y: 0,
+    z: 0,
+    width: 2,
+    depth: 2,
+    height: 3,
+    rock: 1,
+    grade_sum_per_bench: 30,
+  }
+
   expect List.filled_by(4, rank => box.share(rank)) == [8, 8, 7, 7]
-  expect box.metal() == 90
+  expect box.grade_sum() == 90
 }

@@ -15,7 +15,7 @@ test "the same cells can be written in many ways" {
     origin: Position { x: 1, y: 5, z: -2 },
     shape: Shape { width: 3, depth: 1, height: 1 },
     rock_names: ["red clay", "skarn"],
-    cells: [Cell { rock: 2, metal: 70 }, Cell {}, Cell { rock: 1, metal: 4_294_967_295 }],
+    cells: [Cell { rock: 2, grade: 70 }, Cell {}, Cell { rock: 1, grade: 4_294_967_295 }],
   }
 }
 
@@ -171,7 +171,7 @@ test "each line is one cell, or else the first with a stray quote is refused" (
     for x, row in rows {
       rock = if row.column == :rock { row.value.meant } else { "basalt" }
       expect deposit.rock_names[deposit.cells[x].rock - 1] == rock
-      expect deposit.cells[x].metal == x + 10
+      expect deposit.cells[x].grade == x + 10
     }
   }
 }

@@ -23,7 +23,7 @@ pub fn write_boxes(file: PackedFile, add: fn([u8]) fails io.Error) {
       if model.survey is some(known) {
         add(rows.format_surveyed_box(known, x, y, z, box))
       } else {
-        add(rows.format([x, y, z, box.width, box.depth, box.height], box.rock, box.metal()))
+        add(rows.format([x, y, z, box.width, box.depth, box.height], box.rock, box.grade_sum()))
       }
     }
   }
@@ -43,7 +43,7 @@ pub fn write_cells(file: PackedFile, add: fn([u8]) fails io.Error) {
       if model.survey is some(known) {
         add(rows.format_surveyed_cell(known, x, y, z, cell))
       } else {
-        add(rows.format([x, y, z], cell.rock, cell.metal))
+        add(rows.format([x, y, z], cell.rock, cell.grade))
       }
     }
   }
@@ -86,7 +86,7 @@ fn RowFormatter.format_surveyed_box(
   box: CellBox,
 ) -> edit [u8] {
   runs = [(known.axes.x, x, box.width), (known.axes.y, y, box.depth), (known.axes.z, z, box.height)]
-  weight = Weight(known.densities[box.rock - 1], box.area() * box.height, box.metal())
+  weight = Weight(known.densities[box.rock - 1], box.area() * box.height, box.grade_sum())
 
   @line.clear()
   for (axis, first, count) in runs { @add_length(axis.middle(first, count), fine_places) }
@@ -121,7 +121,7 @@ fn RowFormatter.format_surveyed_cell(
   @add_length(known.axes.z.middle(z), fine_places)
   @line.extend(@quoted_names[cell.rock - 1])
   @line.push(',')
-  if cell.is_estimated { numerals.write_fixed(edit @line, cell.metal, known.decimals) }
+  if cell.is_estimated { numerals.write_fixed(edit @line, cell.grade, known.decimals) }
   @line.push(',')
   numerals.write_short(edit @line, known.densities[cell.rock - 1], survey.places)
   @line.push('\n')

@@ -10,7 +10,7 @@ import ./unpacking { is_from, is_unpacking }
 pub spec fn keeps_rules(band: Band, found: [CellBox], rules: Rules) -> Bool {
   (every z in 0..band.shape.height { has_each_cell_once(band.shape, found, z) })
     and (every z in 0..band.shape.height { keeps_bench_total(band, found, z) })
-    and (every box in found { has_its_cells_metal(band, box) })
+    and (every box in found { has_its_cells_grade_sum(band, box) })
     and (every box in found { is_unmixed(band, box, rules) })
     and (every box in found { has_close_shares(band, box, rules) })
 }
@@ -25,21 +25,21 @@ pub spec fn keeps_bench_total(band: Band, found: [CellBox], z: Int) -> Bool {
   require 0 <= z < band.shape.height
 
   area = band.shape.width * band.shape.depth
-  found.sum(box => if box.z <= z < box.z + box.height { box.metal_per_bench } else { 0 })
-    == band.cells[z * area..(z + 1) * area].sum(cell => Int(cell.metal))
+  found.sum(box => if box.z <= z < box.z + box.height { box.grade_sum_per_bench } else { 0 })
+    == band.cells[z * area..(z + 1) * area].sum(cell => Int(cell.grade))
 }
 
 // No metal moves from one box to another, on any bench.
-pub spec fn has_its_cells_metal(band: Band, box: CellBox) -> Bool {
-  every z in box.z..box.z + box.height { box.metal_per_bench == metal_in(band, box, z) }
+pub spec fn has_its_cells_grade_sum(band: Band, box: CellBox) -> Bool {
+  every z in box.z..box.z + box.height { box.grade_sum_per_bench == grade_sum_in(band, box, z) }
 }
 
-pub spec fn metal_in(band: Band, box: CellBox, z: Int) -> Int {
-  range_list(box.y, box.y + box.depth).sum(y => metal_in_row(band, box, y, z))
+pub spec fn grade_sum_in(band: Band, box: CellBox, z: Int) -> Int {
+  range_list(box.y, box.y + box.depth).sum(y => grade_sum_in_row(band, box, y, z))
 }
 
-pub spec fn metal_in_row(band: Band, box: CellBox, y: Int, z: Int) -> Int {
-  range_list(box.x, box.x + box.width).sum(x => metal_at(band, x, y, z))
+pub spec fn grade_sum_in_row(band: Band, box: CellBox, y: Int, z: Int) -> Int {
+  range_list(box.x, box.x + box.width).sum(x => grade_at(band, x, y, z))
 }
 
 // Every cell of the box has its rock type, is estimated just if the box is, and is on the same side
@@ -55,7 +55,7 @@ pub spec fn is_row_unmixed(band: Band, box: CellBox, rules: Rules, y: Int, z: In
     band.cells.get((z * band.shape.depth + y) * band.shape.width + x) is some(cell)
       and cell.rock == box.rock
       and cell.is_estimated == box.is_estimated
-      and (cell.metal >= rules.cutoff) == (mean_grade(box) >= rules.cutoff)
+      and (cell.grade >= rules.cutoff) == (mean_grade(box) >= rules.cutoff)
   }
 }
 
@@ -67,7 +67,7 @@ pub spec fn has_close_shares(band: Band, box: CellBox, rules: Rules) -> Bool {
 
 pub spec fn row_has_close_shares(band: Band, box: CellBox, rules: Rules, y: Int, z: Int) -> Bool {
   every x in box.x..box.x + box.width {
-    is_close(metal_at(band, x, y, z), share_at(box, x, y), rules)
+    is_close(grade_at(band, x, y, z), share_at(box, x, y), rules)
   }
 }
 
@@ -112,7 +112,7 @@ pub spec fn squares_lost_in(band: Band, box: CellBox, z: Int) -> Int {
 
 pub spec fn squares_lost_in_row(band: Band, box: CellBox, y: Int, z: Int) -> Int {
   range_list(box.x, box.x + box.width)
-    .sum(x => square(metal_at(band, x, y, z)) - square(share_at(box, x, y)))
+    .sum(x => square(grade_at(band, x, y, z)) - square(share_at(box, x, y)))
 }
 
 pub spec fn all_change_at_most(band: Band, found: [CellBox], z: Int, limit: Int) -> Bool {
@@ -127,12 +127,12 @@ pub spec fn changes_at_most(band: Band, box: CellBox, z: Int, limit: Int) -> Boo
 
 pub spec fn row_changes_at_most(band: Band, box: CellBox, y: Int, z: Int, limit: Int) -> Bool {
   every x in box.x..box.x + box.width {
-    (share_at(box, x, y) - metal_at(band, x, y, z)).abs() <= limit
+    (share_at(box, x, y) - grade_at(band, x, y, z)).abs() <= limit
   }
 }
 
-pub spec fn metal_at(band: Band, x: Int, y: Int, z: Int) -> Int {
-  cell_at(band.cells, band.shape, x, y, z).metal
+pub spec fn grade_at(band: Band, x: Int, y: Int, z: Int) -> Int {
+  cell_at(band.cells, band.shape, x, y, z).grade
 }
 
 pub spec fn square(n: Int) -> Int { n * n }
@@ -145,8 +145,8 @@ pub proof fn audited_boxes_unpack(band: Band, found: [CellBox], rules: Rules) {
   }
 }
 
-// Every place unpacks to its own rock type, or to air if it had no cell, and to metal that's close.
-// It's unestimated just if it was before.
+// Every place unpacks to its own rock type, or to air if it had no cell, and to a grade that's
+// close. It's unestimated just if it was before.
 pub proof fn unpacked_cells_are_close(
   band: Band,
   found: [CellBox],
@@ -161,12 +161,12 @@ pub proof fn unpacked_cells_are_close(
 
   spec before = cell_at(band.cells, band.shape, x, y, z)
   spec after = cell_at(unpacked, band.shape, x, y, z)
-  claim after.rock == before.rock and is_close(before.metal, after.metal, rules)
+  claim after.rock == before.rock and is_close(before.grade, after.grade, rules)
   claim after.is_estimated == before.is_estimated
 
   // Lumping never costs an exact ore grade, and nothing is lumped unless that was asked for.
-  claim if rules.tolerance == 0 and before.metal >= rules.cutoff { after == before }
-  claim if not rules.lumps_waste { (Int(after.metal) - before.metal).abs() <= rules.tolerance }
+  claim if rules.tolerance == 0 and before.grade >= rules.cutoff { after == before }
+  claim if not rules.lumps_waste { (Int(after.grade) - before.grade).abs() <= rules.tolerance }
 
   prove found.count(box => holds(box, x, y, z)) == 1
   if found.first_where(box => holds(box, x, y, z)) is some(box) {

@@ -1,11 +1,15 @@
 // The deposit as the geologist gives it: equal cells on a grid, where each z is one bench.
 import ./survey { Survey }
 
-// These limits keep every total exact. A deposit's metal fits in an Int, and the sum of its cells'
-// squares fits in an i128.
+// These limits keep every total exact. The sum of a deposit's grades fits in an Int, and the sum of
+// their squares fits in an i128.
 pub const max_span = 1 << 20
 pub const max_places = 1 << 30
-pub type Metal = u32
+
+// How rich a cell is. In a block model, that's its grade in units of the last decimal, and
+// survey.stet works out the metal. In a plain deposit, which is packed without --cell, it's the
+// metal in the cell, so a sum of grades is printed as metal.
+pub type Grade = u32
 
 // A number of cells along one axis.
 pub type Span = Int where 1 <= it <= max_span
@@ -17,8 +21,8 @@ pub type Offset = Int where 0 <= it < max_span
 pub type Rock = u16
 pub const air: Rock = 0
 
-// An unestimated cell has no metal.
-pub data Cell { rock: Rock = air, is_estimated: Bool = true, metal: Metal = 0 }
+// An unestimated cell's grade is 0.
+pub data Cell { rock: Rock = air, is_estimated: Bool = true, grade: Grade = 0 }
 
 // A place in the geologist's own numbering, which can start anywhere.
 pub data Position { x: i32, y: i32, z: i32 }
@@ -54,20 +58,20 @@ pub data Grid {
 } where cells.size == shape.volume()
 
 // Returns none if no cell is estimated.
-pub fn Grid.highest_grade(self) -> Metal? {
+pub fn Grid.highest_grade(self) -> Grade? {
   claim every cell in @cells {
-    if cell.rock != air and cell.is_estimated { result is some(grade) and cell.metal <= grade }
+    if cell.rock != air and cell.is_estimated { result is some(grade) and cell.grade <= grade }
   }
 
   claim if result is some(grade) {
     any cell in @cells {
-      cell.rock != air and cell.is_estimated and cell.metal == grade
+      cell.rock != air and cell.is_estimated and cell.grade == grade
     }
   }
 
-  var highest: Metal? = none
+  var highest: Grade? = none
   for cell in @cells {
-    if cell.rock != air and cell.is_estimated { highest = max(highest else 0, cell.metal) }
+    if cell.rock != air and cell.is_estimated { highest = max(highest else 0, cell.grade) }
   }
 
   highest

@@ -4,14 +4,14 @@ test "the bands hold every bench once, in order" {
     origin: Position { x: 0, y: 0, z: 0 },
     shape: Shape { width: 3, depth: 2, height },
     rock_names: ["basalt"],
-    cells: List.filled_by(6 * height, i => Cell { rock: 1, metal: u32(i) }),
+    cells: List.filled_by(6 * height, i => Cell { rock: 1, grade: u32(i) }),
   }
 
   var cells = List<Cell>()
   for number in 0..grid.shape.band_count() {
     band = grid.band(number)
     expect band.shape.height <= band_height
-    expect band.cell(1, 1, 0).metal == 48 * number + 4
+    expect band.cell(1, 1, 0).grade == 48 * number + 4
     cells.extend(band.cells)
   }
 

@@ -1,7 +1,7 @@
 // Covers a band with boxes. Each box starts at the first cell in scan order that has none yet, and
 // grows a whole face at a time. Air gets boxes too, so every place in the band is covered.
 import ./boxes { CellBox, Rules }
-import ./grid { Band, Metal }
+import ./grid { Band, Grade }
 
 type Axis = x | y | z
 
@@ -41,8 +41,8 @@ pub fn cover(band: Band, rules: Rules, order: Order) -> List<CellBox> {
 // always its lowest ones. `covered` has their number for each column.
 type Grower { band: Band, rules: Rules, covered: List<u8> }
 
-// A box so far, with the least and the most metal in any of its cells.
-type Growing { box: CellBox, poorest: Metal, richest: Metal }
+// A box so far, with the lowest and the highest of its cells' grades.
+type Growing { box: CellBox, poorest: Grade, richest: Grade }
 
 // The cells that one more step would add to a box.
 type Face { x: Int, y: Int, z: Int, width: Int, depth: Int, height: Int }
@@ -55,10 +55,10 @@ fn seed(band: Band, x: Int, y: Int, z: Int) -> Growing {
     z,
     rock: cell.rock,
     is_estimated: cell.is_estimated,
-    metal_per_bench: cell.metal,
+    grade_sum_per_bench: cell.grade,
   }
 
-  Growing { box, poorest: cell.metal, richest: cell.metal }
+  Growing { box, poorest: cell.grade, richest: cell.grade }
 }
 
 fn Grower.grow(self, start: Growing, order: Order) -> CellBox {
@@ -97,16 +97,16 @@ inline fn Grower.add_face(self, edit growing: Growing, axis: Axis, face: Face) -
 
   // A new top has to hold what the benches below it do. A new side may hold any amount, as long as
   // it's the same on each bench. Lumped waste is no exception, or its metal would change benches.
-  var wanted = growing.box.metal_per_bench
+  var wanted = growing.box.grade_sum_per_bench
   for z in face.z..face.z + face.height {
-    var metal = 0
+    var grade_sum = 0
     for y in face.y..face.y + face.depth {
       first_column = @band.shape.index(face.x, y, 0)
       first_cell = @band.shape.index(face.x, y, z)
       for i, cell in @band.cells[first_cell..first_cell + face.width] {
-        poorest = min(poorest, cell.metal)
-        richest = max(richest, cell.metal)
-        metal += cell.metal
+        poorest = min(poorest, cell.grade)
+        richest = max(richest, cell.grade)
+        grade_sum += cell.grade
         if cell.rock != growing.box.rock or @covered[first_column + i] > z { return false }
         if cell.is_estimated != growing.box.is_estimated { return false }
       }
@@ -114,12 +114,12 @@ inline fn Grower.add_face(self, edit growing: Growing, axis: Axis, face: Face) -
       if not @rules.are_similar(poorest, richest) { return false }
     }
 
-    if axis is not :z and z == face.z { wanted = metal }
-    if metal != wanted { return false }
+    if axis is not :z and z == face.z { wanted = grade_sum }
+    if grade_sum != wanted { return false }
   }
 
   (growing.poorest, growing.richest) = (poorest, richest)
-  if axis is not :z { growing.box.metal_per_bench += wanted }
+  if axis is not :z { growing.box.grade_sum_per_bench += wanted }
   match axis {
     :x => growing.box.width += 1
     :y => growing.box.depth += 1

@@ -21,22 +21,32 @@ fn plain_box(band: Band, rules: Rules, taken: Set<(Int, Int, Int)>, block: Block
     if x >= band.shape.width or y >= band.shape.depth or z >= band.shape.height { return none }
     if taken.has((x, y, z)) { return none }
     cells.push(band.cell(x, y, z))
-    bench_totals[z - block.corner[2]] += band.cell(x, y, z).metal
+    bench_totals[z - block.corner[2]] += band.cell(x, y, z).grade
   }
 
   Cell { rock, is_estimated, .. } = cells[0]
   if cells.any(cell => cell.is_estimated != is_estimated) { return none }
 
-  metals = cells.map(cell => cell.metal)
-  ore_count = metals.count(metal => metal >= rules.cutoff)
+  grades = cells.map(cell => cell.grade)
+  ore_count = grades.count(grade => grade >= rules.cutoff)
   if cells.any(cell => cell.rock != rock) or 0 < ore_count < cells.size { return none }
   has_tolerance = ore_count > 0 or not rules.lumps_waste
-  if has_tolerance and (try metals.max()) - (try metals.min()) > rules.tolerance { return none }
+  if has_tolerance and (try grades.max()) - (try grades.min()) > rules.tolerance { return none }
   if bench_totals.min() != bench_totals.max() { return none }
 
   [x, y, z] = block.corner
   [width, depth, height] = block.sizes
-  CellBox { x, y, z, width, depth, height, rock, is_estimated, metal_per_bench: bench_totals[0] }
+  CellBox {
+    x,
+    y,
+    z,
+    width,
+    depth,
+    height,
+    rock,
+    is_estimated,
+    grade_sum_per_bench: bench_totals[0],
+  }
 }
 
 // The axes to try, with more turns for each than any sample has room for.
@@ -80,21 +90,21 @@ test "every order matches a plain version" (sample: Sample, order: Order) {
 
 fn box_sizes(
   shape: Shape,
-  metals: [u32],
+  grades: [u32],
   order: Order,
   lumps_waste: Bool = false,
 ) -> List<(Int, Int, Int)> {
-  cells = metals.map(metal => Cell { rock: 1, metal })
+  cells = grades.map(grade => Cell { rock: 1, grade })
   cover(Band { shape, cells }, Rules { cutoff: 50, tolerance: 10, lumps_waste }, order)
     .map(box => (Int(box.width), Int(box.depth), Int(box.height)))
 }
 
 test "the order decides a box's shape" {
   shape = Shape { width: 3, depth: 3, height: 1 }
-  metals: List<u32> = [1, 1, 1, 1, 1, 99, 1, 99, 99]
-  expect box_sizes(shape, metals, :xyz)[0] == (3, 1, 1)
-  expect box_sizes(shape, metals, :yxz)[0] == (1, 3, 1)
-  expect box_sizes(shape, metals, :even)[0] == (2, 2, 1)
+  grades: List<u32> = [1, 1, 1, 1, 1, 99, 1, 99, 99]
+  expect box_sizes(shape, grades, :xyz)[0] == (3, 1, 1)
+  expect box_sizes(shape, grades, :yxz)[0] == (1, 3, 1)
+  expect box_sizes(shape, grades, :even)[0] == (2, 2, 1)
 }
 
 test "a box crosses benches only if they hold the same metal" {

@@ -8,7 +8,7 @@ import ./block_csv { Format }
 import ./boxes { Rules }
 import ./cell_csv
 import ./export
-import ./grid { Grid, Metal, band_height }
+import ./grid { Grid, Grade, band_height }
 import ./grow { Order }
 import ./merge
 import ./packed_file { PackedFile }
@@ -50,7 +50,7 @@ PackOptions is cli.Cli {
 }
 
 // What the options say, once their numbers have been read.
-data Request { format: Format?, cutoff: Metal, tolerance: Metal?, lumps_waste: Bool }
+data Request { format: Format?, cutoff: Grade, tolerance: Grade?, lumps_waste: Bool }
 
 fn read_request(options: PackOptions) -> Request {
   claim if succeeds { result.lumps_waste == options.lump_waste }

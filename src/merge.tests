@@ -7,7 +7,7 @@ test "every order's file passes the audit, and has all of the metal" (sample: Sa
   expect trials.map(trial => trial.model.order) == Order.all
   for trial in trials {
     expect passes_audit(trial.file, deposit, sample.rules())
-    expect trial.totals.estimated().metal == deposit.cells.sum(cell => Int(cell.metal))
+    expect trial.totals.estimated().grade_sum == deposit.cells.sum(cell => Int(cell.grade))
   }
 }
 
@@ -22,7 +22,7 @@ fn zigzag() -> Grid {
     shape: Shape { width: 3, depth: 2, height: 20 },
     rock_names: ["skarn"],
     cells: List.filled_by(120, i => {
-      if i % 6 is 0 | 5 { Cell {} } else { Cell { rock: 1, metal: u32((i / 6).pow(7)) } }
+      if i % 6 is 0 | 5 { Cell {} } else { Cell { rock: 1, grade: u32((i / 6).pow(7)) } }
     }),
   }
 }
@@ -41,7 +41,7 @@ test "the audit notices a file that isn't this deposit's" {
   expect not passes_audit(file[..file.size - 1], deposit, rules)
   expect not passes_audit(file, Grid { ..deposit, rock_names: ["basalt"] }, rules)
 
-  deposit.cells[deposit.cells.size - 2].metal += 1
+  deposit.cells[deposit.cells.size - 2].grade += 1
   expect not passes_audit(file, deposit, rules)
 }
 
@@ -82,7 +82,7 @@ test "the audit notices a change to any one cell, in any band" {
   var deposit = zigzag()
   file = try_order(deposit, rules, :xyz).file
   edit cell = deposit.cells[each(0..120)]
-  if each(true, false) { cell.metal += 1 } else { cell.rock ^= 1 }
+  if each(true, false) { cell.grade += 1 } else { cell.rock ^= 1 }
   expect not passes_audit(file, deposit, rules)
 }
 

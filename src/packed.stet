@@ -6,6 +6,10 @@
 //   a Header, which has the size and the CRC-32 of each band. In version 2, it's a SurveyedHeader,
 //     and in version 3 a LumpedHeader
 //   a StoredBand for each band, from the lowest up
+//
+// The bytes depend on the names of the fields and cases in those records, and in all that they
+// hold: Model, Position, Shape, Rules, Order, Survey, Axes, Axis and Flattening. So those names
+// have to stay.
 import bytes { Bytes }
 import crc
 import ./box_codec { Kinds }

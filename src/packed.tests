@@ -24,14 +24,14 @@ fn each_model() -> Model {
 const merged: List<MergedBand> = [
   MergedBand {
     boxes: [
-      CellBox { x: 0, y: 0, z: 0, width: 2, depth: 2, height: 8, rock: 1, metal_per_bench: 14 },
-      CellBox { x: 2, y: 0, z: 0, depth: 2, height: 5, rock: 2, metal_per_bench: 9001 },
-      CellBox { x: 2, y: 0, z: 5, depth: 2, height: 3, rock: 2, metal_per_bench: 8000 },
+      CellBox { x: 0, y: 0, z: 0, width: 2, depth: 2, height: 8, rock: 1, grade_sum_per_bench: 14 },
+      CellBox { x: 2, y: 0, z: 0, depth: 2, height: 5, rock: 2, grade_sum_per_bench: 9001 },
+      CellBox { x: 2, y: 0, z: 5, depth: 2, height: 3, rock: 2, grade_sum_per_bench: 8000 },
     ],
     benches: List.filled(8, Flattening { lost_waste_squares: 4, largest_change: 1 }),
   },
   MergedBand {
-    boxes: [CellBox { x: 0, y: 0, z: 0, width: 3, depth: 2, rock: air, metal_per_bench: 0 }],
+    boxes: [CellBox { x: 0, y: 0, z: 0, width: 3, depth: 2, rock: air, grade_sum_per_bench: 0 }],
     benches: [Flattening {}],
   },
 ]
@@ -139,7 +139,7 @@ const version1: [u8] = embed "../test/golden/version1.ore"
 
 test "a file of version 1 still reads" {
   (found, bands) = read(version1)
-  expect bands.flat_map(band => band.bench_totals(found)).map(bench => bench.estimated().metal)
+  expect bands.flat_map(band => band.bench_totals(found)).map(bench => bench.estimated().grade_sum)
     == [6565, 12386, 20053, 26260, 30531, 29142, 25199, 18021, 12302, 5396]
 }
 

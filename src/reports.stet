@@ -1,7 +1,7 @@
 // The tables that people read.
 import unicode { Align }
 import ./boxes { Rules }
-import ./grid { Grid, Metal, Shape }
+import ./grid { Grid, Grade, Shape }
 import ./merge { Trial }
 import ./numerals
 import ./packed { Model }
@@ -69,7 +69,7 @@ fn describe_rules(model: Model) -> Text {
 }
 
 // A block model's grade, or else a cell's metal.
-fn per_cell(model: Model, units: Metal) -> Text {
+fn per_cell(model: Model, units: Grade) -> Text {
   known = model.survey else return Int(units).with_commas()
   numerals.fixed(units, known.decimals)
 }
@@ -98,10 +98,10 @@ fn amounts(model: Model, label: Str, sums: Totals) -> List<Text> {
 fn counted_amounts(label: Str, sums: Totals) -> List<Text> {
   var row: List<Text> = [label]
   for tally in [sums.ore, sums.waste] {
-    row.extend([tally.cells.with_commas(), tally.metal.with_commas()])
+    row.extend([tally.cells.with_commas(), tally.grade_sum.with_commas()])
   }
 
-  row + [sums.estimated().metal.with_commas()]
+  row + [sums.estimated().grade_sum.with_commas()]
 }
 
 fn closing_table(model: Model, sums: Totals) -> Text {
@@ -153,7 +153,7 @@ fn variation_row(label: Str, tally: Tally) -> List<Text> {
   [
     label,
     tally.cells.with_commas(),
-    tally.metal.with_commas(),
+    tally.grade_sum.with_commas(),
     variance.map(known => known.original().to_fixed(2)) else "-",
     variance.map(known => known.kept.to_fixed(2)) else "-",
     percent_flattened(tally),
@@ -168,9 +168,9 @@ fn percent_flattened(tally: Tally) -> Text {
 
 test percent_flattened {
   Tally {} => "-"
-  Tally { cells: 2, metal: 2000, squares: 4_000_000 } => "0.00%"
-  Tally { cells: 2, metal: 2000, squares: 4_000_000, lost_squares: 2 } => "<0.01%"
-  Tally { cells: 2, metal: 4, squares: 8, lost_squares: 2 } => "100.00%"
+  Tally { cells: 2, grade_sum: 2000, squares: 4_000_000 } => "0.00%"
+  Tally { cells: 2, grade_sum: 2000, squares: 4_000_000, lost_squares: 2 } => "<0.01%"
+  Tally { cells: 2, grade_sum: 4, squares: 8, lost_squares: 2 } => "100.00%"
 }
 
 // The first row has the titles, and the first column has labels. The rest are numbers.

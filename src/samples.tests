@@ -13,15 +13,15 @@ pub data Sample {
   cutoff: u32 where it <= 7,
   tolerance: u32 where it <= 7,
   lumps_waste: Bool,
-  is_rich: Bool,  // Whether the metal is at the top of its range, and not the bottom.
+  is_rich: Bool,  // Whether the grades are at the top of their range, and not the bottom.
 }
 
-fn Sample.least_metal(self) -> u32 {
+fn Sample.least_grade(self) -> u32 {
   if @is_rich { u32.max_value() - 7 } else { 0 }
 }
 
 pub fn Sample.rules(self) -> Rules {
-  Rules { cutoff: @least_metal() + @cutoff, tolerance: @tolerance, lumps_waste: @lumps_waste }
+  Rules { cutoff: @least_grade() + @cutoff, tolerance: @tolerance, lumps_waste: @lumps_waste }
 }
 
 // Cells often copy a neighbor, and have few values, so boxes of every shape and ties are common.
@@ -30,9 +30,9 @@ pub fn Sample.grid(self) -> Grid {
   var rng = random.new(@seed), cells = List<Cell>()
   for i in 0..shape.volume() {
     distance = [1, shape.width, shape.area(), shape.area()][rng.below(4)]
-    var cell = cells.get(i - distance) else Cell { rock: 1, metal: @least_metal() + 3 }
+    var cell = cells.get(i - distance) else Cell { rock: 1, grade: @least_grade() + 3 }
     if rng.below(400) < @change_percent { cell.rock = u16(rng.below(4)) }
-    if rng.below(100) < @change_percent { cell.metal = @least_metal() + u32(rng.below(8)) }
+    if rng.below(100) < @change_percent { cell.grade = @least_grade() + u32(rng.below(8)) }
     cells.push(if cell.rock == grid.air { Cell {} } else { cell })
   }
 
@@ -54,7 +54,7 @@ pub const pit_survey = Survey {
 pub fn Sample.partly_estimated(self) -> Grid {
   var deposit = Grid { ..@grid(), survey: pit_survey }
   for edit cell in deposit.cells {
-    if cell.metal % 4 == 2 { cell = Cell { rock: cell.rock, is_estimated: false } }
+    if cell.grade % 4 == 2 { cell = Cell { rock: cell.rock, is_estimated: false } }
   }
 
   deposit
@@ -69,7 +69,7 @@ pub fn Sample.csv(self) -> Text {
     x = i % @width + deposit.origin.x
     y = i / @width % @depth + deposit.origin.y
     z = i / @width / @depth + deposit.origin.z
-    text.add("{x},{y},{z},{deposit.rock_names[cell.rock - 1]},{cell.metal}\n")
+    text.add("{x},{y},{z},{deposit.rock_names[cell.rock - 1]},{cell.grade}\n")
   }
 
   text

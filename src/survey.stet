@@ -1,5 +1,5 @@
 // What a block model has beyond its grid: where its cells are in meters, what they weigh, and the
-// unit of its grades. In a grid that has a survey, a cell's `metal` is its grade.
+// unit of its grades.
 import ./numerals { Amount, Places }
 
 // Lengths and densities count units of this decimal place.

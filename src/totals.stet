@@ -3,14 +3,14 @@
 // Merging leaves the number of cells and their total as they were, so all of the variance that it
 // removes comes out of the sum of the cells' squares. That sum is kept as an exact integer.
 import ./boxes { CellBox, Rules, Class, mean_grade }
-import ./grid { Band, Metal, Rock, air }
+import ./grid { Band, Grade, Rock, air }
 import ./survey { Survey, Weight, density_given }
 
 // What merging did to one bench. It's all that a report needs and can't get from the boxes.
 pub data Flattening {
   lost_ore_squares: i128 = 0,
   lost_waste_squares: i128 = 0,
-  largest_change: Metal = 0,
+  largest_change: Grade = 0,
 }
 
 // Compares the cells with what their boxes would unpack to, for each bench of the band.
@@ -30,12 +30,12 @@ fn Flattening.add(edit self, band: Band, box: CellBox, rules: Rules, z: Int) {
     start = band.shape.index(box.x, y, z)
     first_rank = box.rank(box.x, y)
     for i, cell in band.cells[start..start + box.width] {
-      lost_squares += u64(cell.metal) * u64(cell.metal)
-      largest_change = max(largest_change, (box.share(first_rank + i) - cell.metal).abs())
+      lost_squares += u64(cell.grade) * u64(cell.grade)
+      largest_change = max(largest_change, (box.share(first_rank + i) - cell.grade).abs())
     }
   }
 
-  @largest_change = Metal(largest_change)
+  @largest_change = Grade(largest_change)
   match box.class(rules) {
     :ore => @lost_ore_squares += lost_squares
     :waste => @lost_waste_squares += lost_squares
@@ -48,7 +48,7 @@ pub spec fn squared_shares(box: CellBox) -> Int {
   opaque
 
   (area, grade) = (box.width * box.depth, mean_grade(box))
-  richer = box.metal_per_bench % area
+  richer = box.grade_sum_per_bench % area
   richer * (grade + 1) * (grade + 1) + (area - richer) * grade * grade
 }
 
@@ -63,7 +63,7 @@ fn unpacked_squares(box: CellBox) -> i128 {
 // `lost_squares` more.
 pub data Tally {
   cells: Int = 0,
-  metal: Int = 0,
+  grade_sum: Int = 0,
   squares: i128 = 0,
   lost_squares: i128 = 0,
   weight: Weight = Weight {},
@@ -72,14 +72,14 @@ pub data Tally {
 fn Tally.plus(self, other: Tally) -> Tally {
   Tally {
     cells: @cells + other.cells,
-    metal: @metal + other.metal,
+    grade_sum: @grade_sum + other.grade_sum,
     squares: @squares + other.squares,
     lost_squares: @lost_squares + other.lost_squares,
     weight: @weight.plus(other.weight),
   }
 }
 
-// The variance of the metal per cell, as the part that the boxes keep and the part that they lose.
+// The variance of the cells' grades, as the part that the boxes keep and the part that they lose.
 pub data Variance { kept: F64, lost: F64 }
 
 // Returns none if there are no cells.
@@ -87,7 +87,7 @@ pub fn Tally.variance(self) -> Variance? {
   if @cells == 0 { return none }
 
   // The two terms can agree in all the digits of a float, so they're subtracted as integers.
-  spread = @squares * @cells - i128(@metal) * @metal
+  spread = @squares * @cells - i128(@grade_sum) * @grade_sum
   cells = F64(@cells)
   Variance { kept: F64(spread) / (cells * cells), lost: F64(@lost_squares) / cells }
 }
@@ -102,7 +102,7 @@ pub data Totals {
   ore: Tally = Tally {},
   waste: Tally = Tally {},
   unestimated: Tally = Tally {},
-  largest_change: Metal = 0,
+  largest_change: Grade = 0,
 }
 
 pub fn Totals.estimated(self) -> Tally {
@@ -123,9 +123,9 @@ fn Totals.add(edit self, class: Class, more: Tally) {
 fn tally_per_bench(box: CellBox, known: Survey?) -> Tally {
   Tally {
     cells: box.area(),
-    metal: box.metal_per_bench,
+    grade_sum: box.grade_sum_per_bench,
     squares: unpacked_squares(box),
-    weight: Weight(survey.density_of(known, box.rock), box.area(), box.metal_per_bench),
+    weight: Weight(survey.density_of(known, box.rock), box.area(), box.grade_sum_per_bench),
   }
 }
 
@@ -153,8 +153,8 @@ pub spec fn is_tally_of(
   known: Survey?,
 ) -> Bool {
   tally.cells == found.sum(box => if is_counted(box, z, group) { box.width * box.depth } else { 0 })
-    and tally.metal
-      == found.sum(box => if is_counted(box, z, group) { box.metal_per_bench } else { 0 })
+    and tally.grade_sum
+      == found.sum(box => if is_counted(box, z, group) { box.grade_sum_per_bench } else { 0 })
     and tally.squares
       == found.sum(box => if is_counted(box, z, group) { squared_shares(box) } else { 0 })
     and tally.weight.rock
@@ -181,7 +181,7 @@ pub spec fn rock_weight(box: CellBox, known: Survey?) -> Int {
 }
 
 pub spec fn metal_weight(box: CellBox, known: Survey?) -> Int {
-  density_given(known, box.rock) * box.metal_per_bench
+  density_given(known, box.rock) * box.grade_sum_per_bench
 }
 
 // Returns the totals for each bench of a band.
@@ -193,7 +193,8 @@ pub fn by_bench(
 ) -> List<Totals> {
   claim result.size == flattening.size
   claim every z, bench in result {
-    bench.ore.metal + bench.waste.metal + bench.unestimated.metal == metal_on_bench(found, z)
+    bench.ore.grade_sum + bench.waste.grade_sum + bench.unestimated.grade_sum
+      == metal_on_bench(found, z)
   }
 
   claim every z, bench in result { are_totals_of(bench, found, z, rules, none, known) }
@@ -207,7 +208,7 @@ pub fn by_bench(
 
   for done, box in found {
     invariant every z, bench in benches {
-      bench.ore.metal + bench.waste.metal + bench.unestimated.metal
+      bench.ore.grade_sum + bench.waste.grade_sum + bench.unestimated.grade_sum
         == metal_on_bench(found[..done], z)
     }
 
@@ -224,7 +225,7 @@ pub fn by_bench(
 
 spec fn metal_on_bench(found: [CellBox], z: Int) -> Int {
   found.sum(box => if box.rock != air and box.z <= z < box.z + box.height {
-    box.metal_per_bench
+    box.grade_sum_per_bench
   } else {
     0
   })
@@ -266,14 +267,14 @@ spec fn gains_if(is_its_class: Bool, now: Tally, was: Tally, box: CellBox, known
 
 spec fn is_one_box_more(now: Tally, was: Tally, box: CellBox, known: Survey?) -> Bool {
   now.cells == was.cells + box.width * box.depth
-    and now.metal == was.metal + box.metal_per_bench
+    and now.grade_sum == was.grade_sum + box.grade_sum_per_bench
     and now.squares == was.squares + squared_shares(box)
     and now.lost_squares == was.lost_squares
     and now.weight.rock == was.weight.rock + rock_weight(box, known)
     and now.weight.metal == was.weight.metal + metal_weight(box, known)
 }
 
-// Returns a bench's cells and metal for each rock type, from type 1 on. Flattening isn't measured
+// Returns a bench's totals for each rock type, from type 1 on. Flattening isn't measured
 // by rock type, so these have none.
 pub fn by_rock(
   found: [CellBox],
@@ -320,7 +321,7 @@ pub fn combined(parts: [Totals]) -> Totals {
 
 spec fn is_sum_of(whole: Tally, parts: [Tally]) -> Bool {
   whole.cells == parts.sum(part => part.cells)
-    and whole.metal == parts.sum(part => part.metal)
+    and whole.grade_sum == parts.sum(part => part.grade_sum)
     and whole.squares == parts.sum(part => part.squares)
     and whole.lost_squares == parts.sum(part => part.lost_squares)
     and whole.weight.rock == parts.sum(part => part.weight.rock)

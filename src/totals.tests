@@ -2,20 +2,20 @@ import ./grid { Cell, Shape, max_places }
 import ./grow { Order }
 import ./samples { Sample }
 
-// A cell, and the metal that it gets when its box's units are dealt out like cards.
+// A cell, and the grade that it gets when its box's units are dealt out like cards.
 data Dealt { rock: Rock, before: Int, after: Int }
 
 fn deal(band: Band, found: [CellBox], z: Int) -> List<Dealt> {
   var dealt = List<Dealt>()
   for box in found.filter(box => box.rock != air and box.z <= z < box.z + box.height) {
-    var metal_left = box.metal_per_bench, cells_left = box.width * box.depth
+    var units_left = box.grade_sum_per_bench, cells_left = box.width * box.depth
     for y in box.y..box.y + box.depth {
       for x in box.x..box.x + box.width {
         cell = band.cell(x, y, z)
         if not cell.is_estimated { continue }
-        after = metal_left.ceil_div(cells_left)
-        dealt.push(Dealt { rock: cell.rock, before: cell.metal, after })
-        metal_left -= after
+        after = units_left.ceil_div(cells_left)
+        dealt.push(Dealt { rock: cell.rock, before: cell.grade, after })
+        units_left -= after
         cells_left -= 1
       }
     }
@@ -25,7 +25,7 @@ fn deal(band: Band, found: [CellBox], z: Int) -> List<Dealt> {
 }
 
 fn plain_tally(cells: [Dealt], known: Survey?) -> Tally {
-  var tally = Tally { cells: cells.size, metal: cells.sum(cell => cell.before) }
+  var tally = Tally { cells: cells.size, grade_sum: cells.sum(cell => cell.before) }
   for cell in cells {
     tally.squares += i128(cell.after) * cell.after
     tally.lost_squares += i128(cell.before) * cell.before - i128(cell.after) * cell.after
@@ -68,8 +68,8 @@ test "a bench's totals match a count of its cells" (sample: Sample, order: Order
 
 test "variance, worked by hand" {
   // The cells 1, 3, 11 and 13 have a variance of 26, and unpack to 2, 2, 12 and 12, which have 25.
-  metals: List<u32> = [1, 3, 11, 13]
-  cells = metals.map(metal => Cell { rock: 1, metal })
+  grades: List<u32> = [1, 3, 11, 13]
+  cells = grades.map(grade => Cell { rock: 1, grade })
   band = Band { shape: Shape { width: 4, depth: 1, height: 1 }, cells }
   rules = Rules { cutoff: 0, tolerance: 2 }
   found = grow.cover(band, rules, :xyz)
@@ -85,10 +85,20 @@ test "cells that were all equal lose nothing" {
 }
 
 test "a tiny variance is exact in the largest and richest deposit" {
-  most = Int(Metal.max_value())
-  half = CellBox { x: 0, y: 0, z: 0, width: 1 << 15, depth: 1 << 14, rock: 1, metal_per_bench: 0 }
-  found = [most, most - 2].map(grade => CellBox { ..half, metal_per_bench: grade * half.area() })
+  most = Int(Grade.max_value())
+  half = CellBox {
+    x: 0,
+    y: 0,
+    z: 0,
+    width: 1 << 15,
+    depth: 1 << 14,
+    rock: 1,
+    grade_sum_per_bench: 0,
+  }
+
+  found =
+    [most, most - 2].map(grade => CellBox { ..half, grade_sum_per_bench: grade * half.area() })
   tally = by_bench(found, Rules { cutoff: 0, tolerance: 0 }, [Flattening {}], none)[0].estimated()
-  expect tally.cells == max_places and tally.metal == (most - 1) * max_places
+  expect tally.cells == max_places and tally.grade_sum == (most - 1) * max_places
   expect tally.variance() == Variance { kept: 1.0, lost: 0.0 }
 }

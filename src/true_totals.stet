@@ -2,28 +2,28 @@
 // get from the cells. Nothing here is compiled.
 import ./box_sums { over_bench, over_box, two_amounts_add_up }
 import ./boxes { CellBox, Rules }
-import ./faithful { keeps_rules, metal_at }
+import ./faithful { keeps_rules, grade_at }
 import ./grid { Band, Rock, cell_at }
 import ./survey { Survey }
 import ./totals { Flattening, Group, Tally, is_counted }
 
 // Adds up an amount for each of a bench's cells that's in the group, by its own rock type and
-// metal.
+// grade.
 pub spec fn over_cells(band: Band, z: Int, group: Group, amount: fn(Int, Int) -> Int) -> Int {
   over_bench(band.shape, (x, y) => if is_in(group, band, x, y, z) { amount(x, y) } else { 0 })
 }
 
 pub spec fn is_in(group: Group, band: Band, x: Int, y: Int, z: Int) -> Bool {
   cell = cell_at(band.cells, band.shape, x, y, z)
-  group.has(cell.rock, cell.is_estimated, cell.metal)
+  group.has(cell.rock, cell.is_estimated, cell.grade)
 }
 
 spec fn counts_the_cells(tally: Tally, band: Band, z: Int, group: Group) -> Bool {
   tally.cells == over_cells(band, z, group, (_, _) => 1)
-    and tally.metal == over_cells(band, z, group, (x, y) => metal_at(band, x, y, z))
+    and tally.grade_sum == over_cells(band, z, group, (x, y) => grade_at(band, x, y, z))
 }
 
-// A bench's ore, waste and unestimated rock have just the cells and the metal that were given.
+// A bench's ore, waste and unestimated rock have just the cells and the grades that were given.
 pub proof fn bench_totals_are_true(
   band: Band,
   found: [CellBox],
@@ -74,8 +74,8 @@ proof fn boxes_count_the_cells(band: Band, found: [CellBox], z: Int, group: Grou
   require keeps_rules(band, found, group.rules), 0 <= z < band.shape.height
   claim found.sum(box => if is_counted(box, z, group) { box.width * box.depth } else { 0 })
     == over_cells(band, z, group, (_, _) => 1)
-  claim found.sum(box => if is_counted(box, z, group) { box.metal_per_bench } else { 0 })
-    == over_cells(band, z, group, (x, y) => metal_at(band, x, y, z))
+  claim found.sum(box => if is_counted(box, z, group) { box.grade_sum_per_bench } else { 0 })
+    == over_cells(band, z, group, (x, y) => grade_at(band, x, y, z))
 
   prove every box in found { over_box(box, (_, _) => 1) == box.width * box.depth } by {
     two_amounts_add_up(box, 0, 1, 1, (_, _) => 1)
@@ -83,9 +83,9 @@ proof fn boxes_count_the_cells(band: Band, found: [CellBox], z: Int, group: Grou
 
   boxes_add_up_to_cells(band, found, z, group, box => box.width * box.depth, (_, _) => 1)
   prove every box in found {
-    faithful.metal_in(band, box, z) == over_box(box, (x, y) => metal_at(band, x, y, z))
+    faithful.grade_sum_in(band, box, z) == over_box(box, (x, y) => grade_at(band, x, y, z))
   } by {
-    metal_adds_up(band, box, z)
+    grades_add_up(band, box, z)
   }
 
   boxes_add_up_to_cells(
@@ -93,8 +93,8 @@ proof fn boxes_count_the_cells(band: Band, found: [CellBox], z: Int, group: Grou
     found,
     z,
     group,
-    box => box.metal_per_bench,
-    (x, y) => metal_at(band, x, y, z),
+    box => box.grade_sum_per_bench,
+    (x, y) => grade_at(band, x, y, z),
   )
 }
 
@@ -148,6 +148,6 @@ proof fn box_is_in_or_out(
   }
 }
 
-pub proof fn metal_adds_up(band: Band, box: CellBox, z: Int) {
-  claim faithful.metal_in(band, box, z) == over_box(box, (x, y) => metal_at(band, x, y, z))
+pub proof fn grades_add_up(band: Band, box: CellBox, z: Int) {
+  claim faithful.grade_sum_in(band, box, z) == over_box(box, (x, y) => grade_at(band, x, y, z))
 }

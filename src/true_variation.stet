@@ -3,7 +3,7 @@
 import ./box_sums { over_box, two_amounts_add_up }
 import ./boxes { CellBox, Rules, Class, holds, mean_grade, share_at }
 import ./faithful {
-  all_change_at_most, is_flattening, keeps_rules, metal_at, square, squares_lost, squares_lost_in,
+  all_change_at_most, is_flattening, keeps_rules, grade_at, square, squares_lost, squares_lost_in,
 }
 import ./grid { Band, Cell, air, cell_at }
 import ./survey { Survey }
@@ -21,10 +21,10 @@ pub spec fn Bench.is_audited(self) -> Bool {
     and 0 <= @z < @band.shape.height
 }
 
-spec fn Bench.given(self, x: Int, y: Int) -> Int { metal_at(@band, x, y, @z) }
+spec fn Bench.given(self, x: Int, y: Int) -> Int { grade_at(@band, x, y, @z) }
 
 pub spec fn Bench.dealt(self, x: Int, y: Int) -> Int {
-  cell_at(@unpacked, @band.shape, x, y, @z).metal
+  cell_at(@unpacked, @band.shape, x, y, @z).grade
 }
 
 spec fn Bench.loss(self, x: Int, y: Int) -> Int { square(@given(x, y)) - square(@dealt(x, y)) }
@@ -40,7 +40,7 @@ spec fn Bench.changes_at_most(self, limit: Int) -> Bool {
   }
 }
 
-// For ore and for waste, the totals have the unpacked cells' metal and squares, and the squares
+// For ore and for waste, the totals have the unpacked cells' grades and squares, and the squares
 // that the given cells lost. Turning those into variances is only tested.
 pub proof fn sums_of_squares_are_true(
   bench: Bench,
@@ -53,7 +53,7 @@ pub proof fn sums_of_squares_are_true(
   spec group = Group { rules: bench.rules, class: if is_ore { :ore } else { :waste } }
   claim if totals.by_bench(bench.found, bench.rules, stored, known) returns benches {
     tally = if is_ore { benches[bench.z].ore } else { benches[bench.z].waste }
-    tally.metal == over_cells(bench.band, bench.z, group, (x, y) => bench.dealt(x, y))
+    tally.grade_sum == over_cells(bench.band, bench.z, group, (x, y) => bench.dealt(x, y))
       and tally.squares
         == over_cells(bench.band, bench.z, group, (x, y) => square(bench.dealt(x, y)))
       and tally.lost_squares == over_cells(bench.band, bench.z, group, (x, y) => bench.loss(x, y))
@@ -82,7 +82,7 @@ proof fn boxes_add_up_to_unpacked(bench: Bench, group: Group) {
   require bench.is_audited(), group.rules == bench.rules
 
   spec (band, found, z) = (bench.band, bench.found, bench.z)
-  claim found.sum(box => if is_counted(box, z, group) { box.metal_per_bench } else { 0 })
+  claim found.sum(box => if is_counted(box, z, group) { box.grade_sum_per_bench } else { 0 })
     == over_cells(band, z, group, (x, y) => bench.dealt(x, y))
   claim found.sum(box => if is_counted(box, z, group) { squared_shares(box) } else { 0 })
     == over_cells(band, z, group, (x, y) => square(bench.dealt(x, y)))
@@ -100,7 +100,7 @@ proof fn boxes_add_up_to_unpacked(bench: Bench, group: Group) {
     found,
     z,
     group,
-    box => box.metal_per_bench,
+    box => box.grade_sum_per_bench,
     (x, y) => bench.dealt(x, y),
   )
   boxes_add_up_to_cells(
@@ -122,7 +122,7 @@ proof fn boxes_add_up_to_unpacked(bench: Bench, group: Group) {
 }
 
 spec fn adds_up(bench: Bench, box: CellBox) -> Bool {
-  box.metal_per_bench == over_box(box, (x, y) => bench.dealt(x, y))
+  box.grade_sum_per_bench == over_box(box, (x, y) => bench.dealt(x, y))
     and squared_shares(box) == over_box(box, (x, y) => square(bench.dealt(x, y)))
     and squares_lost_in(bench.band, box, bench.z) == over_box(box, (x, y) => bench.loss(x, y))
 }
@@ -133,7 +133,7 @@ pub proof fn box_adds_up(bench: Bench, box: CellBox) {
 
   box_deals_its_shares(bench, box)
   spec grade = mean_grade(box)
-  spec richer = box.metal_per_bench % (box.width * box.depth)
+  spec richer = box.grade_sum_per_bench % (box.width * box.depth)
   two_amounts_add_up(box, richer, grade + 1, grade, (x, y) => bench.dealt(x, y))
   two_amounts_add_up(
     box,

@@ -2,7 +2,7 @@
 // weigh just what the export's cells do, and so do the unpacked cells. Nothing here is compiled.
 import ./box_sums { over_box, two_amounts_add_up }
 import ./boxes { CellBox, Class }
-import ./faithful { metal_at }
+import ./faithful { grade_at }
 import ./grid { Band, Rock, cell_at }
 import ./survey { Survey, Weight, density_given }
 import ./totals { Flattening, Group, Totals, is_counted, metal_weight, rock_weight }
@@ -85,7 +85,7 @@ spec fn are_sums_of(
       band,
       z,
       group,
-      (x, y) => density_at(band, known, x, y, z) * metal_at(band, x, y, z),
+      (x, y) => density_at(band, known, x, y, z) * grade_at(band, x, y, z),
     )
 }
 
@@ -133,21 +133,21 @@ proof fn boxes_weigh_their_metal(bench: Bench, group: Group, known: Survey?) {
       band,
       z,
       group,
-      (x, y) => density_at(band, known, x, y, z) * metal_at(band, x, y, z),
+      (x, y) => density_at(band, known, x, y, z) * grade_at(band, x, y, z),
     )
 
   prove every box in found {
-    faithful.metal_in(band, box, z) == over_box(box, (x, y) => metal_at(band, x, y, z))
+    faithful.grade_sum_in(band, box, z) == over_box(box, (x, y) => grade_at(band, x, y, z))
   } by {
-    true_totals.metal_adds_up(band, box, z)
+    true_totals.grades_add_up(band, box, z)
   }
 
   weighted_boxes_add_up(
     bench,
     group,
     known,
-    box => box.metal_per_bench,
-    (x, y) => metal_at(band, x, y, z),
+    box => box.grade_sum_per_bench,
+    (x, y) => grade_at(band, x, y, z),
   )
 }
 
@@ -160,7 +160,7 @@ proof fn boxes_weigh_their_shares(bench: Bench, group: Group, known: Survey?) {
 
   prove every box in found {
     if box.z <= z < box.z + box.height {
-      box.metal_per_bench == over_box(box, (x, y) => bench.dealt(x, y))
+      box.grade_sum_per_bench == over_box(box, (x, y) => bench.dealt(x, y))
     }
   } by {
     true_variation.box_adds_up(bench, box)
@@ -170,7 +170,7 @@ proof fn boxes_weigh_their_shares(bench: Bench, group: Group, known: Survey?) {
     bench,
     group,
     known,
-    box => box.metal_per_bench,
+    box => box.grade_sum_per_bench,
     (x, y) => bench.dealt(x, y),
   )
 }

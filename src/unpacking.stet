@@ -1,6 +1,6 @@
 // Turns a band's boxes back into cells.
 import ./boxes { CellBox, holds, lies_in, share_at }
-import ./grid { Cell, Metal, Shape, at_every_place, cell_at, row_start }
+import ./grid { Cell, Grade, Shape, at_every_place, cell_at, row_start }
 
 pub fn unpack(found: [CellBox], shape: Shape) -> List<Cell> {
   claim result.size == shape.width * shape.depth * shape.height
@@ -12,8 +12,8 @@ pub fn unpack(found: [CellBox], shape: Shape) -> List<Cell> {
   cells
 }
 
-// Each place that's in exactly one box has that box's rock type and its share of the metal, and is
-// estimated just if the box is.
+// Each place that's in exactly one box has that box's rock type and its share of the grades, and
+// is estimated just if the box is.
 pub spec fn is_unpacking(cells: [Cell], found: [CellBox], shape: Shape) -> Bool {
   at_every_place(shape, (x, y, z) => every box in found {
     if holds(box, x, y, z) and found.count(other => holds(other, x, y, z)) == 1 {
@@ -25,7 +25,7 @@ pub spec fn is_unpacking(cells: [Cell], found: [CellBox], shape: Shape) -> Bool 
 pub spec fn is_from(cell: Cell, box: CellBox, x: Int, y: Int) -> Bool {
   cell.rock == box.rock
     and cell.is_estimated == box.is_estimated
-    and cell.metal == share_at(box, x, y)
+    and cell.grade == share_at(box, x, y)
 }
 
 fn fill_box(edit cells: [Cell], shape: Shape, box: CellBox) {
@@ -74,11 +74,11 @@ fn fill_row(edit cells: [Cell], shape: Shape, box: CellBox, row_y: Int, row_z: I
   }
 
   for x in box.x..box.x + box.width {
-    metal = Metal(box.share(box.rank(x, row_y)))
+    grade = Grade(box.share(box.rank(x, row_y)))
     cells[shape.index(x, row_y, row_z)] = Cell {
       rock: box.rock,
       is_estimated: box.is_estimated,
-      metal,
+      grade,
     }
   }
 }
