@@ -92,49 +92,61 @@ fn Survey.cell_volume(self) -> i128 {
 
 // The sums of some cells' densities, and of each density times its cell's grade. All cells have one
 // volume, so these are their exact tonnes and metal, short of that factor.
-pub data Weight { rock: Int = 0, metal: i128 = 0 } where rock >= 0 and metal >= 0
+pub data Weight { density_sum: Int = 0, weighted_grade_sum: i128 = 0 }
+  where density_sum >= 0 and weighted_grade_sum >= 0
 
 // Weighs cells that have one density, given the sum of their grades.
-pub fn Weight.new(density: Int, cells: Int, grades: Int) -> Weight {
-  Weight { rock: density * cells, metal: i128(density) * grades }
+pub fn Weight.new(density: Int, cells: Int, grade_sum: Int) -> Weight {
+  Weight { density_sum: density * cells, weighted_grade_sum: i128(density) * grade_sum }
 }
 
 pub fn Weight.plus(self, other: Weight) -> Weight {
-  Weight { rock: @rock + other.rock, metal: @metal + other.metal }
+  Weight {
+    density_sum: @density_sum + other.density_sum,
+    weighted_grade_sum: @weighted_grade_sum + other.weighted_grade_sum,
+  }
 }
 
 // Metal over tonnes, in a grade's units, or none if there are no cells.
 pub fn Weight.grade(self) -> Int? {
-  claim (result is none) == (@rock == 0)
-  claim if result is some(grade) { is_rounded(grade, @metal, @rock) }
+  claim (result is none) == (@density_sum == 0)
+  claim if result is some(grade) { is_rounded(grade, @weighted_grade_sum, @density_sum) }
 
-  Int(try @metal.div_round(@rock, :half_up))
+  Int(try @weighted_grade_sum.div_round(@density_sum, :half_up))
 }
 
 pub fn Survey.tonnes(self, weight: Weight) -> i128 {
-  claim is_rounded(result, weight.rock * volume(@axes), 10_000_000_000_000_000)
+  claim is_rounded(result, weight.density_sum * volume(@axes), 10_000_000_000_000_000)
 
-  i128(weight.rock).mul_div(@cell_volume(), units_in_tonne, :half_up)
+  i128(weight.density_sum).mul_div(@cell_volume(), units_in_tonne, :half_up)
     else panic("the largest grid's tonnes fit in 65 bits")
 }
 
 pub fn Survey.metal(self, weight: Weight) -> i128 {
-  claim is_rounded(result, weight.metal * volume(@axes), 10_000_000_000_000_000 * 10.pow(@decimals))
+  claim is_rounded(
+    result,
+    weight.weighted_grade_sum * volume(@axes),
+    10_000_000_000_000_000 * 10.pow(@decimals),
+  )
 
-  weight.metal.mul_div(@cell_volume(), @units_in_metal(), :half_up)
+  weight.weighted_grade_sum.mul_div(@cell_volume(), @units_in_metal(), :half_up)
     else panic("the largest grid's metal fits in 97 bits")
 }
 
 pub fn Survey.exact_tonnes(self, weight: Weight) -> Amount {
-  claim is_exactly(result, weight.rock * volume(@axes), 10_000_000_000_000_000)
+  claim is_exactly(result, weight.density_sum * volume(@axes), 10_000_000_000_000_000)
 
-  @times_cell_volume(weight.rock, units_in_tonne)
+  @times_cell_volume(weight.density_sum, units_in_tonne)
 }
 
 pub fn Survey.exact_metal(self, weight: Weight) -> Amount {
-  claim is_exactly(result, weight.metal * volume(@axes), 10_000_000_000_000_000 * 10.pow(@decimals))
+  claim is_exactly(
+    result,
+    weight.weighted_grade_sum * volume(@axes),
+    10_000_000_000_000_000 * 10.pow(@decimals),
+  )
 
-  @times_cell_volume(weight.metal, @units_in_metal())
+  @times_cell_volume(weight.weighted_grade_sum, @units_in_metal())
 }
 
 // Returns `sum` times a cell's volume, over `one`. That product can need 150 bits, so the whole

@@ -157,10 +157,13 @@ pub spec fn is_tally_of(
       == found.sum(box => if is_counted(box, z, group) { box.grade_sum_per_bench } else { 0 })
     and tally.squares
       == found.sum(box => if is_counted(box, z, group) { squared_shares(box) } else { 0 })
-    and tally.weight.rock
-      == found.sum(box => if is_counted(box, z, group) { rock_weight(box, known) } else { 0 })
-    and tally.weight.metal
-      == found.sum(box => if is_counted(box, z, group) { metal_weight(box, known) } else { 0 })
+    and tally.weight.density_sum
+      == found.sum(box => if is_counted(box, z, group) { density_sum_of(box, known) } else { 0 })
+    and tally.weight.weighted_grade_sum == found.sum(box => if is_counted(box, z, group) {
+      weighted_grade_sum_of(box, known)
+    } else {
+      0
+    })
 }
 
 spec fn are_totals_of(
@@ -176,11 +179,11 @@ spec fn are_totals_of(
     and is_tally_of(sums.unestimated, found, z, Group { rules, class: :unestimated, rock }, known)
 }
 
-pub spec fn rock_weight(box: CellBox, known: Survey?) -> Int {
+pub spec fn density_sum_of(box: CellBox, known: Survey?) -> Int {
   density_given(known, box.rock) * (box.width * box.depth)
 }
 
-pub spec fn metal_weight(box: CellBox, known: Survey?) -> Int {
+pub spec fn weighted_grade_sum_of(box: CellBox, known: Survey?) -> Int {
   density_given(known, box.rock) * box.grade_sum_per_bench
 }
 
@@ -270,8 +273,9 @@ spec fn is_one_box_more(now: Tally, was: Tally, box: CellBox, known: Survey?) ->
     and now.grade_sum == was.grade_sum + box.grade_sum_per_bench
     and now.squares == was.squares + squared_shares(box)
     and now.lost_squares == was.lost_squares
-    and now.weight.rock == was.weight.rock + rock_weight(box, known)
-    and now.weight.metal == was.weight.metal + metal_weight(box, known)
+    and now.weight.density_sum == was.weight.density_sum + density_sum_of(box, known)
+    and now.weight.weighted_grade_sum
+      == was.weight.weighted_grade_sum + weighted_grade_sum_of(box, known)
 }
 
 // Returns a bench's totals for each rock type, from type 1 on. Flattening isn't measured
@@ -324,6 +328,6 @@ spec fn is_sum_of(whole: Tally, parts: [Tally]) -> Bool {
     and whole.grade_sum == parts.sum(part => part.grade_sum)
     and whole.squares == parts.sum(part => part.squares)
     and whole.lost_squares == parts.sum(part => part.lost_squares)
-    and whole.weight.rock == parts.sum(part => part.weight.rock)
-    and whole.weight.metal == parts.sum(part => part.weight.metal)
+    and whole.weight.density_sum == parts.sum(part => part.weight.density_sum)
+    and whole.weight.weighted_grade_sum == parts.sum(part => part.weight.weighted_grade_sum)
 }

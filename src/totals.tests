@@ -30,8 +30,8 @@ fn plain_tally(cells: [Dealt], known: Survey?) -> Tally {
     tally.squares += i128(cell.after) * cell.after
     tally.lost_squares += i128(cell.before) * cell.before - i128(cell.after) * cell.after
     if known is some(model) {
-      tally.weight.rock += model.densities[cell.rock - 1]
-      tally.weight.metal += model.densities[cell.rock - 1] * cell.before
+      tally.weight.density_sum += model.densities[cell.rock - 1]
+      tally.weight.weighted_grade_sum += model.densities[cell.rock - 1] * cell.before
     }
   }
 

@@ -5,7 +5,7 @@ import ./boxes { CellBox, Class }
 import ./faithful { grade_at }
 import ./grid { Band, Rock, cell_at }
 import ./survey { Survey, Weight, density_given }
-import ./totals { Flattening, Group, Totals, is_counted, metal_weight, rock_weight }
+import ./totals { Flattening, Group, Totals, is_counted, weighted_grade_sum_of, density_sum_of }
 import ./true_totals { over_cells }
 import ./true_variation { Bench }
 
@@ -67,21 +67,21 @@ spec fn is_true_weight(
   group: Group,
   known: Survey?,
 ) -> Bool {
-  are_sums_of(weight.rock, weight.metal, bench.band, bench.z, group, known)
-    and are_sums_of(weight.rock, weight.metal, after, bench.z, group, known)
+  are_sums_of(weight.density_sum, weight.weighted_grade_sum, bench.band, bench.z, group, known)
+    and are_sums_of(weight.density_sum, weight.weighted_grade_sum, after, bench.z, group, known)
 }
 
 // Each cell is counted by its own rock type and grade.
 spec fn are_sums_of(
-  rock: Int,
-  metal: Int,
+  densities: Int,
+  weighted: Int,
   band: Band,
   z: Int,
   group: Group,
   known: Survey?,
 ) -> Bool {
-  rock == over_cells(band, z, group, (x, y) => density_at(band, known, x, y, z))
-    and metal == over_cells(
+  densities == over_cells(band, z, group, (x, y) => density_at(band, known, x, y, z))
+    and weighted == over_cells(
       band,
       z,
       group,
@@ -98,23 +98,24 @@ proof fn boxes_weigh_their_cells(bench: Bench, after: Band, group: Group, known:
   require group.rules == bench.rules
 
   spec (band, found, z) = (bench.band, bench.found, bench.z)
-  spec rock = found.sum(box => if is_counted(box, z, group) { rock_weight(box, known) } else { 0 })
-  spec metal =
-    found.sum(box => if is_counted(box, z, group) { metal_weight(box, known) } else { 0 })
-  claim are_sums_of(rock, metal, band, z, group, known)
-  claim are_sums_of(rock, metal, after, z, group, known)
+  spec densities =
+    found.sum(box => if is_counted(box, z, group) { density_sum_of(box, known) } else { 0 })
+  spec weighted =
+    found.sum(box => if is_counted(box, z, group) { weighted_grade_sum_of(box, known) } else { 0 })
+  claim are_sums_of(densities, weighted, band, z, group, known)
+  claim are_sums_of(densities, weighted, after, z, group, known)
 
-  boxes_weigh_their_rock(bench, group, known)
-  boxes_weigh_their_metal(bench, group, known)
+  boxes_sum_their_densities(bench, group, known)
+  boxes_weigh_their_grades(bench, group, known)
   boxes_weigh_their_shares(bench, group, known)
   unpacking_keeps_groups(bench, after, group, known)
 }
 
-proof fn boxes_weigh_their_rock(bench: Bench, group: Group, known: Survey?) {
+proof fn boxes_sum_their_densities(bench: Bench, group: Group, known: Survey?) {
   require bench.is_audited(), group.rules == bench.rules
 
   spec (band, found, z) = (bench.band, bench.found, bench.z)
-  claim found.sum(box => if is_counted(box, z, group) { rock_weight(box, known) } else { 0 })
+  claim found.sum(box => if is_counted(box, z, group) { density_sum_of(box, known) } else { 0 })
     == over_cells(band, z, group, (x, y) => density_at(band, known, x, y, z))
 
   prove every box in found { over_box(box, (_, _) => 1) == box.width * box.depth } by {
@@ -124,11 +125,15 @@ proof fn boxes_weigh_their_rock(bench: Bench, group: Group, known: Survey?) {
   weighted_boxes_add_up(bench, group, known, box => box.width * box.depth, (_, _) => 1)
 }
 
-proof fn boxes_weigh_their_metal(bench: Bench, group: Group, known: Survey?) {
+proof fn boxes_weigh_their_grades(bench: Bench, group: Group, known: Survey?) {
   require bench.is_audited(), group.rules == bench.rules
 
   spec (band, found, z) = (bench.band, bench.found, bench.z)
-  claim found.sum(box => if is_counted(box, z, group) { metal_weight(box, known) } else { 0 })
+  claim found.sum(box => if is_counted(box, z, group) {
+    weighted_grade_sum_of(box, known)
+  } else {
+    0
+  })
     == over_cells(
       band,
       z,
@@ -155,8 +160,11 @@ proof fn boxes_weigh_their_shares(bench: Bench, group: Group, known: Survey?) {
   require bench.is_audited(), group.rules == bench.rules
 
   spec (band, found, z) = (bench.band, bench.found, bench.z)
-  claim found.sum(box => if is_counted(box, z, group) { metal_weight(box, known) } else { 0 })
-    == over_cells(band, z, group, (x, y) => density_at(band, known, x, y, z) * bench.dealt(x, y))
+  claim found.sum(box => if is_counted(box, z, group) {
+    weighted_grade_sum_of(box, known)
+  } else {
+    0
+  }) == over_cells(band, z, group, (x, y) => density_at(band, known, x, y, z) * bench.dealt(x, y))
 
   prove every box in found {
     if box.z <= z < box.z + box.height {
@@ -181,10 +189,10 @@ proof fn unpacking_keeps_groups(bench: Bench, after: Band, group: Group, known: 
   require group.rules == bench.rules
 
   spec (band, z) = (bench.band, bench.z)
-  spec rock = over_cells(band, z, group, (x, y) => density_at(band, known, x, y, z))
-  spec metal =
+  spec densities = over_cells(band, z, group, (x, y) => density_at(band, known, x, y, z))
+  spec weighted =
     over_cells(band, z, group, (x, y) => density_at(band, known, x, y, z) * bench.dealt(x, y))
-  claim are_sums_of(rock, metal, after, z, group, known)
+  claim are_sums_of(densities, weighted, after, z, group, known)
 
   prove every y in 0..band.shape.depth {
     every x in 0..band.shape.width {
