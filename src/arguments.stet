@@ -4,7 +4,7 @@ import ./block_csv { Field, Format }
 import ./csv_rows
 import ./grid { Grade }
 import ./numerals { Numeral, Places }
-import ./survey { CellSize, Survey, fine_places }
+import ./survey { CellSize, Survey, fine_places, is_in_cell }
 
 const default_decimals = 3
 
@@ -43,7 +43,9 @@ fn parse_cell_sizes(text: Str) -> [CellSize; 3]? {
   [try x, try y, try z]
 }
 
-fn parse_cell_size(text: Str) -> CellSize? { CellSize.of(try numerals.parse(text, survey.places)) }
+fn parse_cell_size(text: Str) -> CellSize? {
+  CellSize.of(try numerals.parse(text, survey.input_places))
+}
 
 fn parse_names(text: Str) -> List<Text>? {
   names = text.split(',').map(name => "{csv_rows.unpadded(name)}")
@@ -69,13 +71,13 @@ pub type BenchName = Text
   where Numeral.read(it) is not none, "has to be an integer, or a block model's elevation"
 
 // The result may be outside the grid. It's none if the elevation is beyond any grid.
-pub fn bench_number(name: BenchName, known: Survey?) -> Int? {
-  claim if succeeds and known is none { result == name.to_int() }
-  claim if succeeds and known is some(model) and result is some(z) {
-    parse_elevation(name) is some(elevation) and survey.is_in_cell(model.axes.z, z, elevation)
+pub fn bench_number(name: BenchName, survey: Survey?) -> Int? {
+  claim if succeeds and survey is none { result == name.to_int() }
+  claim if succeeds and survey?.axes is some(axes) and result is some(z) {
+    parse_elevation(name) is some(elevation) and is_in_cell(axes.z, z, elevation)
   }
 
-  axes = known?.axes else return integer("Z", name, i32.min_value(), i32.max_value())
+  axes = survey?.axes else return integer("Z", name, i32.min_value(), i32.max_value())
   axes.z.cell_holding(try parse_elevation(name))
 }
 

@@ -46,7 +46,7 @@ pub fn BadDeposit.message(self, axes: Axes?) -> LogLine {
       line
     }
     :cell_too_small(direction, spacing) => {
-      length = numerals.short(spacing, survey.places)
+      length = numerals.short(spacing, survey.input_places)
       "--cell looks too small: the cells lie only every {length} m along {direction.name}"
     }
   }
@@ -70,7 +70,7 @@ type Row { position: Position, cell: Cell }
 pub fn Batch.new() -> Batch { Batch {} }
 
 pub fn Batch.rock_number(edit self, name: Str) -> Rock {
-  if @rock_numbers.get(name) is some(known) { return known }
+  if @rock_numbers.get(name) is some(earlier) { return earlier }
   number = Rock.of(@rock_numbers.size + 1) else fail BadDeposit.too_many_rock_types
   @rock_numbers[name] = number
   number
@@ -146,10 +146,10 @@ pub fn arrange(batches: [Batch], axes: Axes? = none) -> Grid fails BadDeposit {
   if names.size > Rock.max_value() { fail :too_many_rock_types }
   rock_names = names.keys().sorted()
   (origin, shape) = (bounds.low, bounds.shape(batches.sum(batch => batch.rows.size)))
-  if axes is some(known) {
-    check_cell_size(batches, :x, known.x.cell_size)
-    check_cell_size(batches, :y, known.y.cell_size)
-    check_cell_size(batches, :z, known.z.cell_size)
+  if axes is some(Axes { x, y, z }) {
+    check_cell_size(batches, :x, x.cell_size)
+    check_cell_size(batches, :y, y.cell_size)
+    check_cell_size(batches, :z, z.cell_size)
   }
 
   var cells = List.filled(shape.volume(), Cell {})

@@ -172,13 +172,15 @@ fn Layout.density(self, rows: Rows) -> Density {
 }
 
 fn parse_coordinate(text: Str) -> Coordinate? {
-  Coordinate.of(try numerals.parse(text, survey.places))
+  Coordinate.of(try numerals.parse(text, survey.input_places))
 }
 
-fn parse_density(text: Str) -> Density? { Density.of(try numerals.parse(text, survey.places)) }
+fn parse_density(text: Str) -> Density? {
+  Density.of(try numerals.parse(text, survey.input_places))
+}
 
 fn bad_number(name: Str, range: LogLine) -> Problem {
-  :bad_value("the {name} has to be a number {range}, with up to {survey.places} decimals")
+  :bad_value("the {name} has to be a number {range}, with up to {survey.input_places} decimals")
 }
 
 fn bad_grade(decimals: Places) -> Problem {
@@ -206,4 +208,4 @@ fn other_density(rock: Str, given: Density, first: Density) -> Problem {
   :bad_value("the density is {shown(given)}, but the first row of {rock} has {shown(first)}")
 }
 
-fn shown(units: Int) -> Text { numerals.short(units, survey.places) }
+fn shown(units: Int) -> Text { numerals.short(units, survey.input_places) }

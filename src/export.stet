@@ -5,7 +5,7 @@ import ./boxes { CellBox }
 import ./grid { Cell, Rock, air }
 import ./numerals { Places }
 import ./packed_file { PackedFile }
-import ./survey { Survey, Weight, fine_places }
+import ./survey { Survey, Weight, fine_places, input_places }
 import ./unpacking { unpack }
 
 pub fn write_boxes(file: PackedFile, add: fn([u8]) fails io.Error) {
@@ -20,8 +20,8 @@ pub fn write_boxes(file: PackedFile, add: fn([u8]) fails io.Error) {
     for box in file.band(number).boxes {
       if box.rock == air { continue }
       (x, y, z) = model.locate(number, box.x, box.y, box.z)
-      if model.survey is some(known) {
-        add(rows.format_surveyed_box(known, x, y, z, box))
+      if model.survey is some(survey) {
+        add(rows.format_surveyed_box(survey, x, y, z, box))
       } else {
         add(rows.format([x, y, z, box.width, box.depth, box.height], box.rock, box.grade_sum()))
       }
@@ -40,8 +40,8 @@ pub fn write_cells(file: PackedFile, add: fn([u8]) fails io.Error) {
       if cell.rock == air { continue }
       row = i / shape.width
       (x, y, z) = model.locate(number, i % shape.width, row % shape.depth, row / shape.depth)
-      if model.survey is some(known) {
-        add(rows.format_surveyed_cell(known, x, y, z, cell))
+      if model.survey is some(survey) {
+        add(rows.format_surveyed_cell(survey, x, y, z, cell))
       } else {
         add(rows.format([x, y, z], cell.rock, cell.grade))
       }
@@ -79,26 +79,30 @@ fn RowFormatter.format(edit self, numbers: [Int], rock: Rock, metal: Int) -> edi
 // x, y and z number the box's first cell.
 fn RowFormatter.format_surveyed_box(
   edit self,
-  known: Survey,
+  survey: Survey,
   x: Int,
   y: Int,
   z: Int,
   box: CellBox,
 ) -> edit [u8] {
-  runs = [(known.axes.x, x, box.width), (known.axes.y, y, box.depth), (known.axes.z, z, box.height)]
-  weight = Weight(known.densities[box.rock - 1], box.area() * box.height, box.grade_sum())
+  runs = [
+    (survey.axes.x, x, box.width),
+    (survey.axes.y, y, box.depth),
+    (survey.axes.z, z, box.height),
+  ]
+  weight = Weight(survey.densities[box.rock - 1], box.area() * box.height, box.grade_sum())
 
   @line.clear()
   for (axis, first, count) in runs { @add_length(axis.middle(first, count), fine_places) }
-  for (axis, _, count) in runs { @add_length(axis.cell_size * count, survey.places) }
+  for (axis, _, count) in runs { @add_length(axis.cell_size * count, input_places) }
   @line.extend(@quoted_names[box.rock - 1])
   @line.push(',')
-  numerals.write_amount(edit @line, known.exact_tonnes(weight))
+  numerals.write_amount(edit @line, survey.exact_tonnes(weight))
   @line.push(',')
   if box.is_estimated {
-    numerals.write_fixed(edit @line, weight.grade() else panic("a box has cells"), known.decimals)
+    numerals.write_fixed(edit @line, weight.grade() else panic("a box has cells"), survey.decimals)
     @line.push(',')
-    numerals.write_amount(edit @line, known.exact_metal(weight))
+    numerals.write_amount(edit @line, survey.exact_metal(weight))
   } else {
     @line.push(',')
   }
@@ -109,21 +113,24 @@ fn RowFormatter.format_surveyed_box(
 
 fn RowFormatter.format_surveyed_cell(
   edit self,
-  known: Survey,
+  survey: Survey,
   x: Int,
   y: Int,
   z: Int,
   cell: Cell,
 ) -> edit [u8] {
   @line.clear()
-  @add_length(known.axes.x.middle(x), fine_places)
-  @add_length(known.axes.y.middle(y), fine_places)
-  @add_length(known.axes.z.middle(z), fine_places)
+  @add_length(survey.axes.x.middle(x), fine_places)
+  @add_length(survey.axes.y.middle(y), fine_places)
+  @add_length(survey.axes.z.middle(z), fine_places)
   @line.extend(@quoted_names[cell.rock - 1])
   @line.push(',')
-  if cell.is_estimated { numerals.write_fixed(edit @line, cell.grade, known.decimals) }
+  if cell.is_estimated {
+    numerals.write_fixed(edit @line, cell.grade, survey.decimals)
+  }
+
   @line.push(',')
-  numerals.write_short(edit @line, known.densities[cell.rock - 1], survey.places)
+  numerals.write_short(edit @line, survey.densities[cell.rock - 1], input_places)
   @line.push('\n')
   @line[..]
 }

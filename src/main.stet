@@ -120,8 +120,8 @@ spec fn rules_asked_for(request: Request) -> Rules {
 
 // The text is freed as soon as it has been read, before the grid is made.
 fn read_deposit(cells: Path, format: Format?) -> Grid {
-  if format is some(known) {
-    blocks = block_csv.read(io.read(cells), known)
+  if format is some(block_format) {
+    blocks = block_csv.read(io.read(cells), block_format)
     return blocks.arrange()
   }
 
@@ -145,11 +145,11 @@ fn bench(file: PackedFile, asked: BenchName) {
 
   claim before reports.of_bench(_, shown_z, shown_rocks, shown_whole) {
     any PackedFile.band(_, number) returned read {
-      (known, at) = (file.model(), shown_z - file.model().origin.z - number * band_height)
+      (model, at) = (file.model(), shown_z - file.model().origin.z - number * band_height)
       0 <= at < band_height
         and shown_rocks
-          == totals.by_rock(read.boxes, at, known.rules, known.last_rock(), known.survey)
-        and totals.by_bench(read.boxes, known.rules, read.benches, known.survey).get(at)
+          == totals.by_rock(read.boxes, at, model.rules, model.last_rock(), model.survey)
+        and totals.by_bench(read.boxes, model.rules, read.benches, model.survey).get(at)
           == shown_whole
     }
   }

@@ -103,19 +103,19 @@ test "the audit notices another origin, other rules, and damage to any byte" {
 type Detail = start | cell_size | decimals | density | estimate
 
 test "the audit notices a change to any detail of a block model" {
-  var known = copy samples.pit_survey
-  known.densities.truncate(1)
-  var deposit = Grid { ..zigzag(), survey: known }
+  var survey = copy samples.pit_survey
+  survey.densities.truncate(1)
+  var deposit = Grid { ..zigzag(), survey }
   file = try_order(deposit, rules, :xyz).file
   expect passes_audit(file, deposit, rules) and not passes_audit(file, zigzag(), rules)
 
   match each(Detail.all) {
-    :start => known.axes.y.start += 1
-    :cell_size => known.axes.z.cell_size += 1
-    :decimals => known.decimals += 1
-    :density => known.densities[0] += 1
+    :start => survey.axes.y.start += 1
+    :cell_size => survey.axes.z.cell_size += 1
+    :decimals => survey.decimals += 1
+    :density => survey.densities[0] += 1
     :estimate => deposit.cells[1].is_estimated = false
   }
 
-  expect not passes_audit(file, Grid { ..deposit, survey: known }, rules)
+  expect not passes_audit(file, Grid { ..deposit, survey }, rules)
 }

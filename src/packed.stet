@@ -16,7 +16,7 @@ import ./box_codec { Kinds }
 import ./boxes { CellBox, Rules }
 import ./grid { Position, Rock, Shape, band_height }
 import ./grow { Order }
-import ./survey { Survey }
+import ./survey { Survey, meters }
 import ./totals { Flattening, Totals }
 
 const magic = "OREBOX\0"
@@ -50,7 +50,8 @@ Unreadable is Shown {
   }
 }
 
-// All that the file says about a deposit, apart from its boxes.
+// All that the file says about a deposit, apart from its boxes. A plain deposit has a Model too,
+// and it's the survey that makes one a block model.
 pub data Model {
   origin: Position,
   shape: Shape,
@@ -71,7 +72,7 @@ fn Model.kinds(self) -> Kinds {
 
 // A block model's bench is named by its floor's elevation, and any other by its number.
 pub fn Model.bench_name(self, z: Int) -> Text {
-  if @survey is some(known) { survey.meters(known.axes.z.low_face(z)) } else { "{z}" }
+  if @survey is some(survey) { meters(survey.axes.z.low_face(z)) } else { "{z}" }
 }
 
 // The geologist's number for a band's lowest bench.
@@ -91,6 +92,8 @@ data LumpedHeader { lumped: Header, survey: Survey? }
   where survey is none or survey?.densities.size == lumped.model.rock_names.size
 
 data BandEntry { size: Size, checksum: u32 }
+
+// `benches` is what was flattened on each, and `boxes` is from box_codec. Both names are stored.
 data StoredBand { benches: List<Flattening>, boxes: List<u8> }
 
 Header is Bytes { is_saved = true }
@@ -130,8 +133,8 @@ fn encode_header(header: Header) -> (u8, List<u8>) {
     return (lumped_version, bytes.encode(stored))
   }
 
-  known = header.model.survey else return (plain_version, bytes.encode(header))
-  (surveyed_version, bytes.encode(SurveyedHeader { plain: header, survey: known }))
+  survey = header.model.survey else return (plain_version, bytes.encode(header))
+  (surveyed_version, bytes.encode(SurveyedHeader { plain: header, survey }))
 }
 
 // The checksum doesn't cover the version, but each kind of header has its own field names, so none
@@ -143,9 +146,9 @@ fn decode_header(version: u8, stored: [u8]) -> Header? {
     return Header { ..both.plain, model: Model { ..both.plain.model, survey: both.survey } }
   }
 
-  LumpedHeader { lumped, survey: known } = try bytes.try_decode<LumpedHeader>(stored)
+  LumpedHeader { lumped, survey } = try bytes.try_decode<LumpedHeader>(stored)
   rules = Rules { ..lumped.model.rules, lumps_waste: true }
-  Header { ..lumped, model: Model { ..lumped.model, rules, survey: known } }
+  Header { ..lumped, model: Model { ..lumped.model, rules, survey } }
 }
 
 // Returns where the header ends, given at least the file's prefix, or all of it if it's shorter.

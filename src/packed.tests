@@ -69,8 +69,8 @@ data ForgedHeader is Bytes { lumped: Header, survey: Survey }
 test "a lumped block model needs a density for each rock type" {
   header = Header { model, bands: List.filled(2, BandEntry { size: 0, checksum: 0 }) }
   count = each(1, 2, 3)
-  known = Survey { ..samples.pit_survey, densities: List.filled(count, 1) }
-  stored = bytes.encode(ForgedHeader { lumped: header, survey: known })
+  survey = Survey { ..samples.pit_survey, densities: List.filled(count, 1) }
+  stored = bytes.encode(ForgedHeader { lumped: header, survey })
   expect (decode_header(lumped_version, stored) is not none) == (count == 2)
 }
 

@@ -28,8 +28,8 @@ pub fn of_packing(deposit: Grid, trials: [Trial], kept: Trial) -> Text {
 
 // This is where a positive mark for "not estimated", such as 9999, shows.
 fn highest_grade_line(deposit: Grid) -> Text {
-  known = deposit.survey else return ""
-  highest = deposit.highest_grade().map(units => numerals.fixed(units, known.decimals)) else "-"
+  survey = deposit.survey else return ""
+  highest = deposit.highest_grade().map(units => numerals.fixed(units, survey.decimals)) else "-"
   "Highest grade: {highest}\n"
 }
 
@@ -70,8 +70,8 @@ fn describe_rules(model: Model) -> Text {
 
 // A block model's grade, or else a cell's metal.
 fn per_cell(model: Model, units: Grade) -> Text {
-  known = model.survey else return Int(units).with_commas()
-  numerals.fixed(units, known.decimals)
+  survey = model.survey else return Int(units).with_commas()
+  numerals.fixed(units, survey.decimals)
 }
 
 fn amount_titles(model: Model, label: Str) -> List<Text> {
@@ -83,15 +83,15 @@ fn amount_titles(model: Model, label: Str) -> List<Text> {
 }
 
 fn amounts(model: Model, label: Str, sums: Totals) -> List<Text> {
-  known = model.survey else return counted_amounts(label, sums)
+  survey = model.survey else return counted_amounts(label, sums)
   [
     label,
-    tonnes(known, sums.ore),
-    grade(known, sums.ore),
-    metal(known, sums.ore),
-    tonnes(known, sums.waste),
-    tonnes(known, sums.unestimated),
-    metal(known, sums.estimated()),
+    tonnes(survey, sums.ore),
+    grade(survey, sums.ore),
+    metal(survey, sums.ore),
+    tonnes(survey, sums.waste),
+    tonnes(survey, sums.unestimated),
+    metal(survey, sums.estimated()),
   ]
 }
 
@@ -105,36 +105,36 @@ fn counted_amounts(label: Str, sums: Totals) -> List<Text> {
 }
 
 fn closing_table(model: Model, sums: Totals) -> Text {
-  known = model.survey else return variation(sums)
+  survey = model.survey else return variation(sums)
   unestimated = sums.unestimated
   rows: List<List<Text>> = [
     ["", "cells", "tonnes", "grade", "metal", "flattened"],
-    weighed_row(known, "ore", sums.ore),
-    weighed_row(known, "waste", sums.waste),
-    weighed_row(known, "estimated", sums.estimated()),
-    ["unestimated", unestimated.cells.with_commas(), tonnes(known, unestimated), "-", "-", "-"],
+    weighed_row(survey, "ore", sums.ore),
+    weighed_row(survey, "waste", sums.waste),
+    weighed_row(survey, "estimated", sums.estimated()),
+    ["unestimated", unestimated.cells.with_commas(), tonnes(survey, unestimated), "-", "-", "-"],
   ]
 
   "{format_rows(rows)}Largest change to a grade: {per_cell(model, sums.largest_change)}\n"
 }
 
-fn weighed_row(known: Survey, label: Str, tally: Tally) -> List<Text> {
+fn weighed_row(survey: Survey, label: Str, tally: Tally) -> List<Text> {
   [
     label,
     tally.cells.with_commas(),
-    tonnes(known, tally),
-    grade(known, tally),
-    metal(known, tally),
+    tonnes(survey, tally),
+    grade(survey, tally),
+    metal(survey, tally),
     percent_flattened(tally),
   ]
 }
 
-fn tonnes(known: Survey, tally: Tally) -> Text { known.tonnes(tally.weight).text().with_commas() }
+fn tonnes(survey: Survey, tally: Tally) -> Text { survey.tonnes(tally.weight).text().with_commas() }
 
-fn metal(known: Survey, tally: Tally) -> Text { known.metal(tally.weight).text().with_commas() }
+fn metal(survey: Survey, tally: Tally) -> Text { survey.metal(tally.weight).text().with_commas() }
 
-fn grade(known: Survey, tally: Tally) -> Text {
-  tally.weight.grade().map(units => numerals.fixed(units, known.decimals)) else "-"
+fn grade(survey: Survey, tally: Tally) -> Text {
+  tally.weight.grade().map(units => numerals.fixed(units, survey.decimals)) else "-"
 }
 
 fn variation(sums: Totals) -> Text {
@@ -154,8 +154,8 @@ fn variation_row(label: Str, tally: Tally) -> List<Text> {
     label,
     tally.cells.with_commas(),
     tally.grade_sum.with_commas(),
-    variance.map(known => known.original().to_fixed(2)) else "-",
-    variance.map(known => known.kept.to_fixed(2)) else "-",
+    variance.map(both => both.original().to_fixed(2)) else "-",
+    variance.map(both => both.kept.to_fixed(2)) else "-",
     percent_flattened(tally),
   ]
 }

@@ -3,7 +3,7 @@
 import ./numerals { Amount, Places }
 
 // Lengths and densities count units of this decimal place.
-pub const places = 4
+pub const input_places = 4
 pub type Coordinate = Int where -1_000_000_000_000 <= it <= 1_000_000_000_000  // 100,000,000 m
 pub type CellSize = Int where 1 <= it <= 10_000_000  // 1,000 m
 pub type Density = Int where 1 <= it <= 300_000  // 30 tonnes in a cubic meter
@@ -71,14 +71,14 @@ pub spec fn is_in_cell(axis: Axis, cell: Int, position: FinePosition) -> Bool {
 pub fn meters(position: FinePosition) -> Text { numerals.short(position, fine_places) }
 
 // Without a survey, cells have no known weight.
-pub fn density_of(known: Survey?, rock: Int) -> Int {
-  claim result == density_given(known, rock)
+pub fn density_of(survey: Survey?, rock: Int) -> Int {
+  claim result == density_given(survey, rock)
 
-  if known is some(model) { model.densities[rock - 1] } else { 0 }
+  if survey?.densities is some(densities) { densities[rock - 1] } else { 0 }
 }
 
-pub spec fn density_given(known: Survey?, rock: Int) -> Int {
-  if known is some(model) and model.densities.get(rock - 1) is some(density) { density } else { 0 }
+pub spec fn density_given(survey: Survey?, rock: Int) -> Int {
+  survey?.densities.get(rock - 1) else 0
 }
 
 // A weight is three lengths times a density.

@@ -4,7 +4,7 @@
 // removes comes out of the sum of the cells' squares. That sum is kept as an exact integer.
 import ./boxes { CellBox, Rules, Class, mean_grade }
 import ./grid { Band, Grade, Rock, air }
-import ./survey { Survey, Weight, density_given }
+import ./survey { Survey, Weight, density_given, density_of }
 
 // What merging did to one bench. It's all that a report needs and can't get from the boxes.
 pub data Flattening {
@@ -120,12 +120,12 @@ fn Totals.add(edit self, class: Class, more: Tally) {
 }
 
 // The cells that the box has on any one of its benches.
-fn tally_per_bench(box: CellBox, known: Survey?) -> Tally {
+fn tally_per_bench(box: CellBox, survey: Survey?) -> Tally {
   Tally {
     cells: box.area(),
     grade_sum: box.grade_sum_per_bench,
     squares: unpacked_squares(box),
-    weight: Weight(survey.density_of(known, box.rock), box.area(), box.grade_sum_per_bench),
+    weight: Weight(density_of(survey, box.rock), box.area(), box.grade_sum_per_bench),
   }
 }
 
@@ -150,7 +150,7 @@ pub spec fn is_tally_of(
   found: [CellBox],
   z: Int,
   group: Group,
-  known: Survey?,
+  survey: Survey?,
 ) -> Bool {
   tally.cells == found.sum(box => if is_counted(box, z, group) { box.width * box.depth } else { 0 })
     and tally.grade_sum
@@ -158,9 +158,9 @@ pub spec fn is_tally_of(
     and tally.squares
       == found.sum(box => if is_counted(box, z, group) { squared_shares(box) } else { 0 })
     and tally.weight.density_sum
-      == found.sum(box => if is_counted(box, z, group) { density_sum_of(box, known) } else { 0 })
+      == found.sum(box => if is_counted(box, z, group) { density_sum_of(box, survey) } else { 0 })
     and tally.weight.weighted_grade_sum == found.sum(box => if is_counted(box, z, group) {
-      weighted_grade_sum_of(box, known)
+      weighted_grade_sum_of(box, survey)
     } else {
       0
     })
@@ -172,19 +172,19 @@ spec fn are_totals_of(
   z: Int,
   rules: Rules,
   rock: Int?,
-  known: Survey?,
+  survey: Survey?,
 ) -> Bool {
-  is_tally_of(sums.ore, found, z, Group { rules, class: :ore, rock }, known)
-    and is_tally_of(sums.waste, found, z, Group { rules, class: :waste, rock }, known)
-    and is_tally_of(sums.unestimated, found, z, Group { rules, class: :unestimated, rock }, known)
+  is_tally_of(sums.ore, found, z, Group { rules, class: :ore, rock }, survey)
+    and is_tally_of(sums.waste, found, z, Group { rules, class: :waste, rock }, survey)
+    and is_tally_of(sums.unestimated, found, z, Group { rules, class: :unestimated, rock }, survey)
 }
 
-pub spec fn density_sum_of(box: CellBox, known: Survey?) -> Int {
-  density_given(known, box.rock) * (box.width * box.depth)
+pub spec fn density_sum_of(box: CellBox, survey: Survey?) -> Int {
+  density_given(survey, box.rock) * (box.width * box.depth)
 }
 
-pub spec fn weighted_grade_sum_of(box: CellBox, known: Survey?) -> Int {
-  density_given(known, box.rock) * box.grade_sum_per_bench
+pub spec fn weighted_grade_sum_of(box: CellBox, survey: Survey?) -> Int {
+  density_given(survey, box.rock) * box.grade_sum_per_bench
 }
 
 // Returns the totals for each bench of a band.
@@ -192,7 +192,7 @@ pub fn by_bench(
   found: [CellBox],
   rules: Rules,
   flattening: [Flattening],
-  known: Survey?,
+  survey: Survey?,
 ) -> List<Totals> {
   claim result.size == flattening.size
   claim every z, bench in result {
@@ -200,7 +200,7 @@ pub fn by_bench(
       == metal_on_bench(found, z)
   }
 
-  claim every z, bench in result { are_totals_of(bench, found, z, rules, none, known) }
+  claim every z, bench in result { are_totals_of(bench, found, z, rules, none, survey) }
   claim every z, bench in result { flattening_in(bench) == flattening[z] }
 
   var benches = flattening.map(bench => Totals {
@@ -216,11 +216,11 @@ pub fn by_bench(
     }
 
     invariant every z, bench in benches {
-      are_totals_of(bench, found[..done], z, rules, none, known)
+      are_totals_of(bench, found[..done], z, rules, none, survey)
         and flattening_in(bench) == flattening[z]
     }
 
-    if box.rock != air { add_to_benches(edit benches, box, rules, known) }
+    if box.rock != air { add_to_benches(edit benches, box, rules, survey) }
   }
 
   benches
@@ -242,40 +242,46 @@ spec fn flattening_in(bench: Totals) -> Flattening {
   }
 }
 
-fn add_to_benches(edit benches: [Totals], box: CellBox, rules: Rules, known: Survey?) {
+fn add_to_benches(edit benches: [Totals], box: CellBox, rules: Rules, survey: Survey?) {
   claim every z, bench in benches {
     if box.is_on(z) {
-      has_gained(bench, (old benches)[z], box, rules, known)
+      has_gained(bench, (old benches)[z], box, rules, survey)
     } else {
       bench == (old benches)[z]
     }
   }
 
-  (class, tally) = (box.class(rules), tally_per_bench(box, known))
+  (class, tally) = (box.class(rules), tally_per_bench(box, survey))
   for z in box.z..box.z + box.height { benches[z].add(class, tally) }
 }
 
 // One bench's worth of the box has been added to the tally of its class.
-spec fn has_gained(now: Totals, was: Totals, box: CellBox, rules: Rules, known: Survey?) -> Bool {
+spec fn has_gained(now: Totals, was: Totals, box: CellBox, rules: Rules, survey: Survey?) -> Bool {
   is_rich = mean_grade(box) >= rules.cutoff
   now.largest_change == was.largest_change
-    and gains_if(box.is_estimated and is_rich, now.ore, was.ore, box, known)
-    and gains_if(box.is_estimated and not is_rich, now.waste, was.waste, box, known)
-    and gains_if(not box.is_estimated, now.unestimated, was.unestimated, box, known)
+    and gains_if(box.is_estimated and is_rich, now.ore, was.ore, box, survey)
+    and gains_if(box.is_estimated and not is_rich, now.waste, was.waste, box, survey)
+    and gains_if(not box.is_estimated, now.unestimated, was.unestimated, box, survey)
 }
 
-spec fn gains_if(is_its_class: Bool, now: Tally, was: Tally, box: CellBox, known: Survey?) -> Bool {
-  if is_its_class { is_one_box_more(now, was, box, known) } else { now == was }
+spec fn gains_if(
+  is_its_class: Bool,
+  now: Tally,
+  was: Tally,
+  box: CellBox,
+  survey: Survey?,
+) -> Bool {
+  if is_its_class { is_one_box_more(now, was, box, survey) } else { now == was }
 }
 
-spec fn is_one_box_more(now: Tally, was: Tally, box: CellBox, known: Survey?) -> Bool {
+spec fn is_one_box_more(now: Tally, was: Tally, box: CellBox, survey: Survey?) -> Bool {
   now.cells == was.cells + box.width * box.depth
     and now.grade_sum == was.grade_sum + box.grade_sum_per_bench
     and now.squares == was.squares + squared_shares(box)
     and now.lost_squares == was.lost_squares
-    and now.weight.density_sum == was.weight.density_sum + density_sum_of(box, known)
+    and now.weight.density_sum == was.weight.density_sum + density_sum_of(box, survey)
     and now.weight.weighted_grade_sum
-      == was.weight.weighted_grade_sum + weighted_grade_sum_of(box, known)
+      == was.weight.weighted_grade_sum + weighted_grade_sum_of(box, survey)
 }
 
 // Returns a bench's totals for each rock type, from type 1 on. Flattening isn't measured
@@ -285,17 +291,17 @@ pub fn by_rock(
   z: Int,
   rules: Rules,
   last_rock: Rock,
-  known: Survey?,
+  survey: Survey?,
 ) -> List<Totals> {
   claim result.size == last_rock
-  claim every i, rock in result { are_totals_of(rock, found, z, rules, i + 1, known) }
+  claim every i, rock in result { are_totals_of(rock, found, z, rules, i + 1, survey) }
 
   var rocks = List.filled(last_rock, Totals {})
   for done, box in found {
-    invariant every i, rock in rocks { are_totals_of(rock, found[..done], z, rules, i + 1, known) }
+    invariant every i, rock in rocks { are_totals_of(rock, found[..done], z, rules, i + 1, survey) }
 
     if box.rock != air and box.is_on(z) {
-      rocks[box.rock - 1].add(box.class(rules), tally_per_bench(box, known))
+      rocks[box.rock - 1].add(box.class(rules), tally_per_bench(box, survey))
     }
   }
 

@@ -24,14 +24,14 @@ fn deal(band: Band, found: [CellBox], z: Int) -> List<Dealt> {
   dealt
 }
 
-fn plain_tally(cells: [Dealt], known: Survey?) -> Tally {
+fn plain_tally(cells: [Dealt], survey: Survey?) -> Tally {
   var tally = Tally { cells: cells.size, grade_sum: cells.sum(cell => cell.before) }
   for cell in cells {
     tally.squares += i128(cell.after) * cell.after
     tally.lost_squares += i128(cell.before) * cell.before - i128(cell.after) * cell.after
-    if known is some(model) {
-      tally.weight.density_sum += model.densities[cell.rock - 1]
-      tally.weight.weighted_grade_sum += model.densities[cell.rock - 1] * cell.before
+    if survey?.densities is some(densities) {
+      tally.weight.density_sum += densities[cell.rock - 1]
+      tally.weight.weighted_grade_sum += densities[cell.rock - 1] * cell.before
     }
   }
 
@@ -40,28 +40,28 @@ fn plain_tally(cells: [Dealt], known: Survey?) -> Tally {
 
 test "a bench's totals match a count of its cells" (sample: Sample, order: Order) {
   (deposit, rules) = (each(sample.grid(), sample.partly_estimated()), sample.rules())
-  (band, known) = (deposit.band(0), deposit.survey)
+  (band, survey) = (deposit.band(0), deposit.survey)
   found = grow.cover(band, rules, order)
-  for z, totals in by_bench(found, rules, measure(band, found, rules), known) {
+  for z, totals in by_bench(found, rules, measure(band, found, rules), survey) {
     cells = deal(band, found, z)
     unestimated = band.bench(z)
       .filter(cell => not cell.is_estimated)
       .map(cell => Dealt { rock: cell.rock, before: 0, after: 0 })
-    expect totals.unestimated == plain_tally(unestimated, known)
-    expect totals.ore == plain_tally(cells.filter(cell => cell.before >= rules.cutoff), known)
-    expect totals.waste == plain_tally(cells.filter(cell => cell.before < rules.cutoff), known)
+    expect totals.unestimated == plain_tally(unestimated, survey)
+    expect totals.ore == plain_tally(cells.filter(cell => cell.before >= rules.cutoff), survey)
+    expect totals.waste == plain_tally(cells.filter(cell => cell.before < rules.cutoff), survey)
     expect totals.largest_change
       == (cells.map(cell => (cell.after - cell.before).abs()).max() else 0)
 
-    for i, rock in by_rock(found, z, rules, 3, known) {
-      expected = plain_tally(cells.filter(cell => cell.rock == i + 1), known)
+    for i, rock in by_rock(found, z, rules, 3, survey) {
+      expected = plain_tally(cells.filter(cell => cell.rock == i + 1), survey)
       expect rock.estimated() == Tally { ..expected, lost_squares: 0 }
       ore = plain_tally(
         cells.filter(cell => cell.rock == i + 1 and cell.before >= rules.cutoff),
-        known,
+        survey,
       )
       expect rock.ore == Tally { ..ore, lost_squares: 0 }
-      expect rock.unestimated == plain_tally(unestimated.filter(cell => cell.rock == i + 1), known)
+      expect rock.unestimated == plain_tally(unestimated.filter(cell => cell.rock == i + 1), survey)
     }
   }
 }

@@ -30,10 +30,10 @@ pub proof fn bench_totals_are_true(
   stored: [Flattening],
   rules: Rules,
   z: Int,
-  known: Survey?,
+  survey: Survey?,
 ) {
   require keeps_rules(band, found, rules), stored.size == band.shape.height, 0 <= z < stored.size
-  claim if totals.by_bench(found, rules, stored, known) returns benches {
+  claim if totals.by_bench(found, rules, stored, survey) returns benches {
     counts_the_cells(benches[z].ore, band, z, Group { rules, class: :ore })
       and counts_the_cells(benches[z].waste, band, z, Group { rules, class: :waste })
       and counts_the_cells(benches[z].unestimated, band, z, Group { rules, class: :unestimated })
@@ -52,10 +52,10 @@ pub proof fn rock_totals_are_true(
   z: Int,
   rock: Int,
   last_rock: Rock,
-  known: Survey?,
+  survey: Survey?,
 ) {
   require keeps_rules(band, found, rules), 0 <= z < band.shape.height, 1 <= rock <= last_rock
-  claim if totals.by_rock(found, z, rules, last_rock, known) returns rocks {
+  claim if totals.by_rock(found, z, rules, last_rock, survey) returns rocks {
     counts_the_cells(rocks[rock - 1].ore, band, z, Group { rules, class: :ore, rock })
       and counts_the_cells(rocks[rock - 1].waste, band, z, Group { rules, class: :waste, rock })
       and counts_the_cells(rocks[rock - 1].unestimated, band, z, Group {

@@ -45,13 +45,13 @@ spec fn Bench.changes_at_most(self, limit: Int) -> Bool {
 pub proof fn sums_of_squares_are_true(
   bench: Bench,
   stored: [Flattening],
-  known: Survey?,
+  survey: Survey?,
   is_ore: Bool,
 ) {
   require bench.is_audited(), is_flattening(stored, bench.band, bench.found, bench.rules)
 
   spec group = Group { rules: bench.rules, class: if is_ore { :ore } else { :waste } }
-  claim if totals.by_bench(bench.found, bench.rules, stored, known) returns benches {
+  claim if totals.by_bench(bench.found, bench.rules, stored, survey) returns benches {
     tally = if is_ore { benches[bench.z].ore } else { benches[bench.z].waste }
     tally.grade_sum == over_cells(bench.band, bench.z, group, (x, y) => bench.dealt(x, y))
       and tally.squares
@@ -63,9 +63,9 @@ pub proof fn sums_of_squares_are_true(
 }
 
 // No cell changes by more than the largest change that's reported, and one changes by that much.
-pub proof fn largest_change_is_true(bench: Bench, stored: [Flattening], known: Survey?) {
+pub proof fn largest_change_is_true(bench: Bench, stored: [Flattening], survey: Survey?) {
   require bench.is_audited(), is_flattening(stored, bench.band, bench.found, bench.rules)
-  claim if totals.by_bench(bench.found, bench.rules, stored, known) returns benches {
+  claim if totals.by_bench(bench.found, bench.rules, stored, survey) returns benches {
     largest = Int(benches[bench.z].largest_change)
     bench.changes_at_most(largest) and not bench.changes_at_most(largest - 1)
   }

@@ -14,25 +14,25 @@ pub proof fn bench_weights_are_true(
   bench: Bench,
   after: Band,
   stored: [Flattening],
-  known: Survey?,
+  survey: Survey?,
   class: Class,
 ) {
   require bench.is_audited(), is_unpacked_band(after, bench)
   require stored.size == bench.band.shape.height
 
   spec group = Group { rules: bench.rules, class }
-  claim if totals.by_bench(bench.found, bench.rules, stored, known) returns benches {
-    is_true_weight(weight_of(benches[bench.z], class), bench, after, group, known)
+  claim if totals.by_bench(bench.found, bench.rules, stored, survey) returns benches {
+    is_true_weight(weight_of(benches[bench.z], class), bench, after, group, survey)
   }
 
-  boxes_weigh_their_cells(bench, after, group, known)
+  boxes_weigh_their_cells(bench, after, group, survey)
 }
 
 // It holds for each class of each rock type too.
 pub proof fn rock_weights_are_true(
   bench: Bench,
   after: Band,
-  known: Survey?,
+  survey: Survey?,
   class: Class,
   rock: Int,
   last_rock: Rock,
@@ -41,11 +41,11 @@ pub proof fn rock_weights_are_true(
   require 1 <= rock <= last_rock
 
   spec group = Group { rules: bench.rules, class, rock }
-  claim if totals.by_rock(bench.found, bench.z, bench.rules, last_rock, known) returns rocks {
-    is_true_weight(weight_of(rocks[rock - 1], class), bench, after, group, known)
+  claim if totals.by_rock(bench.found, bench.z, bench.rules, last_rock, survey) returns rocks {
+    is_true_weight(weight_of(rocks[rock - 1], class), bench, after, group, survey)
   }
 
-  boxes_weigh_their_cells(bench, after, group, known)
+  boxes_weigh_their_cells(bench, after, group, survey)
 }
 
 spec fn is_unpacked_band(after: Band, bench: Bench) -> Bool {
@@ -65,10 +65,10 @@ spec fn is_true_weight(
   bench: Bench,
   after: Band,
   group: Group,
-  known: Survey?,
+  survey: Survey?,
 ) -> Bool {
-  are_sums_of(weight.density_sum, weight.weighted_grade_sum, bench.band, bench.z, group, known)
-    and are_sums_of(weight.density_sum, weight.weighted_grade_sum, after, bench.z, group, known)
+  are_sums_of(weight.density_sum, weight.weighted_grade_sum, bench.band, bench.z, group, survey)
+    and are_sums_of(weight.density_sum, weight.weighted_grade_sum, after, bench.z, group, survey)
 }
 
 // Each cell is counted by its own rock type and grade.
@@ -78,59 +78,59 @@ spec fn are_sums_of(
   band: Band,
   z: Int,
   group: Group,
-  known: Survey?,
+  survey: Survey?,
 ) -> Bool {
-  densities == over_cells(band, z, group, (x, y) => density_at(band, known, x, y, z))
+  densities == over_cells(band, z, group, (x, y) => density_at(band, survey, x, y, z))
     and weighted == over_cells(
       band,
       z,
       group,
-      (x, y) => density_at(band, known, x, y, z) * grade_at(band, x, y, z),
+      (x, y) => density_at(band, survey, x, y, z) * grade_at(band, x, y, z),
     )
 }
 
-spec fn density_at(band: Band, known: Survey?, x: Int, y: Int, z: Int) -> Int {
-  density_given(known, cell_at(band.cells, band.shape, x, y, z).rock)
+spec fn density_at(band: Band, survey: Survey?, x: Int, y: Int, z: Int) -> Int {
+  density_given(survey, cell_at(band.cells, band.shape, x, y, z).rock)
 }
 
-proof fn boxes_weigh_their_cells(bench: Bench, after: Band, group: Group, known: Survey?) {
+proof fn boxes_weigh_their_cells(bench: Bench, after: Band, group: Group, survey: Survey?) {
   require bench.is_audited(), is_unpacked_band(after, bench)
   require group.rules == bench.rules
 
   spec (band, found, z) = (bench.band, bench.found, bench.z)
   spec densities =
-    found.sum(box => if is_counted(box, z, group) { density_sum_of(box, known) } else { 0 })
+    found.sum(box => if is_counted(box, z, group) { density_sum_of(box, survey) } else { 0 })
   spec weighted =
-    found.sum(box => if is_counted(box, z, group) { weighted_grade_sum_of(box, known) } else { 0 })
-  claim are_sums_of(densities, weighted, band, z, group, known)
-  claim are_sums_of(densities, weighted, after, z, group, known)
+    found.sum(box => if is_counted(box, z, group) { weighted_grade_sum_of(box, survey) } else { 0 })
+  claim are_sums_of(densities, weighted, band, z, group, survey)
+  claim are_sums_of(densities, weighted, after, z, group, survey)
 
-  boxes_sum_their_densities(bench, group, known)
-  boxes_weigh_their_grades(bench, group, known)
-  boxes_weigh_their_shares(bench, group, known)
-  unpacking_keeps_groups(bench, after, group, known)
+  boxes_sum_their_densities(bench, group, survey)
+  boxes_weigh_their_grades(bench, group, survey)
+  boxes_weigh_their_shares(bench, group, survey)
+  unpacking_keeps_groups(bench, after, group, survey)
 }
 
-proof fn boxes_sum_their_densities(bench: Bench, group: Group, known: Survey?) {
+proof fn boxes_sum_their_densities(bench: Bench, group: Group, survey: Survey?) {
   require bench.is_audited(), group.rules == bench.rules
 
   spec (band, found, z) = (bench.band, bench.found, bench.z)
-  claim found.sum(box => if is_counted(box, z, group) { density_sum_of(box, known) } else { 0 })
-    == over_cells(band, z, group, (x, y) => density_at(band, known, x, y, z))
+  claim found.sum(box => if is_counted(box, z, group) { density_sum_of(box, survey) } else { 0 })
+    == over_cells(band, z, group, (x, y) => density_at(band, survey, x, y, z))
 
   prove every box in found { over_box(box, (_, _) => 1) == box.width * box.depth } by {
     two_amounts_add_up(box, 0, 1, 1, (_, _) => 1)
   }
 
-  weighted_boxes_add_up(bench, group, known, box => box.width * box.depth, (_, _) => 1)
+  weighted_boxes_add_up(bench, group, survey, box => box.width * box.depth, (_, _) => 1)
 }
 
-proof fn boxes_weigh_their_grades(bench: Bench, group: Group, known: Survey?) {
+proof fn boxes_weigh_their_grades(bench: Bench, group: Group, survey: Survey?) {
   require bench.is_audited(), group.rules == bench.rules
 
   spec (band, found, z) = (bench.band, bench.found, bench.z)
   claim found.sum(box => if is_counted(box, z, group) {
-    weighted_grade_sum_of(box, known)
+    weighted_grade_sum_of(box, survey)
   } else {
     0
   })
@@ -138,7 +138,7 @@ proof fn boxes_weigh_their_grades(bench: Bench, group: Group, known: Survey?) {
       band,
       z,
       group,
-      (x, y) => density_at(band, known, x, y, z) * grade_at(band, x, y, z),
+      (x, y) => density_at(band, survey, x, y, z) * grade_at(band, x, y, z),
     )
 
   prove every box in found {
@@ -150,21 +150,21 @@ proof fn boxes_weigh_their_grades(bench: Bench, group: Group, known: Survey?) {
   weighted_boxes_add_up(
     bench,
     group,
-    known,
+    survey,
     box => box.grade_sum_per_bench,
     (x, y) => grade_at(band, x, y, z),
   )
 }
 
-proof fn boxes_weigh_their_shares(bench: Bench, group: Group, known: Survey?) {
+proof fn boxes_weigh_their_shares(bench: Bench, group: Group, survey: Survey?) {
   require bench.is_audited(), group.rules == bench.rules
 
   spec (band, found, z) = (bench.band, bench.found, bench.z)
   claim found.sum(box => if is_counted(box, z, group) {
-    weighted_grade_sum_of(box, known)
+    weighted_grade_sum_of(box, survey)
   } else {
     0
-  }) == over_cells(band, z, group, (x, y) => density_at(band, known, x, y, z) * bench.dealt(x, y))
+  }) == over_cells(band, z, group, (x, y) => density_at(band, survey, x, y, z) * bench.dealt(x, y))
 
   prove every box in found {
     if box.z <= z < box.z + box.height {
@@ -177,27 +177,27 @@ proof fn boxes_weigh_their_shares(bench: Bench, group: Group, known: Survey?) {
   weighted_boxes_add_up(
     bench,
     group,
-    known,
+    survey,
     box => box.grade_sum_per_bench,
     (x, y) => bench.dealt(x, y),
   )
 }
 
 // An unpacked cell is in the same groups as the cell that was given, and has its density.
-proof fn unpacking_keeps_groups(bench: Bench, after: Band, group: Group, known: Survey?) {
+proof fn unpacking_keeps_groups(bench: Bench, after: Band, group: Group, survey: Survey?) {
   require bench.is_audited(), is_unpacked_band(after, bench)
   require group.rules == bench.rules
 
   spec (band, z) = (bench.band, bench.z)
-  spec densities = over_cells(band, z, group, (x, y) => density_at(band, known, x, y, z))
+  spec densities = over_cells(band, z, group, (x, y) => density_at(band, survey, x, y, z))
   spec weighted =
-    over_cells(band, z, group, (x, y) => density_at(band, known, x, y, z) * bench.dealt(x, y))
-  claim are_sums_of(densities, weighted, after, z, group, known)
+    over_cells(band, z, group, (x, y) => density_at(band, survey, x, y, z) * bench.dealt(x, y))
+  claim are_sums_of(densities, weighted, after, z, group, survey)
 
   prove every y in 0..band.shape.depth {
     every x in 0..band.shape.width {
       true_totals.is_in(group, after, x, y, z) == true_totals.is_in(group, band, x, y, z)
-        and density_at(after, known, x, y, z) == density_at(band, known, x, y, z)
+        and density_at(after, survey, x, y, z) == density_at(band, survey, x, y, z)
     }
   } by {
     faithful.unpacked_cells_are_close(band, bench.found, bench.rules, bench.unpacked, x, y, z)
@@ -208,7 +208,7 @@ proof fn unpacking_keeps_groups(bench: Bench, after: Band, group: Group, known: 
 proof fn weighted_boxes_add_up(
   bench: Bench,
   group: Group,
-  known: Survey?,
+  survey: Survey?,
   total: fn(CellBox) -> Int,
   amount: fn(Int, Int) -> Int,
 ) {
@@ -219,20 +219,20 @@ proof fn weighted_boxes_add_up(
 
   spec (band, found, z) = (bench.band, bench.found, bench.z)
   claim found.sum(box => if is_counted(box, z, group) {
-    density_given(known, box.rock) * total(box)
+    density_given(survey, box.rock) * total(box)
   } else {
     0
-  }) == over_cells(band, z, group, (x, y) => density_at(band, known, x, y, z) * amount(x, y))
+  }) == over_cells(band, z, group, (x, y) => density_at(band, survey, x, y, z) * amount(x, y))
 
   prove every box in found {
     if box.z <= z < box.z + box.height {
-      density_given(known, box.rock) * total(box)
-        == over_box(box, (x, y) => density_at(band, known, x, y, z) * amount(x, y))
+      density_given(survey, box.rock) * total(box)
+        == over_box(box, (x, y) => density_at(band, survey, x, y, z) * amount(x, y))
     }
   } by {
     prove every y in box.y..box.y + box.depth {
       every x in box.x..box.x + box.width {
-        density_at(band, known, x, y, z) == density_given(known, box.rock)
+        density_at(band, survey, x, y, z) == density_given(survey, box.rock)
       }
     } by {
       prove faithful.is_row_unmixed(band, box, bench.rules, y, z)
@@ -240,9 +240,9 @@ proof fn weighted_boxes_add_up(
 
     box_sums.box_sum_scales(
       box,
-      density_given(known, box.rock),
+      density_given(survey, box.rock),
       amount,
-      (x, y) => density_at(band, known, x, y, z) * amount(x, y),
+      (x, y) => density_at(band, survey, x, y, z) * amount(x, y),
     )
   }
 
@@ -251,7 +251,7 @@ proof fn weighted_boxes_add_up(
     found,
     z,
     group,
-    box => density_given(known, box.rock) * total(box),
-    (x, y) => density_at(band, known, x, y, z) * amount(x, y),
+    box => density_given(survey, box.rock) * total(box),
+    (x, y) => density_at(band, survey, x, y, z) * amount(x, y),
   )
 }
