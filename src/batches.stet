@@ -1,5 +1,5 @@
 // Collects cells that come in any order, and arranges them into a grid.
-import ./grid { Cell, Grid, Grade, Position, Rock, Shape, air, max_places, max_span }
+import ./grid { Cell, Direction, Grid, Grade, Position, Rock, Shape, air, max_places, max_span }
 import ./numerals
 import ./survey { Axes, CellSize, meters }
 
@@ -14,8 +14,6 @@ pub type BadDeposit =
   | too_large(width: Int, depth: Int, height: Int)
   | nearly_all_air(cell_count: Int, low: Position, high: Position)
   | cell_too_small(direction: Direction, spacing: Int)  // The spacing is a length, like a CellSize.
-
-pub type Direction = x | y | z
 
 BadDeposit is Shown {
   fn text(self) -> LogLine { @message(none) }

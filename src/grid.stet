@@ -27,6 +27,8 @@ pub data Cell { rock: Rock = air, is_estimated: Bool = true, grade: Grade = 0 }
 // A place in the geologist's own numbering, which can start anywhere.
 pub data Position { x: i32, y: i32, z: i32 }
 
+pub type Direction = x | y | z
+
 // The sizes along x, y and z.
 pub data Shape { width: Span, depth: Span, height: Span } where width * depth * height <= max_places
 

@@ -1,15 +1,13 @@
 // Covers a band with boxes. Each box starts at the first cell in scan order that has none yet, and
 // grows a whole face at a time. Air gets boxes too, so every place in the band is covered.
 import ./boxes { CellBox, Rules }
-import ./grid { Band, Grade }
-
-type Axis = x | y | z
+import ./grid { Band, Direction, Grade }
 
 // An order such as `yxz` grows as far as it can along y, and then along x, and then along z. `even`
 // takes one step along each axis in turn, which keeps its boxes closer to cubes.
 pub type Order = xyz | xzy | yxz | yzx | zxy | zyx | even
 
-table axes(order: Order) -> [Axis; 3] {
+table directions(order: Order) -> [Direction; 3] {
   :xyz or :even => [:x, :y, :z]
   :xzy          => [:x, :z, :y]
   :yxz          => [:y, :x, :z]
@@ -66,11 +64,13 @@ fn Grower.grow(self, start: Growing, order: Order) -> CellBox {
   if order is :even {
     var is_open = [true; 3]
     while is_open.has(true) {
-      for i, axis in axes(order) { is_open[i] = is_open[i] and @step(edit growing, axis) }
+      for i, direction in directions(order) {
+        is_open[i] = is_open[i] and @step(edit growing, direction)
+      }
     }
   } else {
-    for axis in axes(order) {
-      while @step(edit growing, axis) {}
+    for direction in directions(order) {
+      while @step(edit growing, direction) {}
     }
   }
 
@@ -78,10 +78,10 @@ fn Grower.grow(self, start: Growing, order: Order) -> CellBox {
 }
 
 // Adds one face to the box, or returns false and leaves it as it was.
-inline fn Grower.step(self, edit growing: Growing, axis: Axis) -> Bool {
+inline fn Grower.step(self, edit growing: Growing, direction: Direction) -> Bool {
   CellBox { x, y, z, width, depth, height, .. } = growing.box
   whole = Face { x, y, z, width, depth, height }
-  match axis {
+  match direction {
     :x => x + width < @band.shape.width
       and @add_face(edit growing, :x, Face { ..whole, x: x + width, width: 1 })
     :y => y + depth < @band.shape.depth
@@ -92,7 +92,7 @@ inline fn Grower.step(self, edit growing: Growing, axis: Axis) -> Bool {
 }
 
 // This is inlined so that each axis gets its own loops.
-inline fn Grower.add_face(self, edit growing: Growing, axis: Axis, face: Face) -> Bool {
+inline fn Grower.add_face(self, edit growing: Growing, direction: Direction, face: Face) -> Bool {
   var poorest = growing.poorest, richest = growing.richest
 
   // A new top has to hold what the benches below it do. A new side may hold any amount, as long as
@@ -114,13 +114,13 @@ inline fn Grower.add_face(self, edit growing: Growing, axis: Axis, face: Face) -
       if not @rules.are_similar(poorest, richest) { return false }
     }
 
-    if axis is not :z and z == face.z { wanted = grade_sum }
+    if direction is not :z and z == face.z { wanted = grade_sum }
     if grade_sum != wanted { return false }
   }
 
   (growing.poorest, growing.richest) = (poorest, richest)
-  if axis is not :z { growing.box.grade_sum_per_bench += wanted }
-  match axis {
+  if direction is not :z { growing.box.grade_sum_per_bench += wanted }
+  match direction {
     :x => growing.box.width += 1
     :y => growing.box.depth += 1
     :z => growing.box.height += 1

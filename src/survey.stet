@@ -12,6 +12,7 @@ pub type Density = Int where 1 <= it <= 300_000  // 30 tonnes in a cubic meter
 pub const fine_places = 5
 pub type FinePosition = Int
 
+// The names of its fields, and of those in Axes and Axis, are stored in the packed file.
 pub data Survey {
   axes: Axes,
   decimals: Places,
@@ -20,7 +21,8 @@ pub data Survey {
 
 pub data Axes { x: Axis, y: Axis, z: Axis }
 
-// Cells are numbered along an axis, and `start` is the centroid of cell 0.
+// Where the cells lie in meters, along one of a grid's directions. They're numbered along it, and
+// `start` is the centroid of cell 0.
 pub data Axis { start: Coordinate, cell_size: CellSize }
 
 pub spec fn centroid(axis: Axis, cell: Int) -> Int { axis.start + cell * axis.cell_size }
