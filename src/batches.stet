@@ -1,59 +1,11 @@
 // Collects cells that come in any order, and arranges them into a grid.
+import ./bad_deposit { BadDeposit }
 import ./grid { Cell, Direction, Grid, Grade, Position, Rock, Shape, air, max_places, max_span }
-import ./numerals
-import ./survey { Axes, CellSize, meters }
+import ./survey { Axes, CellSize }
 
 // Air takes as much memory as rock, so a grid that's over both of these is refused.
 const max_sparse_places = 1 << 24
 const max_places_per_cell = 1000
-
-pub type BadDeposit =
-  | no_cells
-  | repeated(Position)
-  | too_many_rock_types
-  | too_large(width: Int, depth: Int, height: Int)
-  | nearly_all_air(cell_count: Int, low: Position, high: Position)
-  | cell_too_small(direction: Direction, spacing: Int)  // The spacing is a length, like a CellSize.
-
-BadDeposit is Shown {
-  fn text(self) -> LogLine { @message(none) }
-}
-
-// With a block model's axes, it gives coordinates in meters.
-pub fn BadDeposit.message(self, axes: Axes?) -> LogLine {
-  in_meters: LogLine = "(look for a stray cell, and check --cell)"
-  match self {
-    :no_cells => "there are no cells"
-    :repeated(place) => {
-      (x, y, z) = coordinates(place, axes)
-      "the cell at x {x}, y {y}, z {z} is given twice"
-    }
-    :too_many_rock_types => "there are more than {Rock.max_value()} rock types"
-    :too_large(width, depth, height) => {
-      var line: LogLine = "the cells span {width} x {depth} x {height} places, and the limit is "
-      line.add("{max_span} on a side and {max_places} in all ")
-      line.add(if axes is none { "(x, y and z have to count cells)" } else { in_meters })
-      line
-    }
-    :nearly_all_air(cell_count, low, high) => {
-      (from, to) = (coordinates(low, axes), coordinates(high, axes))
-      in_cells: LogLine = "(look for a stray cell, and check that x, y and z count cells)"
-      var line: LogLine = "the grid is nearly all air: its {cell_count} cells span "
-      line.add("x {from.0} to {to.0}, y {from.1} to {to.1} and z {from.2} to {to.2} ")
-      line.add(if axes is none { in_cells } else { in_meters })
-      line
-    }
-    :cell_too_small(direction, spacing) => {
-      length = numerals.short(spacing, survey.input_places)
-      "--cell looks too small: the cells lie only every {length} m along {direction.name}"
-    }
-  }
-}
-
-fn coordinates(place: Position, axes: Axes?) -> (Text, Text, Text) {
-  Axes { x, y, z } = axes else return ("{place.x}", "{place.y}", "{place.z}")
-  (meters(x.middle(place.x)), meters(y.middle(place.y)), meters(z.middle(place.z)))
-}
 
 // Some of a deposit's cells. Each batch numbers the rock types for itself, so that batches can be
 // filled side by side.
@@ -69,7 +21,7 @@ pub fn Batch.new() -> Batch { Batch {} }
 
 pub fn Batch.rock_number(edit self, name: Str) -> Rock {
   if @rock_numbers.get(name) is some(earlier) { return earlier }
-  number = Rock.of(@rock_numbers.size + 1) else fail BadDeposit.too_many_rock_types
+  number = Rock.of(@rock_numbers.size + 1) else fail BadDeposit { fault: :too_many_rock_types }
   @rock_numbers[name] = number
   number
 }
@@ -92,18 +44,18 @@ fn Bounds.widen(edit self, other: Bounds) {
   @high = Position { x: max(@high.x, high.x), y: max(@high.y, high.y), z: max(@high.z, high.z) }
 }
 
-fn Bounds.shape(self, cell_count: Int) -> Shape fails BadDeposit {
+fn Bounds.shape(self, cell_count: Int, axes: Axes?) -> Shape fails BadDeposit {
   width = Int(@high.x) - @low.x + 1
   depth = Int(@high.y) - @low.y + 1
   height = Int(@high.z) - @low.z + 1
-  if width < 1 { fail :no_cells }
+  if width < 1 { fail BadDeposit { fault: :no_cells } }
   if max(width, max(depth, height)) > max_span or width * depth * height > max_places {
-    fail :too_large(width, depth, height)
+    fail BadDeposit { fault: :too_large(width, depth, height), axes }
   }
 
   shape = Shape { width, depth, height }
   if shape.volume() > max(max_sparse_places, max_places_per_cell * cell_count) {
-    fail :nearly_all_air(cell_count, @low, @high)
+    fail BadDeposit { fault: :nearly_all_air(cell_count, @low, @high), axes }
   }
 
   shape
@@ -120,7 +72,7 @@ pub fn arrange(batches: [Batch], axes: Axes? = none) -> Grid fails BadDeposit {
 
   // A few cells never get a huge grid, and a grid that's in proportion isn't called air.
   claim if succeeds { is_in_proportion(result.cells.size, cells_given(batches)) }
-  claim if fails :nearly_all_air(_, low, high) {
+  claim if fails BadDeposit { fault: :nearly_all_air(_, low, high), .. } {
     not is_in_proportion(places_between(low, high), cells_given(batches))
   }
 
@@ -131,7 +83,7 @@ pub fn arrange(batches: [Batch], axes: Axes? = none) -> Grid fails BadDeposit {
     }
   }
 
-  claim if fails :cell_too_small(direction, _) {
+  claim if fails BadDeposit { fault: :cell_too_small(direction, _), .. } {
     any step: Int { is_spaced_out(batches, direction, step) }
   }
 
@@ -141,9 +93,9 @@ pub fn arrange(batches: [Batch], axes: Axes? = none) -> Grid fails BadDeposit {
     names.extend(batch.rock_numbers.keys())
   }
 
-  if names.size > Rock.max_value() { fail :too_many_rock_types }
+  if names.size > Rock.max_value() { fail BadDeposit { fault: :too_many_rock_types } }
   rock_names = names.keys().sorted()
-  (origin, shape) = (bounds.low, bounds.shape(batches.sum(batch => batch.rows.size)))
+  (origin, shape) = (bounds.low, bounds.shape(batches.sum(batch => batch.rows.size), axes))
   if axes is some(Axes { x, y, z }) {
     check_cell_size(batches, :x, x.cell_size)
     check_cell_size(batches, :y, y.cell_size)
@@ -160,7 +112,7 @@ pub fn arrange(batches: [Batch], axes: Axes? = none) -> Grid fails BadDeposit {
 
       Position { x, y, z } = row.position
       edit cell = cells[shape.index(Int(x) - origin.x, Int(y) - origin.y, Int(z) - origin.z)]
-      if cell.rock != air { fail :repeated(row.position) }
+      if cell.rock != air { fail BadDeposit { fault: :repeated(row.position), axes } }
       cell = Cell { ..row.cell, rock: renumbered[row.cell.rock - 1] }
     }
   }
@@ -174,7 +126,7 @@ fn check_cell_size(batches: [Batch], direction: Direction, size: CellSize) fails
     every step: Int { not is_spaced_out(batches, direction, step) }
   }
 
-  claim if fails :cell_too_small(named, _) {
+  claim if fails BadDeposit { fault: :cell_too_small(named, _), .. } {
     named == direction and any step: Int { is_spaced_out(batches, direction, step) }
   }
 
@@ -186,7 +138,7 @@ fn check_cell_size(batches: [Batch], direction: Direction, size: CellSize) fails
       shares_step(batches, direction, start, largest)
     }
 
-    fail :cell_too_small(direction, largest * size)
+    fail BadDeposit { fault: :cell_too_small(direction, largest * size) }
   }
 }
 

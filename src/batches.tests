@@ -1,4 +1,5 @@
 import random
+import ./bad_deposit { Fault }
 import ./samples { Sample }
 
 fn batch_at(places: [(i32, i32, i32)]) -> Batch {
@@ -8,6 +9,11 @@ fn batch_at(places: [(i32, i32, i32)]) -> Batch {
   }
 
   batch
+}
+
+fn fault_of(batches: [Batch]) -> Fault? {
+  _ = arrange(batches) catch bad { return bad.fault }
+  none
 }
 
 test "cells in any order and any batches make the same grid" (sample: Sample) {
@@ -36,26 +42,22 @@ test "cells in any order and any batches make the same grid" (sample: Sample) {
 }
 
 test "a cell that's given twice is refused, and so is a deposit with none" {
-  expect arrange([batch_at([(1, 2, 3), (0, 0, 0)]), batch_at([(1, 2, 3)])]) fails :repeated(
-    Position { x: 1, y: 2, z: 3 }
-  )
-  expect arrange([Batch()]) fails :no_cells
+  expect fault_of([batch_at([(1, 2, 3), (0, 0, 0)]), batch_at([(1, 2, 3)])])
+    == :repeated(Position { x: 1, y: 2, z: 3 })
+  expect fault_of([Batch()]) == :no_cells
 }
 
 test "a grid that's too large is refused before it's made" {
-  expect arrange([batch_at([(0, 0, 0), (1023, 1023, 1024)])]) fails :too_large(1024, 1024, 1025)
-  expect arrange([batch_at([(0, 0, 0), (0, max_span, 0)])]) fails :too_large(1, 1_048_577, 1)
-  expect arrange([batch_at([(i32.min_value(), 0, 0), (i32.max_value(), 0, 0)])]) fails :too_large(
-    4_294_967_296,
-    1,
-    1,
-  )
+  expect fault_of([batch_at([(0, 0, 0), (1023, 1023, 1024)])]) == :too_large(1024, 1024, 1025)
+  expect fault_of([batch_at([(0, 0, 0), (0, max_span, 0)])]) == :too_large(1, 1_048_577, 1)
+  expect fault_of([batch_at([(i32.min_value(), 0, 0), (i32.max_value(), 0, 0)])])
+    == :too_large(4_294_967_296, 1, 1)
 }
 
 test "a stray cell is refused along any axis, and in any batch" {
   (x, y, z): (i32, i32, i32) = each((-99_999, 0, 0), (0, 99_999, 0), (0, 0, 99_999))
   (deposit, stray) = (batch_at([(0, 0, 0), (15, 15, 15)]), batch_at([(x, y, z)]))
-  expect arrange(each([deposit, stray], [stray, deposit])) fails :nearly_all_air(
+  expect fault_of(each([deposit, stray], [stray, deposit])) == :nearly_all_air(
     3,
     Position { x: min(x, 0), y: 0, z: 0 },
     Position { x: 15, y: max(y, 15), z: max(z, 15) },
@@ -65,7 +67,10 @@ test "a stray cell is refused along any axis, and in any batch" {
 fn is_allowed(width: i32, depth: i32, height: i32, cell_count: Int) -> Bool {
   low = Position { x: 1, y: 1, z: 1 }
   bounds = Bounds { low, high: Position { x: width, y: depth, z: height } }
-  _ = bounds.shape(cell_count) catch :nearly_all_air(_, _, _) { return false }
+  _ = bounds.shape(cell_count, none) catch BadDeposit { fault: :nearly_all_air(_, _, _), .. } {
+    return false
+  }
+
   true
 }
 
@@ -85,6 +90,6 @@ test "there can be 65,535 rock types, and no more" {
   }
 
   expect arrange([batch]).rock_names.size == 65_535
-  expect arrange([batch, batch_at([(0, 1, 0)])]) fails :too_many_rock_types
-  expect batch.rock_number("skarn") fails :too_many_rock_types
+  expect fault_of([batch, batch_at([(0, 1, 0)])]) == :too_many_rock_types
+  expect batch.rock_number("skarn") fails BadDeposit { fault: :too_many_rock_types, .. }
 }

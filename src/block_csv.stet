@@ -1,6 +1,7 @@
 // Reads a block model as it's exported, with a centroid, a grade and a density for each cell.
 import parallel
-import ./batches { BadDeposit, Batch }
+import ./bad_deposit { BadDeposit }
+import ./batches { Batch }
 import ./csv_rows { BadLine, Header, Piece, Problem, Rows }
 import ./grid { Cell, Grid, Grade, Position, max_span }
 import ./numerals { Numeral, Places }
@@ -49,10 +50,7 @@ pub fn read(input: [u8], format: Format, piece_size: Size = 1 << 20) -> Blocks {
 
 // Cells are numbered from the grid's low corner, so it doesn't matter which row came first.
 pub fn Blocks.arrange(self) -> Grid {
-  var deposit = batches.arrange(@batches, @axes) catch fault {
-    fail BadBlocks { fault, axes: @axes }
-  }
-
+  var deposit = batches.arrange(@batches, @axes)
   corner = replace(edit deposit.origin, Position { x: 0, y: 0, z: 0 })
   deposit.survey = Survey {
     axes: Axes {
@@ -69,19 +67,13 @@ pub fn Blocks.arrange(self) -> Grid {
   deposit
 }
 
-pub type BadBlocks { fault: BadDeposit, axes: Axes }
-
-BadBlocks is Shown {
-  fn text(self) -> LogLine { @fault.message(@axes) }
-}
-
 fn first_axes(input: [u8], pieces: [Piece], layout: Layout) -> Axes {
   for piece in pieces {
     found = axes_in(piece, layout) catch BadLine(bad) { fail bad.in_whole(input, piece.start) }
     if found is some(axes) { return axes }
   }
 
-  fail BadDeposit.no_cells
+  fail BadDeposit { fault: :no_cells }
 }
 
 // Returns axes that start at the piece's first row, if it has one.
