@@ -1,7 +1,8 @@
 // Collects cells that come in any order, and arranges them into a grid.
 import ./bad_deposit { BadDeposit }
 import ./grid { Cell, Direction, Grid, Grade, Position, Rock, Shape, air, max_places, max_span }
-import ./survey { Axes, CellSize }
+import ./spacing { check_cell_size, is_spaced_out }
+import ./survey { Axes }
 
 // Air takes as much memory as rock, so a grid that's over both of these is refused.
 const max_sparse_places = 1 << 24
@@ -10,12 +11,23 @@ const max_places_per_cell = 1000
 // Some of a deposit's cells. Each batch numbers the rock types for itself, so that batches can be
 // filled side by side.
 pub type Batch {
-  rows: List<Row> = [],
+  pub readonly rows: List<Row> = [],
   rock_numbers: Map<Text, Rock> = Map(),
   bounds: Bounds = Bounds {},
 }
 
-type Row { position: Position, cell: Cell }
+pub data Row { position: Position, cell: Cell }
+
+pub fn Row.along(self, direction: Direction) -> i32 {
+  // spacing.stet's claims use this too, so it mustn't skip an axis unnoticed.
+  claim result == [@position.x, @position.y, @position.z][Int(direction)]
+
+  match direction {
+    :x => @position.x
+    :y => @position.y
+    :z => @position.z
+  }
+}
 
 pub fn Batch.new() -> Batch { Batch {} }
 
@@ -120,72 +132,6 @@ pub fn arrange(batches: [Batch], axes: Axes? = none) -> Grid fails BadDeposit {
   Grid { origin, shape, rock_names, cells }
 }
 
-// Cells of 10 m are all on a grid of 5 m too, where they'd weigh half as much, with air between.
-fn check_cell_size(batches: [Batch], direction: Direction, size: CellSize) fails BadDeposit {
-  claim if succeeds {
-    every step: Int { not is_spaced_out(batches, direction, step) }
-  }
-
-  claim if fails BadDeposit { fault: :cell_too_small(named, _), .. } {
-    named == direction and any step: Int { is_spaced_out(batches, direction, step) }
-  }
-
-  start =
-    batches.first_where(batch => not batch.rows.is_empty())?.rows[0].along(direction) else return
-  largest = common_step(batches, direction, start)
-  if largest > 1 {
-    prove every_distance(batches, direction, distance => distance % largest == 0) by {
-      shares_step(batches, direction, start, largest)
-    }
-
-    fail BadDeposit { fault: :cell_too_small(direction, largest * size) }
-  }
-}
-
-// The largest number that divides each cell's distance from `start`, or 0 if they're all there.
-fn common_step(batches: [Batch], direction: Direction, start: i32) -> Int {
-  claim result >= 0
-  claim (result == 0) == every batch in batches {
-    every row in batch.rows { row.along(direction) == start }
-  }
-
-  claim every d: Int {
-    if d > 0 {
-      is_on_steps(batches, direction, start, d) == (result % d == 0)
-    }
-  }
-
-  var step = 0
-  for b, batch in batches {
-    for r, row in batch.rows {
-      invariant every d: Int {
-        if d > 0 {
-          (is_on_steps(batches[..b], direction, start, d)
-              and every done in batch.rows[..r] { (done.along(direction) - start) % d == 0 })
-            == (step % d == 0)
-        }
-      }
-
-      proof divisors_of_gcd(step, row.along(direction) - start)
-      step = step.gcd(Int(row.along(direction)) - start)
-      if step == 1 { return 1 }
-    }
-  }
-
-  step
-}
-
-fn Row.along(self, direction: Direction) -> i32 {
-  // The claims about steps use this too, so it mustn't skip an axis unnoticed.
-  claim result == [@position.x, @position.y, @position.z][Int(direction)]
-
-  match direction {
-    :x => @position.x
-    :y => @position.y
-    :z => @position.z
-  }
-}
-
 fn number_in(sorted_names: [Text], name: Str) -> Rock {
   Rock(1 + sorted_names.partition_point(other => other < name))
 }
@@ -198,39 +144,4 @@ spec fn places_between(low: Position, high: Position) -> Int {
 
 spec fn is_in_proportion(places: Int, cells: Int) -> Bool {
   places <= 16_777_216 or places <= 1000 * cells
-}
-
-// The cells lie in more than one place, and all their distances are multiples of this step.
-spec fn is_spaced_out(batches: [Batch], direction: Direction, step: Int) -> Bool {
-  step >= 2
-    and not every_distance(batches, direction, distance => distance == 0)
-    and every_distance(batches, direction, distance => distance % step == 0)
-}
-
-spec fn every_distance(batches: [Batch], direction: Direction, holds: fn(Int) -> Bool) -> Bool {
-  every one in batches {
-    every from in one.rows {
-      every other in batches {
-        every to in other.rows { holds(to.along(direction) - from.along(direction)) }
-      }
-    }
-  }
-}
-
-spec fn is_on_steps(batches: [Batch], direction: Direction, start: Int, step: Int) -> Bool {
-  every batch in batches {
-    every row in batch.rows { (row.along(direction) - start) % step == 0 }
-  }
-}
-
-proof fn shares_step(batches: [Batch], direction: Direction, start: Int, step: Int) {
-  require step > 0, is_on_steps(batches, direction, start, step)
-  claim every_distance(batches, direction, distance => distance % step == 0)
-}
-
-proof fn divisors_of_gcd(a: Int, b: Int) {
-  require a > Int.min_value(), b > Int.min_value()
-  claim every d: Int {
-    if d > 0 { (a.gcd(b) % d == 0) == (a % d == 0 and b % d == 0) }
-  }
 }
