@@ -230,7 +230,7 @@ in this list and the next means a cell's grade, or the sum of several cells' gra
 - The bench that `bench` totals holds the elevation that was read.
 - The highest grade that's found is an estimated cell's, and no cell has a higher one.
 
-**Proved of the grid that's made from the rows that were read** (src/batches.stet). It has as many
+**Proved of the grid that's made from the rows that were read** (src/arranging.stet). It has as many
 cells as there were rows. A grid that's nearly all air, by the limits above, is never accepted, and
 when one is refused for that, the x, y and z in the message do span too many places.
 When `--cell` is checked, rows that share a step of two or more cells along an axis are never

@@ -1,5 +1,6 @@
 // Reads a block model as it's exported, with a centroid, a grade and a density for each cell.
 import parallel
+import ./arranging
 import ./bad_deposit { BadDeposit }
 import ./batches { Batch }
 import ./csv_rows { BadLine, Header, Piece, Problem, Rows }
@@ -50,7 +51,7 @@ pub fn read(input: [u8], format: Format, piece_size: Size = 1 << 20) -> Blocks {
 
 // Cells are numbered from the grid's low corner, so it doesn't matter which row came first.
 pub fn Blocks.arrange(self) -> Grid {
-  var deposit = batches.arrange(@batches, @axes)
+  var deposit = arranging.arrange(@batches, @axes)
   corner = replace(edit deposit.origin, Position { x: 0, y: 0, z: 0 })
   deposit.survey = Survey {
     axes: Axes {

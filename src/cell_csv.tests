@@ -1,4 +1,5 @@
 import csv
+import ./arranging
 import ./grid { Cell, Grid, Shape }
 
 const header = "x,y,z,rock,metal\n"
@@ -11,7 +12,7 @@ test "the same cells can be written in many ways" {
     "metal,note,rock,z,y,x\n70,\"a,\"\"b\",\"skarn\",-2,5,1\n4294967295,,red clay,-2,5,3\n",
   )
 
-  expect batches.arrange(read(text, each(1, 30, 1000))) == Grid {
+  expect arranging.arrange(read(text, each(1, 30, 1000))) == Grid {
     origin: Position { x: 1, y: 5, z: -2 },
     shape: Shape { width: 3, depth: 1, height: 1 },
     rock_names: ["red clay", "skarn"],
@@ -21,7 +22,7 @@ test "the same cells can be written in many ways" {
 
 test "exports that were joined together have one skarn, though each began with a byte-order mark" {
   text = "\u{feff}rock,x,y,z,metal\nskarn,0,0,0,5\n\u{feff}skarn,0,0,1,5\n"
-  expect batches.arrange(read(text, each(1, 1000))).rock_names == ["skarn"]
+  expect arranging.arrange(read(text, each(1, 1000))).rock_names == ["skarn"]
 }
 
 fn complaint(input: [u8], piece_size: Size = 1000) -> Text {
@@ -99,7 +100,7 @@ type FewLines = List<DrawnLine> where it.size <= 6
 type Outcome = cells(Grid) | refused(Text)
 
 fn outcome(text: Str, piece_size: Size) -> Outcome {
-  :cells(batches.arrange(read(text, piece_size)) catch e { return :refused("{e}") })
+  :cells(arranging.arrange(read(text, piece_size)) catch e { return :refused("{e}") })
 }
 
 test "where the text is cut into pieces changes neither the cells nor the complaint" (
@@ -194,7 +195,7 @@ test "whatever ends its lines, a file that's accepted has a cell for each that i
 }
 
 fn rock_names(value: Str) -> List<Text> {
-  batches.arrange(read("{header}0,0,0,{value},5\n")).rock_names
+  arranging.arrange(read("{header}0,0,0,{value},5\n")).rock_names
 }
 
 test "other characters are kept, and so is padding inside a name" {

@@ -3,7 +3,7 @@ import cli
 import io
 import system
 import ./arguments { BenchName }
-import ./batches
+import ./arranging
 import ./block_csv { Format }
 import ./boxes { Rules }
 import ./cell_csv
@@ -126,7 +126,7 @@ fn read_deposit(cells: Path, format: Format?) -> Grid {
   }
 
   rows = cell_csv.read(io.read(cells))
-  batches.arrange(rows)
+  arranging.arrange(rows)
 }
 
 type NoSuchBench { z: Text, lowest: Text, highest: Text }

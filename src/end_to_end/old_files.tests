@@ -2,7 +2,7 @@
 // don't make them again when the code changes.
 import server/scenarios { CommandResult, read_file_bytes, run_command, write_file }
 import ../arguments
-import ../batches
+import ../arranging
 import ../block_csv
 import ../boxes { Rules }
 import ../cell_csv
@@ -24,7 +24,7 @@ const version2_cells: Str = embed "../../test/golden/version2_cells.csv"
 const version3_plain: [u8] = embed "../../test/golden/version3_plain.ore"
 const version3_surveyed: [u8] = embed "../../test/golden/version3_surveyed.ore"
 
-fn plain_deposit() -> Grid { batches.arrange(cell_csv.read(version1_cells)) }
+fn plain_deposit() -> Grid { arranging.arrange(cell_csv.read(version1_cells)) }
 
 fn block_deposit() -> Grid {
   format = arguments.block_format("10,10,5", none, none) else panic("--cell is given")

@@ -67,7 +67,10 @@ test "a stray cell is refused along any axis, and in any batch" {
 fn is_allowed(width: i32, depth: i32, height: i32, cell_count: Int) -> Bool {
   low = Position { x: 1, y: 1, z: 1 }
   bounds = Bounds { low, high: Position { x: width, y: depth, z: height } }
-  _ = bounds.shape(cell_count, none) catch BadDeposit { fault: :nearly_all_air(_, _, _), .. } {
+  _ = shape_within(bounds, cell_count, none) catch BadDeposit {
+    fault: :nearly_all_air(_, _, _),
+    ..,
+  } {
     return false
   }
 
