@@ -3,57 +3,118 @@ import csv
 import io
 import ./boxes { CellBox }
 import ./grid { Cell, Rock, air }
-import ./numerals { Places }
+import ./numerals { Amount, Places }
 import ./packed_file { PackedFile }
 import ./survey { Survey, Weight, fine_places, input_places }
 import ./unpacking { unpack }
 
 pub fn write_boxes(file: PackedFile, add: fn([u8]) fails io.Error) {
-  model = file.model()
-  var rows = RowFormatter(model.rock_names)
-  add(match model.survey {
-    none => "x,y,z,x_cells,y_cells,z_cells,rock,metal\n"
-    some(_) => "x,y,z,x_size,y_size,z_size,rock,tonnes,grade,metal\n"
-  })
-
-  for number in 0..model.shape.band_count() {
-    for box in file.band(number).boxes {
-      if box.rock == air { continue }
-      (x, y, z) = model.locate(number, box.x, box.y, box.z)
-      if model.survey is some(survey) {
-        add(rows.format_surveyed_box(survey, x, y, z, box))
-      } else {
-        add(rows.format([x, y, z, box.width, box.depth, box.height], box.rock, box.grade_sum()))
-      }
-    }
+  match file.model().survey {
+    none => write_plain_boxes(file, add)
+    some(survey) => write_block_boxes(file, survey, add)
   }
+}
+
+fn write_plain_boxes(file: PackedFile, add: fn([u8]) fails io.Error) {
+  var row = RowBuffer(file.model().rock_names)
+  add("x,y,z,x_cells,y_cells,z_cells,rock,metal\n")
+  for_each_box(file, (x, y, z, box) => {
+    for number in [x, y, z, box.width, box.depth, box.height] { row.add_integer(number) }
+    row.add_rock(box.rock)
+    row.add_integer(box.grade_sum())
+    row.finish(add)
+  })
+}
+
+fn write_block_boxes(file: PackedFile, survey: Survey, add: fn([u8]) fails io.Error) {
+  var row = RowBuffer(file.model().rock_names)
+  add("x,y,z,x_size,y_size,z_size,rock,tonnes,grade,metal\n")
+  for_each_box(file, (x, y, z, box) => {
+    axes = survey.axes
+    runs = [(axes.x, x, box.width), (axes.y, y, box.depth), (axes.z, z, box.height)]
+    for (axis, first, count) in runs { row.add_short(axis.middle(first, count), fine_places) }
+    for (axis, _, count) in runs { row.add_short(axis.cell_size * count, input_places) }
+    row.add_rock(box.rock)
+
+    weight = Weight(survey.densities[box.rock - 1], box.area() * box.height, box.grade_sum())
+    row.add_amount(survey.exact_tonnes(weight))
+    if box.is_estimated {
+      row.add_fixed(weight.grade() else panic("a box has cells"), survey.decimals)
+      row.add_amount(survey.exact_metal(weight))
+    } else {
+      row.add_blank()
+      row.add_blank()
+    }
+
+    row.finish(add)
+  })
 }
 
 // The result has the columns that `pack` reads.
 pub fn write_cells(file: PackedFile, add: fn([u8]) fails io.Error) {
+  match file.model().survey {
+    none => write_plain_cells(file, add)
+    some(survey) => write_block_cells(file, survey, add)
+  }
+}
+
+fn write_plain_cells(file: PackedFile, add: fn([u8]) fails io.Error) {
+  var row = RowBuffer(file.model().rock_names)
+  add("x,y,z,rock,metal\n")
+  for_each_cell(file, (x, y, z, cell) => {
+    for number in [x, y, z] { row.add_integer(number) }
+    row.add_rock(cell.rock)
+    row.add_integer(cell.grade)
+    row.finish(add)
+  })
+}
+
+fn write_block_cells(file: PackedFile, survey: Survey, add: fn([u8]) fails io.Error) {
+  var row = RowBuffer(file.model().rock_names)
+  add("x,y,z,rock,grade,density\n")
+  for_each_cell(file, (x, y, z, cell) => {
+    row.add_short(survey.axes.x.middle(x), fine_places)
+    row.add_short(survey.axes.y.middle(y), fine_places)
+    row.add_short(survey.axes.z.middle(z), fine_places)
+    row.add_rock(cell.rock)
+    if cell.is_estimated { row.add_fixed(cell.grade, survey.decimals) } else { row.add_blank() }
+    row.add_short(survey.densities[cell.rock - 1], input_places)
+    row.finish(add)
+  })
+}
+
+// Visits each box that isn't air, with the x, y and z of its first cell.
+fn for_each_box(file: PackedFile, visit: fn(Int, Int, Int, CellBox) fails io.Error) {
   model = file.model()
-  var rows = RowFormatter(model.rock_names)
-  add(if model.survey is none { "x,y,z,rock,metal\n" } else { "x,y,z,rock,grade,density\n" })
+  for number in 0..model.shape.band_count() {
+    for box in file.band(number).boxes {
+      if box.rock == air { continue }
+      (x, y, z) = model.locate(number, box.x, box.y, box.z)
+      visit(x, y, z, box)
+    }
+  }
+}
+
+// Visits each unpacked cell that isn't air, with its x, y and z.
+fn for_each_cell(file: PackedFile, visit: fn(Int, Int, Int, Cell) fails io.Error) {
+  model = file.model()
   for number in 0..model.shape.band_count() {
     shape = model.shape.band_shape(number)
     for i, cell in unpack(file.band(number).boxes, shape) {
       if cell.rock == air { continue }
       row = i / shape.width
       (x, y, z) = model.locate(number, i % shape.width, row % shape.depth, row / shape.depth)
-      if model.survey is some(survey) {
-        add(rows.format_surveyed_cell(survey, x, y, z, cell))
-      } else {
-        add(rows.format([x, y, z], cell.rock, cell.grade))
-      }
+      visit(x, y, z, cell)
     }
   }
 }
 
-// There are millions of rows, so each name is quoted just once, and one buffer is reused.
-type RowFormatter { quoted_names: List<Text>, line: List<u8> = [] }
+// There are millions of rows, so each name is quoted just once, and one buffer is reused. Each
+// value in `line` is followed by a comma.
+type RowBuffer { quoted_names: List<Text>, line: List<u8> = [] }
 
-fn RowFormatter.new(rock_names: [Text]) -> RowFormatter {
-  RowFormatter { quoted_names: rock_names.map(name => quoted(name)) }
+fn RowBuffer.new(rock_names: [Text]) -> RowBuffer {
+  RowBuffer { quoted_names: rock_names.map(name => quoted(name)) }
 }
 
 fn quoted(name: Text) -> Text {
@@ -62,80 +123,36 @@ fn quoted(name: Text) -> Text {
   row.trim_suffix("\n")
 }
 
-fn RowFormatter.format(edit self, numbers: [Int], rock: Rock, metal: Int) -> edit [u8] {
-  @line.clear()
-  for number in numbers {
-    @line.extend_number(number, 10)
-    @line.push(',')
-  }
+fn RowBuffer.add_blank(edit self) { @line.push(',') }
 
+fn RowBuffer.add_rock(edit self, rock: Rock) {
   @line.extend(@quoted_names[rock - 1])
   @line.push(',')
-  @line.extend_number(metal, 10)
-  @line.push('\n')
-  @line[..]
 }
 
-// x, y and z number the box's first cell.
-fn RowFormatter.format_surveyed_box(
-  edit self,
-  survey: Survey,
-  x: Int,
-  y: Int,
-  z: Int,
-  box: CellBox,
-) -> edit [u8] {
-  runs = [
-    (survey.axes.x, x, box.width),
-    (survey.axes.y, y, box.depth),
-    (survey.axes.z, z, box.height),
-  ]
-  weight = Weight(survey.densities[box.rock - 1], box.area() * box.height, box.grade_sum())
-
-  @line.clear()
-  for (axis, first, count) in runs { @add_length(axis.middle(first, count), fine_places) }
-  for (axis, _, count) in runs { @add_length(axis.cell_size * count, input_places) }
-  @line.extend(@quoted_names[box.rock - 1])
+fn RowBuffer.add_integer(edit self, number: Int) {
+  @line.extend_number(number, 10)
   @line.push(',')
-  numerals.write_amount(edit @line, survey.exact_tonnes(weight))
-  @line.push(',')
-  if box.is_estimated {
-    numerals.write_fixed(edit @line, weight.grade() else panic("a box has cells"), survey.decimals)
-    @line.push(',')
-    numerals.write_amount(edit @line, survey.exact_metal(weight))
-  } else {
-    @line.push(',')
-  }
-
-  @line.push('\n')
-  @line[..]
 }
 
-fn RowFormatter.format_surveyed_cell(
-  edit self,
-  survey: Survey,
-  x: Int,
-  y: Int,
-  z: Int,
-  cell: Cell,
-) -> edit [u8] {
-  @line.clear()
-  @add_length(survey.axes.x.middle(x), fine_places)
-  @add_length(survey.axes.y.middle(y), fine_places)
-  @add_length(survey.axes.z.middle(z), fine_places)
-  @line.extend(@quoted_names[cell.rock - 1])
+fn RowBuffer.add_fixed(edit self, units: Int, places: Places) {
+  numerals.write_fixed(edit @line, units, places)
   @line.push(',')
-  if cell.is_estimated {
-    numerals.write_fixed(edit @line, cell.grade, survey.decimals)
-  }
-
-  @line.push(',')
-  numerals.write_short(edit @line, survey.densities[cell.rock - 1], input_places)
-  @line.push('\n')
-  @line[..]
 }
 
-fn RowFormatter.add_length(edit self, units: Int, places: Places) {
+fn RowBuffer.add_short(edit self, units: Int, places: Places) {
   numerals.write_short(edit @line, units, places)
   @line.push(',')
+}
+
+fn RowBuffer.add_amount(edit self, amount: Amount) {
+  numerals.write_amount(edit @line, amount)
+  @line.push(',')
+}
+
+// Ends the row in place of its last comma, hands it to `add`, and starts the next.
+fn RowBuffer.finish(edit self, add: fn([u8]) fails io.Error) {
+  @line[@line.size - 1] = '\n'
+  add(@line)
+  @line.clear()
 }
