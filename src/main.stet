@@ -11,6 +11,7 @@ import ./export
 import ./grid { Grid, Grade, band_height }
 import ./grow { Order }
 import ./merge
+import ./packed { Model }
 import ./packed_file { PackedFile }
 import ./reports
 import ./totals { Totals }
@@ -137,6 +138,17 @@ NoSuchBench is Shown {
   }
 }
 
+fn no_such_bench(model: Model, asked: BenchName) -> NoSuchBench {
+  // A bench's number is shown as it was read, so 007 is 7. An elevation is repeated as it was
+  // typed, since reading it drops its finest decimals, and it may be too large to read at all.
+  z: Text = if model.survey is none and asked.to_int() is some(number) { "{number}" } else { asked }
+  NoSuchBench {
+    z,
+    lowest: model.bench_name(model.origin.z),
+    highest: model.bench_name(model.top_bench()),
+  }
+}
+
 fn bench(file: PackedFile, asked: BenchName) {
   // The totals that it shows are for the bench that was asked for, at the file's own cutoff.
   claim before reports.of_bench(_, shown_z, _, _) {
@@ -155,20 +167,10 @@ fn bench(file: PackedFile, asked: BenchName) {
   }
 
   model = file.model()
-  lowest = model.origin.z
-  highest = model.shape.height - 1 + lowest
-  missing = NoSuchBench {
-    z: asked,
-    lowest: model.bench_name(lowest),
-    highest: model.bench_name(highest),
-  }
+  z = arguments.bench_number(asked, model.survey) else fail no_such_bench(model, asked)
+  if z < model.origin.z or z > model.top_bench() { fail no_such_bench(model, asked) }
 
-  z = arguments.bench_number(asked, model.survey) else fail missing
-  if z < lowest or z > highest {
-    fail if model.survey is none { NoSuchBench { ..missing, z: "{z}" } } else { missing }
-  }
-
-  level = z - lowest
+  level = z - model.origin.z
   (band, z_in_band) = (file.band(level / band_height), level % band_height)
   rocks = totals.by_rock(band.boxes, z_in_band, model.rules, model.last_rock(), model.survey)
   whole = band.bench_totals(model)[z_in_band]

@@ -75,6 +75,9 @@ pub fn Model.bench_name(self, z: Int) -> Text {
   if @survey is some(survey) { meters(survey.axes.z.low_face(z)) } else { "{z}" }
 }
 
+// The geologist's number for the deposit's highest bench.
+pub fn Model.top_bench(self) -> Int { @shape.height - 1 + @origin.z }
+
 // The geologist's number for a band's lowest bench.
 pub fn Model.lowest_bench(self, band_number: Int) -> Int { band_number * band_height + @origin.z }
 
