@@ -57,7 +57,7 @@ fn parse_names(text: Str) -> List<Text>? {
 fn parse_places(text: Str) -> Places? { Places.of(try numerals.parse(text, 0)) }
 
 // Reads a cutoff or a tolerance, which only a block model may give with decimals.
-pub fn amount(option: LogLine, text: Str, format: Format?) -> Grade {
+pub fn grade(option: LogLine, text: Str, format: Format?) -> Grade {
   decimals = format?.decimals else return Grade(integer(option, text, 0, Grade.max_value()))
   if numerals.parse(text, decimals) is some(units) and Grade.of(units) is some(grade) {
     return grade

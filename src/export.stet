@@ -3,7 +3,7 @@ import csv
 import io
 import ./boxes { CellBox }
 import ./grid { Cell, Rock, air }
-import ./numerals { Amount, Places }
+import ./numerals { MixedNumber, Places }
 import ./packed_file { PackedFile }
 import ./survey { Survey, Weight, fine_places, input_places }
 import ./unpacking { unpack }
@@ -37,10 +37,10 @@ fn write_block_boxes(file: PackedFile, survey: Survey, add: fn([u8]) fails io.Er
     row.add_rock(box.rock)
 
     weight = Weight(survey.densities[box.rock - 1], box.area() * box.height, box.grade_sum())
-    row.add_amount(survey.exact_tonnes(weight))
+    row.add_mixed(survey.exact_tonnes(weight))
     if box.is_estimated {
       row.add_fixed(weight.grade() else panic("a box has cells"), survey.decimals)
-      row.add_amount(survey.exact_metal(weight))
+      row.add_mixed(survey.exact_metal(weight))
     } else {
       row.add_blank()
       row.add_blank()
@@ -145,8 +145,8 @@ fn RowBuffer.add_short(edit self, units: Int, places: Places) {
   @line.push(',')
 }
 
-fn RowBuffer.add_amount(edit self, amount: Amount) {
-  numerals.write_amount(edit @line, amount)
+fn RowBuffer.add_mixed(edit self, number: MixedNumber) {
+  numerals.write_mixed(edit @line, number)
   @line.push(',')
 }
 

@@ -57,8 +57,8 @@ fn read_request(options: PackOptions) -> Request {
   claim if succeeds { result.lumps_waste == options.lump_waste }
 
   format = arguments.block_format(options.cell, options.columns, options.decimals)
-  cutoff = arguments.amount("--cutoff", options.cutoff, format)
-  tolerance = options.tolerance.map(text => arguments.amount("--tolerance", text, format))
+  cutoff = arguments.grade("--cutoff", options.cutoff, format)
+  tolerance = options.tolerance.map(text => arguments.grade("--tolerance", text, format))
   Request { format, cutoff, tolerance, lumps_waste: options.lump_waste }
 }
 

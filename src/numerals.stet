@@ -82,15 +82,16 @@ pub fn fixed(units: Int, places: Places) -> Text {
 pub fn short(units: Int, places: Places) -> Text { fixed(units, places).without_trailing_zeros() }
 
 // A number that may have too many units for an i128. `one` is the units in 1, a power of ten.
-pub data Amount { whole: i128, fraction: i128, one: i128 } where whole >= 0 and 0 <= fraction < one
+pub data MixedNumber { whole: i128, fraction: i128, one: i128 }
+  where whole >= 0 and 0 <= fraction < one
 
 // Writes no trailing zeros.
-pub fn write_amount(edit out: List<u8>, amount: Amount) {
-  out.extend(amount.whole.text())
-  if amount.fraction == 0 { return }
+pub fn write_mixed(edit out: List<u8>, number: MixedNumber) {
+  out.extend(number.whole.text())
+  if number.fraction == 0 { return }
 
   // A leading 1 keeps the fraction's leading zeros.
-  digits = (amount.one + amount.fraction).text()
+  digits = (number.one + number.fraction).text()
   out.push('.')
   out.extend(digits[1..].trim_end_chars("0"))
 }

@@ -1,6 +1,6 @@
 // What a block model has beyond its grid: where its cells are in meters, what they weigh, and the
 // unit of its grades.
-import ./numerals { Amount, Places }
+import ./numerals { MixedNumber, Places }
 
 // Lengths and densities count units of this decimal place.
 pub const input_places = 4
@@ -135,13 +135,13 @@ pub fn Survey.metal(self, weight: Weight) -> i128 {
     else panic("the largest grid's metal fits in 97 bits")
 }
 
-pub fn Survey.exact_tonnes(self, weight: Weight) -> Amount {
+pub fn Survey.exact_tonnes(self, weight: Weight) -> MixedNumber {
   claim is_exactly(result, weight.density_sum * volume(@axes), 10_000_000_000_000_000)
 
   @times_cell_volume(weight.density_sum, units_in_tonne)
 }
 
-pub fn Survey.exact_metal(self, weight: Weight) -> Amount {
+pub fn Survey.exact_metal(self, weight: Weight) -> MixedNumber {
   claim is_exactly(
     result,
     weight.weighted_grade_sum * volume(@axes),
@@ -153,18 +153,18 @@ pub fn Survey.exact_metal(self, weight: Weight) -> Amount {
 
 // Returns `sum` times a cell's volume, over `one`. That product can need 150 bits, so the whole
 // part is set aside once the height has gone in.
-fn Survey.times_cell_volume(self, sum: i128, one: i128) -> Amount {
+fn Survey.times_cell_volume(self, sum: i128, one: i128) -> MixedNumber {
   require sum >= 0, one >= 1
   claim is_exactly(result, sum * volume(@axes), one)
 
   area = @axes.x.cell_size * @axes.y.cell_size
   column = sum * @axes.z.cell_size
   rest = column % one * area
-  Amount { whole: column / one * area + rest / one, fraction: rest % one, one }
+  MixedNumber { whole: column / one * area + rest / one, fraction: rest % one, one }
 }
 
-spec fn is_exactly(amount: Amount, numerator: Int, denominator: Int) -> Bool {
-  amount.one == denominator and amount.whole * denominator + amount.fraction == numerator
+spec fn is_exactly(number: MixedNumber, numerator: Int, denominator: Int) -> Bool {
+  number.one == denominator and number.whole * denominator + number.fraction == numerator
 }
 
 spec fn volume(axes: Axes) -> Int { axes.x.cell_size * axes.y.cell_size * axes.z.cell_size }

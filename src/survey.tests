@@ -42,9 +42,9 @@ test "the largest, heaviest and richest deposit is weighed exactly" {
   expect largest.metal(weight) == i128(30_000_000_000) * (cells * u32.max_value() - 1)
 }
 
-fn written(amount: Amount) -> Text {
+fn written(number: MixedNumber) -> Text {
   var out = List<u8>()
-  numerals.write_amount(edit out, amount)
+  numerals.write_mixed(edit out, number)
   out.utf8_lossy()
 }
 

@@ -114,7 +114,7 @@ def flattened(before, after):
     return f"{Decimal(half_up(10_000 * (given - kept), given)) / 100:.2f}%"
 
 
-def amounts(model, cells):
+def totals_row(model, cells):
     ore, waste, estimated, unestimated = (figures(model, c) for c in classes(model, cells).values())
     return [*ore, waste[0], unestimated[0], estimated[2]]
 
@@ -207,14 +207,14 @@ def check_tables(model, unpacked, packing, rng):
         z = min(given) + level * height
         before, after, floor = given.get(z, []), dealt.get(z, []), z - height / 2
         closing = closing_rows(model, before, after)
-        rows.append([short(floor), *amounts(model, before), closing[2][-1]])
+        rows.append([short(floor), *totals_row(model, before), closing[2][-1]])
 
         above = rng.choice([0, height / 2, height - Decimal("1e-9")])
         output = run("bench", "model.ore", short(floor + above))
         assert output.startswith(f"Bench {short(floor)}, cutoff {fixed(model, model.cutoff)},")
         assert output.splitlines()[0].endswith(", waste lumped") == model.lumps_waste
         rocks = sorted(grouped(before, lambda cell: cell.rock).items())
-        expected = [[[rock, *amounts(model, cells)] for rock, cells in rocks], closing]
+        expected = [[[rock, *totals_row(model, cells)] for rock, cells in rocks], closing]
         assert tables(output) == expected, (output, expected)
 
     closing = closing_rows(model, model.cells, unpacked)

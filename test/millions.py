@@ -88,7 +88,7 @@ def check_boxes(cells, tolerance, lumps_waste=False):
     assert not unclaimed
 
 
-def amounts(cells):
+def totals_row(cells):
     ore = [metal for *_, metal in cells if metal >= CUTOFF]
     waste = [metal for *_, metal in cells if metal < CUTOFF]
     return [str(n) for n in (len(ore), sum(ore), len(waste), sum(waste), sum(ore + waste))]
@@ -99,11 +99,11 @@ def check_benches(cells, report):
     for cell in cells:
         benches.setdefault(cell[2], []).append(cell)
     for z, bench in benches.items():
-        assert report[str(z)][:5] == amounts(bench), z
+        assert report[str(z)][:5] == totals_row(bench), z
     for z in (0, 23, 24, max(benches)):
         rows = rows_by_label(run("bench", "deposit.ore", z))
         for rock in {cell[3] for cell in benches[z]}:
-            assert rows[rock] == amounts([cell for cell in benches[z] if cell[3] == rock]), z
+            assert rows[rock] == totals_row([cell for cell in benches[z] if cell[3] == rock]), z
 
 
 def variance(values):

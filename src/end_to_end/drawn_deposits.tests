@@ -48,10 +48,10 @@ test "packing and unpacking keeps every rule" (sample: Sample) with scenarios {
 // A cell as it was given, and the metal that `unpack` printed for it.
 data Change { given: Line, after: Int }
 
-fn plain_amounts(cells: [Change], cutoff: Int) -> List<Text> {
+fn totals_row(cells: [Change], cutoff: Int) -> List<Text> {
   metals = cells.map(cell => cell.given.metal)
   (ore, waste) = (metals.filter(metal => metal >= cutoff), metals.filter(metal => metal < cutoff))
-  [ore.size, ore.sum(), waste.size, waste.sum(), metals.sum()].map(amount => "{amount}")
+  [ore.size, ore.sum(), waste.size, waste.sum(), metals.sum()].map(total => "{total}")
 }
 
 // The variance times the cube of the number of values, which is a whole number.
@@ -114,13 +114,13 @@ fn expect_true_figures(sample: Sample) {
     for z in before[0].z..=before[before.size - 1].z {
       (on_bench, tables) =
         (cells.filter(cell => cell.given.z == z), run_command("bench out {z}").stdout)
-      expect figures(whole, "{z}")[..5] == plain_amounts(on_bench, rules.cutoff)
+      expect figures(whole, "{z}")[..5] == totals_row(on_bench, rules.cutoff)
       expect figures(whole, "{z}")[5] == figures(tables, "all")[4]
       expect_variation(tables, on_bench, rules.cutoff)
       for rock in ["basalt", "oxide", "skarn"] {
         of_rock = on_bench.filter(cell => cell.given.rock == rock)
         expect figures(tables, rock)
-          == if of_rock.is_empty() { [] } else { plain_amounts(of_rock, rules.cutoff) }
+          == if of_rock.is_empty() { [] } else { totals_row(of_rock, rules.cutoff) }
       }
     }
   })
