@@ -49,49 +49,65 @@ fn with_digit(number: Int, digit: u8) -> Int? {
 // Returns none unless the text is a number that's a whole count of units.
 pub fn parse(text: [u8], places: Places) -> Int? { (try Numeral.read(text)).units(places) }
 
+// A whole part and a fraction, for a number that may have too many units for an i128. `one` is the
+// units in 1, a power of ten.
+pub data MixedNumber { whole: i128, fraction: i128, one: i128 }
+  where whole >= 0 and 0 <= fraction < one
+
 // Writes every place, as in 0.500.
 pub fn write_fixed(edit out: List<u8>, units: Int, places: Places) {
   if units < 0 { out.push('-') }
-  (size, one) = (units.abs(), units_in_one(places))
-  out.extend_number(size / one, 10)
-  if places == 0 { return }
-
-  // A leading 1 keeps the fraction's leading zeros, and then gives its place to the point.
-  point = out.size
-  out.extend_number(one + size % one, 10)
-  out[point] = '.'
+  number = without_sign(units, places)
+  write_digits(edit out, number.whole)
+  if places > 0 { write_fraction(edit out, number) }
 }
 
 // Writes no trailing zeros, as in 0.5 or 345.
 pub fn write_short(edit out: List<u8>, units: Int, places: Places) {
-  var digits = units, places_left = places
-  while places_left > 0 and digits % 10 == 0 {
-    digits /= 10
-    places_left -= 1
-  }
-
-  write_fixed(edit out, digits, places_left)
+  if units < 0 { out.push('-') }
+  write_mixed(edit out, without_sign(units, places))
 }
-
-pub fn fixed(units: Int, places: Places) -> Text {
-  var out = List<u8>()
-  write_fixed(edit out, units, places)
-  out.into_text() else panic("a number is ASCII")
-}
-
-pub fn short(units: Int, places: Places) -> Text { fixed(units, places).without_trailing_zeros() }
-
-// A number that may have too many units for an i128. `one` is the units in 1, a power of ten.
-pub data MixedNumber { whole: i128, fraction: i128, one: i128 }
-  where whole >= 0 and 0 <= fraction < one
 
 // Writes no trailing zeros.
 pub fn write_mixed(edit out: List<u8>, number: MixedNumber) {
-  out.extend(number.whole.text())
+  write_digits(edit out, number.whole)
   if number.fraction == 0 { return }
 
-  // A leading 1 keeps the fraction's leading zeros.
-  digits = (number.one + number.fraction).text()
-  out.push('.')
-  out.extend(digits[1..].trim_end_chars("0"))
+  write_fraction(edit out, number)
+  while out.last() == '0' { _ = out.pop() }
+}
+
+pub fn fixed(units: Int, places: Places) -> Text {
+  text_of((edit out) => write_fixed(edit out, units, places))
+}
+
+pub fn short(units: Int, places: Places) -> Text {
+  text_of((edit out) => write_short(edit out, units, places))
+}
+
+fn text_of(write: fn(edit List<u8>)) -> Text {
+  var out = List<u8>()
+  write(edit out)
+  out.into_text() else panic("a number is ASCII")
+}
+
+fn without_sign(units: Int, places: Places) -> MixedNumber {
+  (size, one) = (units.abs(), units_in_one(places))
+  MixedNumber { whole: size / one, fraction: size % one, one }
+}
+
+// A leading 1 keeps the fraction's leading zeros, and then gives its place to the point.
+fn write_fraction(edit out: List<u8>, number: MixedNumber) {
+  point = out.size
+  write_digits(edit out, number.one + number.fraction)
+  out[point] = '.'
+}
+
+// An Int is written without making a Text, which matters over millions of rows.
+fn write_digits(edit out: List<u8>, number: i128) {
+  if Int.of(number) is some(small) {
+    out.extend_number(small, 10)
+  } else {
+    out.extend(number.text())
+  }
 }

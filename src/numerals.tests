@@ -64,4 +64,5 @@ test "what's written reads back" (digits: i32, zeros: Places, places: Places) {
   var out: List<u8> = ['0']
   write_short(edit out, units, places)
   expect out.utf8() == "0{short(units, places)}"
+  expect short(units, places) == fixed(units, places).without_trailing_zeros()
 }
