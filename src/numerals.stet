@@ -54,6 +54,9 @@ pub fn parse(text: [u8], places: Places) -> Int? { (try Numeral.read(text)).unit
 pub data MixedNumber { whole: i128, fraction: i128, one: i128 }
   where whole >= 0 and 0 <= fraction < one
 
+// The nearest whole number, with a half going up.
+pub fn MixedNumber.rounded(self) -> i128 { @whole + Int(2 * @fraction >= @one) }
+
 // Writes every place, as in 0.500.
 pub fn write_fixed(edit out: List<u8>, units: Int, places: Places) {
   if units < 0 { out.push('-') }

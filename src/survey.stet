@@ -88,10 +88,6 @@ const units_in_tonne = 10_000 * 10_000 * 10_000 * 10_000
 
 fn Survey.units_in_metal(self) -> i128 { i128(units_in_tonne) * numerals.units_in_one(@decimals) }
 
-fn Survey.cell_volume(self) -> i128 {
-  i128(@axes.x.cell_size) * @axes.y.cell_size * @axes.z.cell_size
-}
-
 // The sums of some cells' densities, and of each density times its cell's grade. All cells have one
 // volume, so these are their exact tonnes and metal, short of that factor.
 pub data Weight { density_sum: Int = 0, weighted_grade_sum: i128 = 0 }
@@ -120,8 +116,7 @@ pub fn Weight.grade(self) -> Int? {
 pub fn Survey.tonnes(self, weight: Weight) -> i128 {
   claim is_rounded(result, weight.density_sum * volume(@axes), 10_000_000_000_000_000)
 
-  i128(weight.density_sum).mul_div(@cell_volume(), units_in_tonne, :half_up)
-    else panic("the largest grid's tonnes fit in 65 bits")
+  @exact_tonnes(weight).rounded()
 }
 
 pub fn Survey.metal(self, weight: Weight) -> i128 {
@@ -131,8 +126,7 @@ pub fn Survey.metal(self, weight: Weight) -> i128 {
     10_000_000_000_000_000 * 10.pow(@decimals),
   )
 
-  weight.weighted_grade_sum.mul_div(@cell_volume(), @units_in_metal(), :half_up)
-    else panic("the largest grid's metal fits in 97 bits")
+  @exact_metal(weight).rounded()
 }
 
 pub fn Survey.exact_tonnes(self, weight: Weight) -> MixedNumber {
