@@ -84,7 +84,7 @@ fn write_block_cells(file: PackedFile, survey: Survey, add: fn([u8]) fails io.Er
 }
 
 // Visits each box that isn't air, with the x, y and z of its first cell.
-fn for_each_box(file: PackedFile, visit: fn(Int, Int, Int, CellBox) fails io.Error) {
+inline fn for_each_box(file: PackedFile, visit: fn(Int, Int, Int, CellBox) fails io.Error) {
   model = file.model()
   for number in 0..model.shape.band_count() {
     for box in file.band(number).boxes {
@@ -96,7 +96,7 @@ fn for_each_box(file: PackedFile, visit: fn(Int, Int, Int, CellBox) fails io.Err
 }
 
 // Visits each unpacked cell that isn't air, with its x, y and z.
-fn for_each_cell(file: PackedFile, visit: fn(Int, Int, Int, Cell) fails io.Error) {
+inline fn for_each_cell(file: PackedFile, visit: fn(Int, Int, Int, Cell) fails io.Error) {
   model = file.model()
   for number in 0..model.shape.band_count() {
     shape = model.shape.band_shape(number)
@@ -109,8 +109,8 @@ fn for_each_cell(file: PackedFile, visit: fn(Int, Int, Int, Cell) fails io.Error
   }
 }
 
-// There are millions of rows, so each name is quoted just once, and one buffer is reused. Each
-// value in `line` is followed by a comma.
+// There are millions of rows, so each name is quoted just once, one buffer is reused, and the
+// helpers are inlined. Each value in `line` is followed by a comma.
 type RowBuffer { quoted_names: List<Text>, line: List<u8> = [] }
 
 fn RowBuffer.new(rock_names: [Text]) -> RowBuffer {
@@ -123,35 +123,35 @@ fn quoted(name: Text) -> Text {
   row.trim_suffix("\n")
 }
 
-fn RowBuffer.add_blank(edit self) { @line.push(',') }
+inline fn RowBuffer.add_blank(edit self) { @line.push(',') }
 
-fn RowBuffer.add_rock(edit self, rock: Rock) {
+inline fn RowBuffer.add_rock(edit self, rock: Rock) {
   @line.extend(@quoted_names[rock - 1])
   @line.push(',')
 }
 
-fn RowBuffer.add_integer(edit self, number: Int) {
+inline fn RowBuffer.add_integer(edit self, number: Int) {
   @line.extend_number(number, 10)
   @line.push(',')
 }
 
-fn RowBuffer.add_fixed(edit self, units: Int, places: Places) {
+inline fn RowBuffer.add_fixed(edit self, units: Int, places: Places) {
   numerals.write_fixed(edit @line, units, places)
   @line.push(',')
 }
 
-fn RowBuffer.add_short(edit self, units: Int, places: Places) {
+inline fn RowBuffer.add_short(edit self, units: Int, places: Places) {
   numerals.write_short(edit @line, units, places)
   @line.push(',')
 }
 
-fn RowBuffer.add_mixed(edit self, number: MixedNumber) {
+inline fn RowBuffer.add_mixed(edit self, number: MixedNumber) {
   numerals.write_mixed(edit @line, number)
   @line.push(',')
 }
 
 // Ends the row in place of its last comma, hands it to `add`, and starts the next.
-fn RowBuffer.finish(edit self, add: fn([u8]) fails io.Error) {
+inline fn RowBuffer.finish(edit self, add: fn([u8]) fails io.Error) {
   @line[@line.size - 1] = '\n'
   add(@line)
   @line.clear()

@@ -71,8 +71,8 @@ pub fn write_short(edit out: List<u8>, units: Int, places: Places) {
   write_mixed(edit out, without_sign(units, places))
 }
 
-// Writes no trailing zeros.
-pub fn write_mixed(edit out: List<u8>, number: MixedNumber) {
+// Writes no trailing zeros. This and its helpers are inlined, so that an Int needs no 128-bit math.
+pub inline fn write_mixed(edit out: List<u8>, number: MixedNumber) {
   write_digits(edit out, number.whole)
   if number.fraction == 0 { return }
 
@@ -94,20 +94,20 @@ fn text_of(write: fn(edit List<u8>)) -> Text {
   out.into_text() else panic("a number is ASCII")
 }
 
-fn without_sign(units: Int, places: Places) -> MixedNumber {
+inline fn without_sign(units: Int, places: Places) -> MixedNumber {
   (size, one) = (units.abs(), units_in_one(places))
   MixedNumber { whole: size / one, fraction: size % one, one }
 }
 
 // A leading 1 keeps the fraction's leading zeros, and then gives its place to the point.
-fn write_fraction(edit out: List<u8>, number: MixedNumber) {
+inline fn write_fraction(edit out: List<u8>, number: MixedNumber) {
   point = out.size
   write_digits(edit out, number.one + number.fraction)
   out[point] = '.'
 }
 
 // An Int is written without making a Text, which matters over millions of rows.
-fn write_digits(edit out: List<u8>, number: i128) {
+inline fn write_digits(edit out: List<u8>, number: i128) {
   if Int.of(number) is some(small) {
     out.extend_number(small, 10)
   } else {
