@@ -2,13 +2,14 @@
 import ./grid { Grade, Grid }
 import ./numerals
 import ./survey { Survey }
-import ./tables { Part, Row, Style, format_rows, percent_flattened }
+import ./tables { Row, Style, format_rows, percent_flattened }
 import ./totals { Tally, Totals }
 
 pub fn style(survey: Survey) -> Style {
   Style {
     grade: grade(survey, _),
-    parts_table: parts_table(survey, _, _),
+    part_titles,
+    part_row: part_row(survey, _, _),
     closing_table: closing_table(survey, _),
     end_of_packing: end_of_packing(survey, _),
   }
@@ -16,32 +17,20 @@ pub fn style(survey: Survey) -> Style {
 
 fn grade(survey: Survey, units: Grade) -> Text { numerals.fixed(units, survey.decimals) }
 
-fn parts_table(survey: Survey, title: Str, parts: [Part]) -> List<Row> {
-  var rows: List<Row> = [
-    [
-      title,
-      "ore tonnes",
-      "ore grade",
-      "ore metal",
-      "waste tonnes",
-      "unestimated tonnes",
-      "all metal",
-    ],
+fn part_titles(label: Str) -> Row {
+  [label, "ore tonnes", "ore grade", "ore metal", "waste tonnes", "unestimated tonnes", "all metal"]
+}
+
+fn part_row(survey: Survey, label: Str, sums: Totals) -> Row {
+  [
+    label,
+    tonnes(survey, sums.ore),
+    weighted_grade(survey, sums.ore),
+    metal(survey, sums.ore),
+    tonnes(survey, sums.waste),
+    tonnes(survey, sums.unestimated),
+    metal(survey, sums.estimated()),
   ]
-
-  for Part { label, sums } in parts {
-    rows.push([
-      label,
-      tonnes(survey, sums.ore),
-      weighted_grade(survey, sums.ore),
-      metal(survey, sums.ore),
-      tonnes(survey, sums.waste),
-      tonnes(survey, sums.unestimated),
-      metal(survey, sums.estimated()),
-    ])
-  }
-
-  rows
 }
 
 fn closing_table(survey: Survey, sums: Totals) -> Text {

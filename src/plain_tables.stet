@@ -1,28 +1,25 @@
 // The tables for a plain deposit, in cells and metal. Here a sum of grades is the metal itself.
 import ./grid { Grade, Grid }
-import ./tables { Part, Row, Style, format_rows, percent_flattened }
+import ./tables { Row, Style, format_rows, percent_flattened }
 import ./totals { Tally, Totals }
 
-pub fn style() -> Style { Style { grade, parts_table, closing_table, end_of_packing } }
+pub fn style() -> Style {
+  Style { grade, part_titles, part_row, closing_table, end_of_packing }
+}
 
 fn grade(units: Grade) -> Text { Int(units).with_commas() }
 
-fn parts_table(title: Str, parts: [Part]) -> List<Row> {
-  var rows: List<Row> = [
-    [title, "ore cells", "ore metal", "waste cells", "waste metal", "all metal"],
-  ]
-  for Part { label, sums } in parts {
-    rows.push([
-      label,
-      sums.ore.cells.with_commas(),
-      sums.ore.grade_sum.with_commas(),
-      sums.waste.cells.with_commas(),
-      sums.waste.grade_sum.with_commas(),
-      sums.estimated().grade_sum.with_commas(),
-    ])
+fn part_titles(label: Str) -> Row {
+  [label, "ore cells", "ore metal", "waste cells", "waste metal", "all metal"]
+}
+
+fn part_row(label: Str, sums: Totals) -> Row {
+  var row: Row = [label]
+  for tally in [sums.ore, sums.waste] {
+    row.extend([tally.cells.with_commas(), tally.grade_sum.with_commas()])
   }
 
-  rows
+  row + [sums.estimated().grade_sum.with_commas()]
 }
 
 fn closing_table(sums: Totals) -> Text {

@@ -5,7 +5,7 @@ import ./grid { Grid, Shape }
 import ./merge { Trial }
 import ./packed { Model }
 import ./plain_tables
-import ./tables { Part, Row, Style, format_rows, percent_flattened }
+import ./tables { Row, Style, format_rows, percent_flattened }
 import ./totals { Totals }
 
 pub fn of_packing(deposit: Grid, trials: [Trial], kept: Trial) -> Text {
@@ -29,29 +29,26 @@ pub fn of_packing(deposit: Grid, trials: [Trial], kept: Trial) -> Text {
 
 // `rocks` has the bench's totals for each of the model's rock types.
 pub fn of_bench(model: Model, z: Int, rocks: [Totals], whole: Totals) -> Text {
-  var parts = List<Part>()
+  style = style_of(model)
+  var rows: List<Row> = [style.part_titles("rock")]
   for i, rock in rocks {
     if rock.estimated().cells + rock.unestimated.cells > 0 {
-      parts.push(Part { label: model.rock_names[i], sums: rock })
+      rows.push(style.part_row(model.rock_names[i], rock))
     }
   }
 
-  style = style_of(model)
   title = "Bench {model.bench_name(z)}, {describe_rules(model.rules, style)}\n"
-  [title, format_rows(style.parts_table("rock", parts)), style.closing_table(whole)].join("\n")
+  [title, format_rows(rows), style.closing_table(whole)].join("\n")
 }
 
 // `benches` has the totals for each bench, from the lowest up.
 pub fn of_deposit(model: Model, benches: [Totals]) -> Text {
-  var parts = List<Part>()
-  for level, bench in benches {
-    parts.push(Part { label: model.bench_name(level + model.origin.z), sums: bench })
-  }
-
   style = style_of(model)
-  var rows = style.parts_table("bench", parts)
-  rows[0].push("flattened")
-  for level, bench in benches { rows[level + 1].push(percent_flattened(bench.estimated())) }
+  var rows: List<Row> = [style.part_titles("bench") + ["flattened"]]
+  for level, bench in benches {
+    name = model.bench_name(level + model.origin.z)
+    rows.push(style.part_row(name, bench) + [percent_flattened(bench.estimated())])
+  }
 
   closing = style.closing_table(totals.combined(benches))
   [heading(model, style), format_rows(rows), closing].join("\n")

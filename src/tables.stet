@@ -4,15 +4,14 @@ import ./grid { Grade, Grid }
 import ./totals { Tally, Totals }
 
 // All that differs between them. plain_tables.stet and block_tables.stet each fill in one.
+// A part is a bench or a rock type, and its table's first column is the label that's passed in.
 pub data Style {
   grade: fn(Grade) -> Text,
-  parts_table: fn(Str, [Part]) -> List<Row>,  // It's given the title for the parts' labels.
+  part_titles: fn(Str) -> Row,
+  part_row: fn(Str, Totals) -> Row,
   closing_table: fn(Totals) -> Text,
   end_of_packing: fn(Grid) -> Text,  // Only `pack` prints this, after the closing table.
 }
-
-// A bench or a rock type, which gets one row.
-pub data Part { label: Text, sums: read Totals }
 
 pub type Row = List<Text>
 
