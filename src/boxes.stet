@@ -92,7 +92,8 @@ pub spec fn share_at(box: CellBox, x: Int, y: Int) -> Int {
   mean_grade(box) + Int(cells_before < box.grade_sum_per_bench % (box.width * box.depth))
 }
 
-// Unpacking neither loses nor invents a unit.
+// Unpacking neither loses nor invents a unit. This holds for any box that a file may have, while
+// `true_variation.box_adds_up` is only about boxes that pass the audit, which `unpack` can't run.
 pub proof fn shares_add_up(box: CellBox) {
   claim range_list(0, box.area()).sum(rank => box.share(rank)) == box.grade_sum_per_bench
 

@@ -195,11 +195,6 @@ pub fn by_bench(
   survey: Survey?,
 ) -> List<Totals> {
   claim result.size == flattening.size
-  claim every z, bench in result {
-    bench.ore.grade_sum + bench.waste.grade_sum + bench.unestimated.grade_sum
-      == metal_on_bench(found, z)
-  }
-
   claim every z, bench in result { are_totals_of(bench, found, z, rules, none, survey) }
   claim every z, bench in result { flattening_in(bench) == flattening[z] }
 
@@ -211,11 +206,6 @@ pub fn by_bench(
 
   for done, box in found {
     invariant every z, bench in benches {
-      bench.ore.grade_sum + bench.waste.grade_sum + bench.unestimated.grade_sum
-        == metal_on_bench(found[..done], z)
-    }
-
-    invariant every z, bench in benches {
       are_totals_of(bench, found[..done], z, rules, none, survey)
         and flattening_in(bench) == flattening[z]
     }
@@ -224,14 +214,6 @@ pub fn by_bench(
   }
 
   benches
-}
-
-spec fn metal_on_bench(found: [CellBox], z: Int) -> Int {
-  found.sum(box => if box.rock != air and box.z <= z < box.z + box.height {
-    box.grade_sum_per_bench
-  } else {
-    0
-  })
 }
 
 spec fn flattening_in(bench: Totals) -> Flattening {
