@@ -151,7 +151,7 @@ test "a --cell that divides the true size passes only along an axis with one pla
   }
 }
 
-// The ticket's rule, by trying every step on every pair of cells.
+// Rule 10 in NOTES.md, by trying every step on every pair of cells.
 fn plain_complaint(places: [Place], parts: [Parts; 3]) -> Text {
   for axis, name in ["x", "y", "z"] {
     numbers = places.map(place => place[axis] * parts[axis])

@@ -1,6 +1,6 @@
 #!/usr/bin/env python3
 """Packs made-up block models with the built program, $PROGRAM, and checks every answer against the
-ticket's rules in exact arithmetic, with none of the program's code."""
+rules in README.md and NOTES.md, in exact arithmetic and with none of the program's code."""
 import decimal
 import itertools
 import math
