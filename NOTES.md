@@ -7,7 +7,8 @@ metal in it. Waste is *lumped* if it's packed with `--lump-waste`.
 1. Every cell belongs to exactly one box, and no box covers a place that had no cell.
 2. Each bench has exactly my cells' metal, to the unit, both packed and unpacked. Before rounding,
    each bench of a block model has exactly my export's tonnes and metal, for the ore, waste and
-   unestimated cells of each rock type. The tonnes and metal in `boxes` add up to exactly my export's.
+   unestimated cells of each rock type. The tonnes and metal in `boxes` add up to exactly my
+   export's.
 3. No box mixes rock types. Every cell unpacks at its own place or centroid, with its own rock type
    and, in a block model, its own density.
 4. No box mixes ore, waste and unestimated cells, and no cell changes from one of those to another
